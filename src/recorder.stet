@@ -1,0 +1,62 @@
+// Copies one gauge's records from standard input to its file, and holds the file's lock meanwhile.
+import io
+import ./records { Problem }
+
+pub data AlreadyRecording {}
+
+// A merger takes the lock for an instant to see whether it's free, so one try isn't enough.
+const lock_wait = 2s
+
+// Returns how many lines were refused. The system releases the lock however the process ends.
+pub fn run(path: Path) -> Int {
+  // A merger may have read any byte that's in the file, so none is ever removed.
+  var log = io.open_appender(path, wait: lock_wait, append_only: true) catch e {
+    if e.reason is :busy { fail AlreadyRecording {} }
+    fail e
+  }
+
+  spoil_torn_line(edit log)
+
+  var unread = List<u8>(), line_number = 0, refused = 0
+  while io.read_stdin_chunk() is some(chunk) {
+    unread.extend(chunk)
+    last_newline = chunk.find_last('\n') else continue
+    end = unread.size - chunk.size + last_newline
+
+    var batch = ""
+    for line in unread[..end].split('\n') {
+      line_number += 1
+      if line.trim().is_empty() { continue }
+      record = records.parse(line, Clock.now()) catch problem {
+        report(line_number, problem)
+        refused += 1
+        continue
+      }
+
+      batch.add(record.line())
+    }
+
+    unread.remove_range(0, end + 1)
+    log.add(batch)
+    log.sync()
+  }
+
+  if not unread.trim().is_empty() {
+    report(line_number + 1, :unfinished)
+    refused += 1
+  }
+
+  refused
+}
+
+// An earlier recorder may have died after writing the 61 of 612.5. A plain newline would turn that
+// into a reading, so the line is ended in a way that no record can be.
+fn spoil_torn_line(edit log: io.Appender) {
+  if log.size == 0 { return }
+  last = log.file.read_exact(log.size - 1, 1) else fail log.file.error(:changed)
+  if last[0] != '\n' { log.add(" (torn)\n") }
+}
+
+fn report(line_number: Int, problem: Problem) {
+  Log.line("gauges: line {line_number} wasn't recorded: {problem.message}")
+}

@@ -1,0 +1,17 @@
+// The folder that the recorders and the mergers share.
+import io
+
+// A name that's hidden, or that has a slash, would give a file that no merger looks at.
+pub type GaugeName = Text
+  where not it.is_empty() and not it.starts_with(".") and not it.contains("/"),
+    "can't be empty, begin with a dot or have a slash"
+
+pub type Room { top: Path }
+
+// Makes the folders if they're missing, so that recorders and mergers can start in any order.
+pub fn Room.create(top: Path) -> Room {
+  io.make_folders("{top}/gauges")
+  Room { top }
+}
+
+pub fn Room.gauge_file(self, name: Str) -> Path { "{@top}/gauges/{name}.log" }
