@@ -1,0 +1,108 @@
+// What a merger knows about one gauge, and what it says about it when a minute closes.
+import bytes { Bytes }
+import ./minutes { Minute, minute_of }
+import ./records { Centimeters, Reading }
+import ./timeline { Measurement, Report, Rise, Status }
+
+// What the last look at the gauge's file and its lock found.
+pub type Presence = alive | dead | unreadable
+
+// The readings of one minute that's still open.
+pub data Tally { count: Int, latest: Reading }
+
+pub type Gauge {
+  pub readonly name: Text,
+  pub presence: Presence = :dead,
+  pub readonly promised: Moment? = none,
+  pub readonly open: Map<Minute, Tally> = Map(),
+  // The time of the reading that was written last.
+  pub readonly last_heard: Moment? = none,
+  // The newest reading that has been published, which the next rate is measured from.
+  pub readonly baseline: Reading? = none,
+}
+  claim every minute, tally in @open { minute_of(tally.latest.at) == minute and tally.count > 0 }
+
+pub Gauge is Bytes
+
+pub fn Gauge.new(name: Str) -> Gauge { Gauge { name } }
+
+// A promise replaces the last one even if it's earlier, so that a gauge can take back one that it
+// made while its clock was wrong.
+pub fn Gauge.promise(edit self, at: Moment) { @promised = at }
+
+// A promise that has been broken isn't relied on again.
+pub fn Gauge.hear(edit self, at: Moment) {
+  if @promised is some(promised) and at < promised { @promised = none }
+  @last_heard = at
+}
+
+// Keeps a reading until its minute closes. Of two with the same time, the later line wins.
+pub fn Gauge.hold(edit self, reading: Reading) {
+  edit tally = @open.get_or_insert(minute_of(reading.at), Tally { count: 0, latest: reading })
+  tally.count += 1
+  if reading.at >= tally.latest.at { tally.latest = reading }
+}
+
+pub fn Gauge.has_passed(self, minute: Minute) -> Bool {
+  @promised is some(promised) and minute_of(promised) > minute
+}
+
+// A gauge whose file can't be read may well be alive, so it's waited for too.
+pub fn Gauge.holds_up(self, minute: Minute) -> Bool {
+  @presence is not :dead and not @has_passed(minute)
+}
+
+// Gives up the minute's readings, and says what to publish for it.
+pub fn Gauge.close(edit self, minute: Minute, now: Moment) -> Report {
+  status = @status(minute, now)
+  tally = @open.swap_remove(minute)
+    else return Report { gauge: @name, status, readings: 0, latest: none }
+
+  latest = @measure(tally.latest)
+  Report { gauge: @name, status, readings: tally.count, latest }
+}
+
+fn Gauge.status(self, minute: Minute, now: Moment) -> Status {
+  if @has_passed(minute) {
+    if @open.has(minute) { return :ok }
+
+    // A promise can reach far past its writer's death, so it isn't enough to show a quiet gauge.
+    if @presence is :alive or @reported_after(minute, now) { return :quiet }
+  }
+
+  match @presence {
+    :alive => :overdue
+    :dead => :dead
+    :unreadable => :unreadable
+  }
+}
+
+// A reading that's dated in the future says nothing about when its writer was alive.
+fn Gauge.reported_after(self, minute: Minute, now: Moment) -> Bool {
+  @last_heard is some(heard) and minute_of(heard) > minute and heard <= now
+}
+
+// Adds the rate of rise to a reading that's about to be published. One that's no newer than the
+// baseline gets no rate, and leaves the baseline alone.
+pub fn Gauge.measure(edit self, reading: Reading) -> Measurement {
+  var rise: Rise? = none
+  if @baseline is some(earlier) {
+    if reading.at <= earlier.at {
+      return Measurement { at: reading.at, level_cm: reading.level, rise: none }
+    }
+
+    rise = rise_between(earlier, reading)
+  }
+
+  @baseline = reading
+  Measurement { at: reading.at, level_cm: reading.level, rise }
+}
+
+fn rise_between(earlier: Reading, later: Reading) -> Rise {
+  require earlier.at < later.at
+
+  change = Centimeters.units(later.level.units - earlier.level.units)
+  cm_per_hour = change.mul_div(1h.micros(), (later.at - earlier.at).micros(), :half_up)
+    else panic("even 20 km in a microsecond fits")
+  Rise { cm_per_hour, since: earlier.at }
+}

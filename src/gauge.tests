@@ -1,0 +1,73 @@
+import ./records { Level }
+
+fn at(seconds: Int) -> Moment { Moment.from_seconds(seconds) }
+
+fn Gauge.read(edit self, seconds: Int, level: Level) {
+  @hear(at(seconds))
+  @hold(Reading { at: at(seconds), level })
+}
+
+fn living() -> Gauge { Gauge { name: "depok", presence: :alive } }
+
+test "a minute shows its latest reading, in whatever order they came" {
+  var gauge = living()
+  gauge.read(50, 3)
+  gauge.read(50, 4)
+  gauge.read(10, 9)
+  gauge.read(60, 7)
+  gauge.promise(at(60))
+  latest = Measurement { at: at(50), level_cm: 4, rise: none }
+  expect gauge.close(0, at(60)) == Report { gauge: "depok", status: :ok, readings: 3, latest }
+}
+
+test "a rate spans a silence, which has no level" {
+  var gauge = living()
+  gauge.read(0, 600)
+  gauge.read(120, 601.5)
+  gauge.read(210, 600.5)
+  gauge.promise(at(240))
+  _ = gauge.close(0, at(240))
+  expect gauge.close(1, at(240)) is Report { status: :quiet, readings: 0, latest: none, .. }
+  expect gauge.close(2, at(240)).latest?.rise == Rise { cm_per_hour: 45, since: at(0) }
+  expect gauge.close(3, at(240)).latest?.rise == Rise { cm_per_hour: -40, since: at(120) }
+}
+
+test "an old reading gets no rate, and doesn't bend the next one" {
+  var gauge = living()
+  _ = gauge.measure(Reading { at: at(60), level: 10 })
+  expect gauge.measure(Reading { at: at(each(0, 60)), level: 500 }).rise is none
+  expect gauge.measure(Reading { at: at(120), level: 11 }).rise?.cm_per_hour == 60
+}
+
+test "the steepest rise fits" {
+  low = Reading { at: at(0), level: -1_000_000 }
+  high = Reading { at: at(0) + 1us, level: 1_000_000 }
+  expect rise_between(low, high).cm_per_hour == 7_200_000_000_000_000
+}
+
+test "a promise has to reach the minute's end" {
+  var gauge = living()
+  gauge.promise(at(60) - 1us)
+  expect gauge.holds_up(0) and gauge.status(0, at(999)) == :overdue
+  gauge.promise(at(60))
+  expect not gauge.holds_up(0) and gauge.holds_up(1)
+}
+
+test "a gauge that breaks its promise is waited for again" {
+  var gauge = living()
+  gauge.promise(at(6000))
+  gauge.read(6000, 1)
+  expect not gauge.holds_up(0)
+  gauge.read(30, 1)
+  expect gauge.holds_up(0)
+}
+
+test "a dead gauge was quiet only before its last reading, whatever it promised" {
+  var gauge = Gauge.new("depok")
+  gauge.read(70, 1)
+  gauge.promise(at(6000))
+  expect [0, 1, 2].map(minute => gauge.status(minute, at(600)).name) == ["quiet", "ok", "dead"]
+
+  gauge.read(6000, 1)
+  expect gauge.status(2, at(600)) == :dead
+}

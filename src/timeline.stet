@@ -1,0 +1,30 @@
+// What's published. The timeline has one line of JSON for each Entry.
+import json { Json }
+import ./records { Centimeters, Level }
+
+pub type Entry = minute(ClosedMinute) | correction(Correction)
+pub Entry is Json { tag = :member("type") }
+
+pub data ClosedMinute { minute: Moment, gauges: List<Report> }
+
+// `latest` is the last of the minute's readings, and none if there weren't any.
+pub data Report { gauge: Text, status: Status, readings: Int, latest: Measurement? }
+pub Report is Json { writes_null = true }
+
+pub type Status =
+  | ok          // It reported, and promised that there's no more.
+  | quiet       // It promised that there's nothing to report.
+  | overdue     // It's alive, but hadn't promised by the lateness limit.
+  | dead        // Nobody holds its lock.
+  | unreadable  // Its file couldn't be read by the lateness limit.
+
+pub data Measurement { at: Moment, level_cm: Level, rise: Rise? }
+pub Measurement is Json { writes_null = true }
+
+// The average rate since an earlier reading. It's negative if the water is falling.
+pub data Rise { cm_per_hour: Centimeters, since: Moment }
+
+// A reading that came after its minute was closed.
+pub data Correction { minute: Moment, gauge: Text, reading: Measurement }
+
+pub fn Entry.line(self) -> Text { json.encode(self) + "\n" }
