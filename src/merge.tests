@@ -1,0 +1,94 @@
+import ./records { Centimeters, Level, Reading }
+
+fn at(seconds: Int) -> Moment { Moment.from_seconds(seconds) }
+
+fn two_living_gauges() -> Merge {
+  var merge = Merge.new(0)
+  for name in ["manggarai", "depok", "manggarai"] { merge.enroll(name) }
+  for index in 0..2 { merge.observe(index, :alive) }
+  merge
+}
+
+fn Merge.close_at(edit self, seconds: Int) -> Text? {
+  closed = try @close_next(at(seconds), 5m)
+  closed.gauges.map(report => "{report.gauge} {report.status.name}").join(", ")
+}
+
+test "a minute closes when every living gauge has passed it" {
+  var merge = two_living_gauges()
+  _ = merge.accept(0, :reading(Reading { at: at(5), level: 100 }))
+  _ = merge.accept(0, :promise(at(600)))
+  expect merge.close_at(61) is none
+  _ = merge.accept(1, :promise(at(600)))
+  expect merge.close_at(59) is none
+  expect merge.close_at(61) == "depok ok, manggarai quiet"
+  expect merge.close_at(61) is none
+}
+
+test "a silent gauge is waited for until the limit, unless it's dead" {
+  var merge = two_living_gauges()
+  merge.observe(1, :dead)
+  expect merge.close_at(359) is none
+  expect merge.close_at(360) == "depok overdue, manggarai dead"
+  merge.observe(0, :unreadable)
+  expect merge.close_at(419) is none
+  expect merge.close_at(420) == "depok unreadable, manggarai dead"
+  merge.observe(0, :dead)
+  expect merge.close_at(420) == "depok dead, manggarai dead"
+}
+
+test "a reading for a closed minute is a correction" {
+  var merge = two_living_gauges()
+  _ = merge.close_at(360)
+  expect merge.accept(1, :reading(Reading { at: at(60), level: 8 })) is none
+  correction = merge.accept(1, :reading(Reading { at: at(59), level: 7 }))
+  expect correction is some(late)
+    and late.minute == at(0)
+    and late.gauge == "manggarai"
+    and late.reading.level_cm == 7
+}
+
+type Which = Int where 0 <= it <= 1
+type Seconds = Int where -60 <= it <= 600
+
+type Step =
+  | report(Which, Seconds)
+  | promise(Which, Seconds)
+  | look(Which, Presence)
+  | close(Seconds)
+
+// The clock jumps about too. Each reading's level is its step's number, so that it can be traced.
+test "each reading is published once, in its minute or as a correction" (steps: List<Step>) {
+  var merge = two_living_gauges(), closed = List<ClosedMinute>()
+  var on_time = List<(Which, Seconds, Level)>()
+  for number, step in steps {
+    match step {
+      :report(which, seconds) => {
+        level = Level.of(Centimeters.units(number)) else panic("there aren't so many steps")
+        correction = merge.accept(which, :reading(Reading { at: at(seconds), level }))
+        if seconds < closed.size * 60 {
+          expect correction?.reading.level_cm == level
+        } else {
+          expect correction is none
+          on_time.push((which, seconds, level))
+        }
+      }
+      :promise(which, seconds) => expect merge.accept(which, :promise(at(seconds))) is none
+      :look(which, presence) => merge.observe(which, presence)
+      :close(seconds) => if merge.close_next(at(seconds), 2m) is some(minute) {
+        closed.push(minute)
+      }
+    }
+  }
+
+  while merge.close_next(at(780), 2m) is some(minute) { closed.push(minute) }
+  expect closed.size >= 11
+  for number, minute in closed {
+    expect minute.minute == at(number * 60)
+    for which in 0..2 {
+      own = on_time.filter(sent => sent.0 == which and sent.1 / 60 == number)
+      expect minute.gauges[which].readings == own.size
+      expect minute.gauges[which].latest?.level_cm == own.sorted().last()?.2
+    }
+  }
+}
