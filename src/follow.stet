@@ -1,0 +1,70 @@
+// Reads what has been added to a gauge's file, and finds out whether its writer is alive.
+import bytes { Bytes }
+import io
+import streams
+import system
+import ./gauge { Presence }
+
+// How far a file has been read. It's recognized by the last bytes that were read, and not by its
+// inode, so that a room can be copied to another disk without every reading being taken as new.
+pub type Cursor { read_to: Size = 0, lines_read: Int = 0, last_bytes: List<u8> = [] }
+pub Cursor is Bytes
+
+const remembered_bytes = 128
+
+// `replaced` means that the file no longer has what was read, and the lines begin again at 1.
+pub type Event = line(number: Int, text: [u8]) | replaced
+
+pub fn Cursor.new() -> Cursor { Cursor {} }
+
+// Passes on each new line once it's finished. If this fails, the next call goes on from there.
+pub fn Cursor.follow(edit self, path: Path, handle: fn(Event)) -> Presence {
+  file = io.open(path) catch io.Error { reason: :missing, .. } { return :dead }
+  if file.stat().kind is not :file { fail file.error(:not_file) }
+
+  // The lock comes before the size, so that all that a dead writer wrote is read.
+  presence = probe_lock(file)
+  size = file.size()
+  if not @recognizes(file) {
+    self = Cursor {}
+    handle(:replaced)
+  }
+
+  if size > @read_to {
+    // The writer may not have synced, and a power cut mustn't take back what has been published.
+    file.sync()
+    @read_lines(file, size, handle)
+  }
+
+  presence
+}
+
+fn probe_lock(file: io.File) -> Presence {
+  file.lock(0s, shared: true) catch io.Error { reason: :busy, .. } { return :alive }
+  file.unlock()
+  :dead
+}
+
+fn Cursor.recognizes(self, file: io.File) -> Bool {
+  file.read_exact(@read_to - @last_bytes.size, @last_bytes.size) == @last_bytes
+}
+
+fn Cursor.read_lines(edit self, file: io.File, size: Size, handle: fn(Event)) {
+  var lines = streams.LineReader.new(system.no_limit), at = @read_to
+  loop {
+    has_line = lines.next(() => file.next_at(edit at)) catch streams.LineTooLong(_) {
+      panic("lines have no limit")
+    }
+
+    if not has_line { return }
+
+    line = lines.line_with_ending()
+    if not line.ends_with("\n") or line.size > size - @read_to { return }
+
+    @read_to += line.size
+    @lines_read += 1
+    @last_bytes.extend(line.last_items(remembered_bytes))
+    @last_bytes.remove_range(0, max(@last_bytes.size - remembered_bytes, 0))
+    handle(:line(@lines_read, line))
+  }
+}
