@@ -15,3 +15,5 @@ pub fn Room.create(top: Path) -> Room {
 }
 
 pub fn Room.gauge_file(self, name: Str) -> Path { "{@top}/gauges/{name}.log" }
+pub fn Room.timeline(self) -> Path { "{@top}/timeline.jsonl" }
+pub fn Room.position(self) -> Path { "{@top}/position" }
