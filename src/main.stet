@@ -1,13 +1,25 @@
 import cli
 import io
+import ./merge { Lateness }
+import ./merger
+import ./minutes { minute_of }
+import ./position
 import ./recorder
 import ./room { GaugeName, Room }
 
 // Merges the files of river gauges into one timeline.
 type Command =
   | record(room: cli.File, gauge: GaugeName)  // append standard input's readings and promises
+  | merge(room: cli.File, MergeOptions)       // publish the timeline, or stand by to take it over
+
+data MergeOptions {
+  lateness: Lateness = 5m,  // how long after a minute's end to wait for a living gauge
+  from: Moment?,            // where a new timeline begins, if not now
+  once: Bool,               // publish what's ready, and exit
+}
 
 Command is cli.Cli
+MergeOptions is cli.Cli { lateness as "--lateness DURATION", from as "--from TIME" }
 
 fn record(top: Path, gauge: Str) -> u8 {
   refused = recorder.run(Room.create(top).gauge_file(gauge)) catch recorder.AlreadyRecording(_) {
@@ -17,13 +29,33 @@ fn record(top: Path, gauge: Str) -> u8 {
   if refused == 0 { 0 } else { 1 }
 }
 
+fn run_merger(top: Path, options: MergeOptions) -> u8 {
+  shared = Room.create(top)
+  first = minute_of(options.from else Clock.now())
+  if options.once {
+    merger.run_once(shared, first, options.lateness) catch merger.AlreadyMerging(_) {
+      return io.report(3, "gauges: another merger is publishing")
+    }
+  } else {
+    merger.run(shared, first, options.lateness)
+  }
+
+  0
+}
+
 fn run(command: Command) -> u8 {
   match command {
     :record(top, gauge) => record(top.path(), gauge)
+    :merge(top, options) => run_merger(top.path(), options)
   }
 }
 
 fn main() -> u8 {
   command = cli.read<Command>("gauges") catch e { return cli.report(e) }
-  run(command) catch e { io.report(1, "gauges: {e}") }
+  run(command) catch e {
+    match e {
+      io.Error(reason) => io.report(1, "gauges: {reason}")
+      position.Damage(damage) => io.report(1, "gauges: {damage.message}")
+    }
+  }
 }

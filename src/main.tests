@@ -1,5 +1,9 @@
 // These tests run the real main on a simulated machine.
-import server/scenarios { CommandResult, read_file, run_command, start_command, wait, write_file }
+import json
+import server/scenarios {
+  CommandResult, HostProcess, main_host, read_file, run_command, start_command, wait, write_file,
+}
+import ./timeline { Entry, Report }
 
 fn with_tool(scene: fn()) { scenarios.run(main, autostart: false, scene) }
 
@@ -44,5 +48,112 @@ test "half of a level doesn't become a reading when its recorder starts again" w
 test "a gauge's name can't lead out of the room" with scenarios {
   with_tool(() => {
     expect run_command("record room {each("../x", ".x", "a/b")}").exit_code == 2
+  })
+}
+
+// Waits for a minute to begin, and returns its start.
+fn next_minute() -> Moment {
+  start = Clock.now().round_down(1m) + 1m
+  wait(start - Clock.now())
+  start
+}
+
+fn start_gauge(name: Str) -> HostProcess { start_command("record room {name}") }
+
+fn brief(report: Report) -> Text {
+  level = if report.latest is some(latest) { " {latest.level_cm}" } else { "" }
+  "{report.gauge} {report.status.name}{level}"
+}
+
+// The timeline in short, with minutes counted from `start`.
+fn published(start: Moment) -> List<Text> {
+  (read_file("room/timeline.jsonl") else "").lines().map(line => match json.decode<Entry>(line) {
+    :minute(closed) => "{(closed.minute - start) / 1m}: {closed.gauges.map(brief).join(", ")}"
+    :correction(late) => "late {(late.minute - start) / 1m}: {late.gauge} {late.reading.level_cm}"
+    :damaged_line(damaged) => "damaged: {damaged.gauge} {damaged.line}"
+    :replaced_file(replaced) => "replaced: {replaced.gauge}"
+  })
+}
+
+test "a living gauge is waited for until the limit, and a dead one isn't" with scenarios {
+  with_tool(() => {
+    start = next_minute()
+    (depok, karet) = (start_gauge("depok"), start_gauge("karet"))
+    _ = start_command("merge room --lateness 2m")
+    depok.type_text("reading {start} 100\npromise {start + 10m}\n")
+    wait(175s)
+    expect published(start).is_empty()
+    wait(10s)
+    expect published(start) == ["0: depok ok 100.0, karet overdue"]
+
+    karet.type_text("reading {start + 5s} 40\nreading {start + 65s} 41\n")
+    wait(5s)
+    expect published(start)[1..] == ["late 0: karet 40.0"]
+    karet.signal(:kill)
+    wait(5s)
+    expect published(start)[2..]
+      == ["1: depok quiet, karet dead 41.0", "2: depok quiet, karet dead"]
+  })
+}
+
+test "a standby takes over, with the readings that were still open" with scenarios {
+  with_tool(() => {
+    start = next_minute()
+    depok = start_gauge("depok")
+    leader = start_command("merge room")
+    depok.type_text("reading {start} 100\nreading {start + 1m} 102\npromise {start + 1m}\n")
+    wait(65s)
+    _ = start_command("merge room")
+    expect run_command("merge room --once")
+      == CommandResult { exit_code: 3, stderr: "gauges: another merger is publishing\n" }
+
+    leader.signal(:kill)
+    depok.type_text("promise {start + 2m}\n")
+    wait(1m)
+    expect published(start) == ["0: depok ok 100.0", "1: depok ok 102.0"]
+    expect read_file("room/timeline.jsonl") is some(text) and text.contains(`"cm_per_hour":120.0`)
+  })
+}
+
+test "broken files are marked, and don't stop the other gauges" with scenarios {
+  with_tool(() => {
+    start = next_minute()
+    write_file("room/gauges/depok.log", "reading {start} 61 (torn)\n\nreading {start} 7\n")
+    write_file("room/gauges/karet.log/stray", "")
+    write_file("room/gauges/notes.txt", "not a gauge\n")
+    merging = start_command("merge room --lateness 10s")
+    wait(5s)
+    write_file("room/gauges/depok.log", "promise {start + 1m}\n")
+    wait(70s)
+    expect published(start)
+      == ["damaged: depok 1", "replaced: depok", "0: depok ok 7.0, karet unreadable"]
+    expect merging.stderr().count("karet.log") == 1
+  })
+}
+
+test "a merger outlasts a full disk" with scenarios {
+  with_tool(() => {
+    start = next_minute()
+    write_file("room/gauges/depok.log", "reading {start} 7\n")
+    merging = start_command("merge room")
+    wait(5s)
+    main_host().set_disk_fault(:full)
+    wait(2m)
+    expect published(start).is_empty() and merging.stderr().contains("not publishing")
+    main_host().set_disk_fault(:ok)
+    wait(10s)
+    expect published(start) == ["0: depok dead 7.0", "1: depok dead"]
+  })
+}
+
+test "a clock that's set back doesn't repeat a minute" with scenarios {
+  with_tool(() => {
+    start = next_minute()
+    write_file("room/gauges/depok.log", "")
+    _ = start_command("merge room")
+    wait(125s)
+    main_host().move_clock(-2m)
+    wait(3m)
+    expect published(start) == ["0: depok dead", "1: depok dead", "2: depok dead"]
   })
 }

@@ -17,3 +17,15 @@ pub fn Room.create(top: Path) -> Room {
 pub fn Room.gauge_file(self, name: Str) -> Path { "{@top}/gauges/{name}.log" }
 pub fn Room.timeline(self) -> Path { "{@top}/timeline.jsonl" }
 pub fn Room.position(self) -> Path { "{@top}/position" }
+
+// There's no list of gauges but the files themselves.
+pub fn Room.gauge_names(self) -> List<Text> {
+  files = io.list_names("{@top}/gauges") catch io.Error { reason: :missing, .. } { [] }
+  files
+    .filter(file => not file.starts_with("."))
+    .filter_map(file => { copy (try file.strip_suffix(".log")) })
+}
+
+// Only the merger that holds this lock may publish. It's on the folder, since a lock file could be
+// removed while it's held, which would let a second merger in.
+pub fn Room.lock(self, wait: Duration) -> io.Lock { io.lock("{@top}/", wait) }

@@ -2,7 +2,12 @@
 import json { Json }
 import ./records { Centimeters, Level }
 
-pub type Entry = minute(ClosedMinute) | correction(Correction)
+pub type Entry =
+  | minute(ClosedMinute)
+  | correction(Correction)
+  | damaged_line(DamagedLine)
+  | replaced_file(ReplacedFile)
+
 pub Entry is Json { tag = :member("type") }
 
 pub data ClosedMinute { minute: Moment, gauges: List<Report> }
@@ -26,5 +31,11 @@ pub data Rise { cm_per_hour: Centimeters, since: Moment }
 
 // A reading that came after its minute was closed.
 pub data Correction { minute: Moment, gauge: Text, reading: Measurement }
+
+// A line of a gauge's file that isn't a record. It may have been a reading.
+pub data DamagedLine { gauge: Text, line: Int }
+
+// A gauge's file no longer has what was read from it, and is being read from its start.
+pub data ReplacedFile { gauge: Text }
 
 pub fn Entry.line(self) -> Text { json.encode(self) + "\n" }

@@ -1,0 +1,104 @@
+// The merger's loop: take the room's lock, and then read the gauges and publish, round after round.
+import io
+import tasks
+import ./follow { Cursor, Event }
+import ./merge { Lateness, Merge }
+import ./minutes { Minute, start_of }
+import ./position { Position }
+import ./records
+import ./room { Room }
+import ./timeline { DamagedLine, Entry, ReplacedFile }
+
+pub data AlreadyMerging {}
+
+// Nothing announces that a lock was released or that a limit has passed, so the merger polls.
+const poll_interval = 1s
+const retry_interval = 5s
+
+const min_batch_bytes = 1 << 22
+
+pub fn run_once(room: Room, first: Minute, lateness: Lateness) {
+  _lock = room.lock(0s) catch e {
+    if e.reason is :busy { fail AlreadyMerging {} }
+    fail e
+  }
+
+  var held = position.take_over(room, first)
+  run_round(edit held, room, lateness)
+}
+
+// A merger outlasts trouble with the disk. If it exited, a full disk would end each standby in
+// turn.
+pub fn run(room: Room, first: Minute, lateness: Lateness) {
+  loop {
+    lead(room, first, lateness) catch io.Error(e) {
+      Log.line("gauges: not publishing, and trying again in {retry_interval}: {e}")
+    }
+
+    if tasks.sleep(retry_interval) is not :woke { return }
+  }
+}
+
+fn lead(room: Room, first: Minute, lateness: Lateness) {
+  _lock = room.lock(forever)
+  var held = position.take_over(room, first)
+  Log.line("gauges: publishing from {start_of(held.merge.next)}")
+  loop {
+    run_round(edit held, room, lateness)
+    if tasks.sleep(poll_interval) is not :woke { return }
+  }
+}
+
+fn run_round(edit held: Position, room: Room, lateness: Lateness) {
+  // The time comes first, so that whatever was written by then is read before a limit is applied.
+  now = Clock.now()
+  for name in room.gauge_names() { held.merge.enroll(name) }
+
+  var batch = ""
+  for index in 0..held.merge.gauges.size { read_gauge(edit held, room, index, edit batch) }
+
+  loop {
+    full = batch_bytes(held.merge)
+    while batch.size < full and held.merge.close_next(now, lateness) is some(closed) {
+      batch.add(Entry.minute(closed).line())
+    }
+
+    if batch.is_empty() { return }
+    held.publish(room, replace(edit batch, ""))
+  }
+}
+
+// Every open reading is saved again with each batch. So batches grow with the backlog, or catching
+// up after a long outage would take quadratic time.
+fn batch_bytes(merge: Merge) -> Int {
+  max(min_batch_bytes, 16 * merge.gauges.sum(gauge => gauge.open.size))
+}
+
+// One gauge's broken file mustn't stop the others, so a failure only marks that gauge.
+fn read_gauge(edit held: Position, room: Room, index: Size, edit batch: Text) {
+  name = copy held.merge.gauges[index].name
+  edit cursor = held.cursors.get_or_insert(name, Cursor.new())
+  presence = cursor.follow(room.gauge_file(name), event => {
+    if take_in(edit held.merge, index, event) is some(entry) { batch.add(entry.line()) }
+  }) catch e {
+    if held.merge.gauges[index].presence is not :unreadable { Log.line("gauges: {e}") }
+    :unreadable
+  }
+
+  held.merge.observe(index, presence)
+}
+
+// Returns what has to be published about the event right away, if anything.
+fn take_in(edit merge: Merge, index: Size, event: Event) -> Entry? {
+  match event {
+    :replaced => :replaced_file(ReplacedFile { gauge: merge.gauges[index].name })
+    :line(number, text) => {
+      if text.trim().is_empty() { return none }
+      record = records.parse(text) catch _ {
+        return :damaged_line(DamagedLine { gauge: merge.gauges[index].name, line: number })
+      }
+
+      :correction(try merge.accept(index, record))
+    }
+  }
+}
