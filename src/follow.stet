@@ -4,6 +4,7 @@ import io
 import streams
 import system
 import ./gauge { Presence }
+import ./life_lock
 
 // How far a file has been read. It's recognized by the last bytes that were read, and not by its
 // inode, so that a room can be copied to another disk without every reading being taken as new.
@@ -23,7 +24,7 @@ pub fn Cursor.follow(edit self, path: Path, handle: fn(Event)) -> Presence {
   if file.stat().kind is not :file { fail file.error(:not_file) }
 
   // The lock comes before the size, so that all that a dead writer wrote is read.
-  presence = probe_lock(file)
+  presence: Presence = if life_lock.is_held(file) { :alive } else { :dead }
   size = file.size()
   if not @recognizes(file) {
     self = Cursor {}
@@ -37,12 +38,6 @@ pub fn Cursor.follow(edit self, path: Path, handle: fn(Event)) -> Presence {
   }
 
   presence
-}
-
-fn probe_lock(file: io.File) -> Presence {
-  file.lock(0s, shared: true) catch io.Error { reason: :busy, .. } { return :alive }
-  file.unlock()
-  :dead
 }
 
 fn Cursor.recognizes(self, file: io.File) -> Bool {

@@ -39,7 +39,7 @@ test "a long file is still recognized" {
 test "a gauge is alive just while its file is locked" {
   var cursor = Cursor.new()
   expect cursor.follow("depok.log", _ => {}) == :dead
-  lock = io.lock("depok.log", 0s)
+  lock = life_lock.hold("depok.log")
   expect cursor.follow("depok.log", _ => {}) == :alive
   _ = take lock
   expect cursor.follow("depok.log", _ => {}) == :dead

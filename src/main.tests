@@ -1,7 +1,10 @@
 // These tests run the real main on a simulated machine.
 import json
+import sim
+import tasks
 import server/scenarios {
-  CommandResult, HostProcess, main_host, read_file, run_command, start_command, wait, write_file,
+  CommandResult, HostProcess, main_host, power_loss, read_file, run_command, start_command, wait,
+  write_file,
 }
 import ./timeline { Entry, Report }
 
@@ -155,5 +158,78 @@ test "a clock that's set back doesn't repeat a minute" with scenarios {
     main_host().move_clock(-2m)
     wait(3m)
     expect published(start) == ["0: depok dead", "1: depok dead", "2: depok dead"]
+  })
+}
+
+// Leaves one minute published, and a correction and two more minutes ready. Returns the first.
+fn prepare_backlog() -> Moment {
+  start = next_minute()
+  first_lines = "reading {start} 1\nreading {start + 1m} 2\n"
+  write_file("room/gauges/depok.log", first_lines)
+  wait(1m)
+  expect run_command("merge room --once --from {start}") == CommandResult {}
+  later_lines = "reading {start + 9s} 3\nreading {start + 2m} 4\n"
+  expect run_command("record room depok", input: later_lines) == CommandResult {}
+  wait(2m)
+  start
+}
+
+// Faults can take minutes, so the timeline may have gone on past the backlog.
+fn expect_backlog_once(start: Moment) {
+  entries = published(start)
+  expect entries.first_items(4)
+    == ["0: depok dead 1.0", "late 0: depok 3.0", "1: depok dead 2.0", "2: depok dead 4.0"]
+  for index in 4..entries.size { expect entries[index] == "{index - 1}: depok dead" }
+}
+
+test "whatever stops a merger, the next publishes everything once" with scenarios {
+  with_tool(() => {
+    start = prepare_backlog()
+
+    // With this limit, a failed read makes the merger wait, and doesn't close any minutes.
+    _ = simulate(() => run_command("merge room --once --lateness 1000h"))
+
+    // A power cut can leave zeros where bytes hadn't been synced. Nobody has seen those.
+    seen = read_file("room/timeline.jsonl") else ""
+    expect run_command("merge room --once") == CommandResult {}
+    power_loss()
+    expect_backlog_once(start)
+    expect (read_file("room/timeline.jsonl") else "").starts_with(seen.cut(0).0)
+  })
+}
+
+test "three mergers at once publish everything once" with scenarios {
+  with_tool(() => {
+    start = prepare_backlog()
+    sim.set_max_delay(4s)
+    codes = simulate(only: [:slow], () => {
+      tasks.map_index(3, _ => run_command("merge room --once").exit_code)
+    })
+
+    expect codes.has(0) and codes.all(code => code is 0 | 3)
+    expect_backlog_once(start)
+  })
+}
+
+test "a reading that races with the close of its minute is published once" with scenarios {
+  with_tool(() => {
+    start = next_minute()
+    write_file("room/gauges/depok.log", "")
+    wait(1m)
+    operation = each(1..=60)
+    (merged, recorded) = sim.pause_at_file_operation(
+      operation,
+      5s,
+      () => run_command("merge room --once --from {start}"),
+      _ => run_command("record room depok", input: "reading {start} 5\n"),
+    )
+    expect merged == CommandResult {}
+    if operation == 60 { expect recorded is none }  // So no operation was left out.
+    if recorded is none { return }
+
+    expect recorded == CommandResult {}
+    expect run_command("merge room --once") == CommandResult {}
+    entries = published(start)
+    expect entries == ["0: depok dead 5.0"] or entries == ["0: depok dead", "late 0: depok 5.0"]
   })
 }

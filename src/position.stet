@@ -58,7 +58,15 @@ fn Position.commit(self, room: Room, timeline: io.File) {
   saved.put_be32(crc.crc32(0, saved))
   io.save(room.position(), saved)
   timeline.write_at(@batch_at, @batch)
-  timeline.sync()
+  timeline.sync() catch e {
+    // Space that a file gained before a failed sync stays unsaved even if it's written again, so
+    // the batch has to be cut off first. The next takeover puts the same bytes back.
+    if Disk.truncate_and_reopen(timeline.handle, @batch_at) is :failed(reason) {
+      fail timeline.error(reason)
+    }
+
+    fail e
+  }
 }
 
 fn load(room: Room) -> Position? {

@@ -1,20 +1,18 @@
 // Copies one gauge's records from standard input to its file, and holds the file's lock meanwhile.
 import io
+import ./life_lock
 import ./records { Problem }
 
 pub data AlreadyRecording {}
 
-// A merger takes the lock for an instant to see whether it's free, so one try isn't enough.
+// A recorder that has just been killed may need a moment to let go of the file.
 const lock_wait = 2s
 
 // Returns how many lines were refused. The system releases the lock however the process ends.
 pub fn run(path: Path) -> Int {
   // A merger may have read any byte that's in the file, so none is ever removed.
-  var log = io.open_appender(path, wait: lock_wait, append_only: true) catch e {
-    if e.reason is :busy { fail AlreadyRecording {} }
-    fail e
-  }
-
+  var log = io.open_appender(path, wait: lock_wait, append_only: true) catch e { refuse(e) }
+  _lock = life_lock.hold(path) catch e { refuse(e) }
   spoil_torn_line(edit log)
 
   var unread = List<u8>(), line_number = 0, refused = 0
@@ -47,6 +45,11 @@ pub fn run(path: Path) -> Int {
   }
 
   refused
+}
+
+fn refuse(failure: io.Error) -> never {
+  if failure.reason is :busy { fail AlreadyRecording {} }
+  fail failure
 }
 
 // An earlier recorder may have died after writing the 61 of 612.5. A plain newline would turn that
