@@ -1,16 +1,20 @@
 import cli
 import io
+import system
+import zone
 import ./merge { Lateness }
 import ./merger
 import ./minutes { minute_of }
 import ./position
 import ./recorder
 import ./room { GaugeName, Room }
+import ./show
 
 // Merges the files of river gauges into one timeline.
 type Command =
   | record(room: cli.File, gauge: GaugeName)  // append standard input's readings and promises
   | merge(room: cli.File, MergeOptions)       // publish the timeline, or stand by to take it over
+  | show(room: cli.File)                      // print the timeline in local time
 
 data MergeOptions {
   lateness: Lateness = 5m,  // how long after a minute's end to wait for a living gauge
@@ -47,6 +51,10 @@ fn run(command: Command) -> u8 {
   match command {
     :record(top, gauge) => record(top.path(), gauge)
     :merge(top, options) => run_merger(top.path(), options)
+    :show(top) => {
+      show.print(Room.at(top.path()).timeline(), zone.local(system.time_zone()))
+      0
+    }
   }
 }
 
@@ -56,6 +64,9 @@ fn main() -> u8 {
     match e {
       io.Error(reason) => io.report(1, "gauges: {reason}")
       position.Damage(damage) => io.report(1, "gauges: {damage.message}")
+      show.BadEntry(bad) =>
+        io.report(1, "gauges: line {bad.line_number} of the timeline is damaged")
+      zone.UnknownZone(unknown) => io.report(2, "gauges: {unknown}")
     }
   }
 }

@@ -233,3 +233,21 @@ test "a reading that races with the close of its minute is published once" with 
     expect entries == ["0: depok dead 5.0"] or entries == ["0: depok dead", "late 0: depok 5.0"]
   })
 }
+
+const sample_timeline = """
+  \{"type":"minute","minute":"2027-01-07T03:00:00Z","gauges":[]}
+  \{"type":"damaged_line","gauge":"depok","line":4}
+  \{"type":"minute","minu
+  """
+
+test "show leaves out a line that's being written, and reports a damaged one" with scenarios {
+  with_tool(() => {
+    write_file("room/timeline.jsonl", sample_timeline)
+    stdout = "2027-01-07 03:00 UTC  NO GAUGES\nDAMAGED: line 4 of depok's file\n"
+    expect run_command("show room") == CommandResult { stdout }
+
+    write_file("room/timeline.jsonl", "{sample_timeline}\n")
+    stderr = "gauges: line 3 of the timeline is damaged\n"
+    expect run_command("show room") == CommandResult { exit_code: 1, stdout, stderr }
+  })
+}

@@ -8,6 +8,8 @@ pub type GaugeName = Text
 
 pub type Room { top: Path }
 
+pub fn Room.at(top: Path) -> Room { Room { top } }
+
 // Makes the folders if they're missing, so that recorders and mergers can start in any order.
 pub fn Room.create(top: Path) -> Room {
   io.make_folders("{top}/gauges")

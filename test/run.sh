@@ -18,8 +18,43 @@ expect_text() {
   grep -qF -- "$2" "$1" || { echo "expected '$2' in $1, but got: $(cat "$1")"; exit 1; }
 }
 
-echo 'reading 2027-01-07T10:00:20+07:00 612.5' | expect_exit 0 "$PROGRAM" record room depok
-expect_text room/gauges/depok.log 'reading 2027-01-07T03:00:20.000Z 612.5'
+# Prints the time that's this many seconds into the timeline, which began four minutes ago.
+start=$(($(date +%s) / 60 * 60 - 240))
+at() { date -u -d "@$((start + $1))" +%FT%TZ; }
+jakarta() { TZ=WIB-7 date -d "$(at "$1")" '+%F %H:%M WIB'; }
+
+expect_exit 0 "$PROGRAM" record room depok <<END
+reading $(at 20) 200
+reading $(at 140) 201.5
+promise $(at 180)
+END
+expect_exit 0 "$PROGRAM" record room karet <<END
+reading $(at -10) 400
+reading $(at 50) 399
+promise $(at 60)
+END
+expect_exit 0 "$PROGRAM" merge room --once --from "$(at 0)"
+
+cat > expected <<END
+$(jakarta -60)  karet              400.0 cm                LATE CORRECTION
+$(jakarta 0)  depok              200.0 cm                ok
+$(jakarta 0)  karet              399.0 cm    -60.0 cm/h  ok
+$(jakarta 60)  depok            no reading                quiet
+$(jakarta 60)  karet            no reading                DEAD
+$(jakarta 120)  depok              201.5 cm    +45.0 cm/h  ok
+$(jakarta 120)  karet            no reading                DEAD
+END
+expect_exit 0 env TZ=WIB-7 "$PROGRAM" show room
+head -n 7 out | diff expected -
+
+rm room/position
+expect_exit 1 "$PROGRAM" merge room
+expect_text err "the timeline doesn't match the position"
+
+expect_exit 1 "$PROGRAM" show nowhere
+expect_text err 'no such file or folder'
+
+expect_exit 2 "$PROGRAM" merge room --lateness=-1s
 
 expect_exit 0 "$PROGRAM" --help
 expect_text out usage

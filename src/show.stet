@@ -1,0 +1,66 @@
+// Prints the timeline for people, with a row for each gauge in each minute.
+import io
+import json
+import printf
+import streams
+import system
+import zone { Zone }
+import ./timeline { Entry, Measurement, Status }
+
+pub data BadEntry { line_number: Int }
+
+// A last line that has no end is still being written, and is left out.
+pub fn print(path: Path, local: Zone) {
+  file = io.open(path)
+  var lines = streams.LineReader.new(system.no_limit)
+  io.with_stdout(
+    add => while file.next_line(edit lines) and lines.line_with_ending().ends_with("\n") {
+      entry = json.decode<Entry>(lines.line()) catch _ {
+        fail BadEntry { line_number: lines.number }
+      }
+
+      add(describe(entry, local))
+    }
+  )
+}
+
+// Whatever needs an operator's attention is in capitals.
+table label(status: Status) -> Str {
+  :ok         => "ok"
+  :quiet      => "quiet"
+  :overdue    => "OVERDUE"
+  :dead       => "DEAD"
+  :unreadable => "UNREADABLE"
+}
+
+fn describe(entry: Entry, local: Zone) -> Text {
+  match entry {
+    :minute(closed) => {
+      minute = clock_time(closed.minute, local)
+      if closed.gauges.is_empty() { return "{minute}  NO GAUGES\n" }
+      closed.gauges
+        .map(report => row(minute, report.gauge, report.latest, label(report.status)))
+        .join("")
+    }
+    :correction(late) =>
+      row(clock_time(late.minute, local), late.gauge, late.reading, "LATE CORRECTION")
+    :damaged_line(damaged) => "DAMAGED: line {damaged.line} of {printable(damaged.gauge)}'s file\n"
+    :replaced_file(replaced) =>
+      "REPLACED: {printable(replaced.gauge)}'s file is being read from its start\n"
+  }
+}
+
+fn row(minute: Str, gauge: Str, measurement: Measurement?, remark: Str) -> Text {
+  level = if measurement is some(known) { "{known.level_cm} cm" } else { "no reading" }
+  rate = if measurement?.rise is some(rise) {
+    "{if rise.cm_per_hour > 0 { "+" } else { "" }}{rise.cm_per_hour} cm/h"
+  } else {
+    ""
+  }
+
+  "{minute}  {printable(gauge).pad_end(16)} {level.pad_start(10)} {rate.pad_start(13)}  {remark}\n"
+}
+
+fn clock_time(minute: Moment, local: Zone) -> Text { local.format("%Y-%m-%d %H:%M %Z", minute) }
+
+fn printable(name: Str) -> Text { printf.replace_control_chars(name) }
