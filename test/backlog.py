@@ -1,0 +1,33 @@
+#!/usr/bin/env python3
+"""Catches up on 50 gauges after an outage of a week, or of as many days as the argument says."""
+import json
+import os
+import subprocess
+import sys
+import time
+
+PROGRAM = os.environ["PROGRAM"]
+GAUGES = 50
+MINUTES = 24 * 60 * (int(sys.argv[1]) if len(sys.argv) > 1 else 7)
+START = (int(time.time()) // 60 - MINUTES) * 60
+
+times = [
+    time.strftime("%Y-%m-%dT%H:%M:00.000Z", time.gmtime(START + minute * 60))
+    for minute in range(MINUTES + 1)
+]
+records = "".join(f"reading {times[n]} {n % 500}\npromise {times[n + 1]}\n" for n in range(MINUTES))
+for gauge in range(GAUGES):
+    subprocess.run([PROGRAM, "record", "room", f"gauge{gauge}"], input=records.encode(), check=True)
+
+began = time.monotonic()
+subprocess.run([PROGRAM, "merge", "room", "--once", "--from", times[0]], check=True)
+print(f"merged {GAUGES * MINUTES} readings in {time.monotonic() - began:.1f} s")
+
+with open("room/timeline.jsonl") as timeline:
+    for number in range(MINUTES):
+        entry = json.loads(timeline.readline())
+        assert entry["minute"] == times[number] and len(entry["gauges"]) == GAUGES
+        for report in entry["gauges"]:
+            assert report["status"] == "ok" and report["latest"]["level_cm"] == number % 500
+
+subprocess.run([PROGRAM, "show", "room"], stdout=subprocess.DEVNULL, check=True)

@@ -1,0 +1,128 @@
+#!/usr/bin/env python3
+"""Runs real recorders and mergers, with real locks and signals."""
+import fcntl
+import json
+import os
+import random
+import signal
+import subprocess
+import time
+
+PROGRAM = os.environ["PROGRAM"]
+MINUTES = 600
+START = (int(time.time()) // 60 - MINUTES - 100) * 60
+children = []
+
+
+def at(minute, second=0):
+    return time.strftime("%Y-%m-%dT%H:%M:%SZ", time.gmtime(START + minute * 60 + second))
+
+
+def start(*arguments):
+    child = subprocess.Popen([PROGRAM, *arguments], stdin=subprocess.PIPE, bufsize=0)
+    children.append(child)
+    return child
+
+
+def start_merger(room):
+    # The limit is never reached, so only promises and deaths close these minutes.
+    return start("merge", room, "--from", at(0), "--lateness", "100h")
+
+
+def contents(path):
+    try:
+        with open(path, "rb") as file:
+            return file.read()
+    except FileNotFoundError:
+        return b""
+
+
+def entries(room):
+    return [json.loads(line) for line in contents(f"{room}/timeline.jsonl").split(b"\n")[:-1]]
+
+
+def wait_until(condition):
+    deadline = time.monotonic() + 30
+    while not condition():
+        assert time.monotonic() < deadline, "timed out"
+        time.sleep(0.02)
+
+
+def start_recorder(room, gauge):
+    recorder = start("record", room, gauge)
+    recorder.stdin.write(f"promise {at(0)}\n".encode())
+    wait_until(lambda: contents(f"{room}/gauges/{gauge}.log"))
+    return recorder
+
+
+def statuses(entry):
+    return [report["status"] for report in entry["gauges"]]
+
+
+def locks_tell_the_living_from_the_dead():
+    recorder = start_recorder("locks", "depok")
+    recorder.send_signal(signal.SIGSTOP)
+
+    # Any program can write a gauge's file, if it takes the lock.
+    with open("locks/gauges/karet.log", "a") as karet:
+        fcntl.lockf(karet, fcntl.LOCK_EX)
+        print(f"promise {at(2)}", file=karet, flush=True)
+        assert start("record", "locks", "karet").wait(30) == 3
+
+        start_merger("locks")
+        wait_until(lambda: contents("locks/position"))
+        time.sleep(1.5)
+        assert entries("locks") == [], "a frozen recorder is still alive"
+
+        recorder.kill()
+        wait_until(lambda: entries("locks"))
+        time.sleep(1.5)
+        assert [statuses(entry) for entry in entries("locks")] == [["dead", "quiet"]] * 2
+
+    wait_until(lambda: len(entries("locks")) > 2)
+    assert statuses(entries("locks")[2]) == ["dead", "dead"]
+
+
+def killed_mergers_publish_everything_once():
+    rng = random.Random(1)
+    recorders = [start_recorder("kills", gauge) for gauge in ("a", "b", "c")]
+    mergers = [start_merger("kills") for _ in range(3)]
+    seen = b""
+    for minute in range(MINUTES):
+        # A late reading breaks the last promise, so a new promise has to follow it.
+        if minute % 10 == 9:
+            recorders[0].stdin.write(f"reading {at(-1)} {minute}\n".encode())
+        for recorder in recorders:
+            recorder.stdin.write(f"reading {at(minute, 30)} {minute}\n".encode())
+            recorder.stdin.write(f"promise {at(minute + 1)}\n".encode())
+
+        time.sleep(rng.uniform(0, 0.01))
+        victim = mergers.pop(rng.randrange(3))
+        assert victim.poll() is None, "a merger ended by itself"
+        victim.kill()
+        victim.wait()
+        victim.stdin.close()
+        mergers.append(start_merger("kills"))
+
+        now = contents("kills/timeline.jsonl")
+        assert now.startswith(seen), "published bytes changed"
+        seen = now
+
+    wait_until(lambda: len(entries("kills")) >= MINUTES + MINUTES // 10)
+    published = entries("kills")
+    late = [entry["reading"]["level_cm"] for entry in published if entry["type"] == "correction"]
+    assert late == list(range(9, MINUTES, 10))
+    minutes = [entry for entry in published if entry["type"] == "minute"]
+    assert [entry["minute"][:19] for entry in minutes] == [at(n)[:19] for n in range(MINUTES)]
+    for number, entry in enumerate(minutes):
+        found = [(r["status"], r["readings"], r["latest"]["level_cm"]) for r in entry["gauges"]]
+        assert found == [("ok", 1, number)] * 3, entry
+
+
+try:
+    locks_tell_the_living_from_the_dead()
+    killed_mergers_publish_everything_once()
+finally:
+    for child in children:
+        child.kill()
+        child.wait()
