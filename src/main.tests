@@ -106,7 +106,9 @@ test "a standby takes over, with the readings that were still open" with scenari
     leader = start_command("merge room")
     depok.type_text("reading {start} 100\nreading {start + 1m} 102\npromise {start + 1m}\n")
     wait(65s)
-    _ = start_command("merge room")
+    standby = start_command("merge room")
+    wait(20s)
+    expect standby.stderr() == "gauges: standing by, since another merger is publishing\n"
     expect run_command("merge room --once")
       == CommandResult { exit_code: 3, stderr: "gauges: another merger is publishing\n" }
 

@@ -18,11 +18,7 @@ const retry_interval = 5s
 const min_batch_bytes = 1 << 22
 
 pub fn run_once(room: Room, first: Minute, lateness: Lateness) {
-  _lock = room.lock(0s) catch e {
-    if e.reason is :busy { fail AlreadyMerging {} }
-    fail e
-  }
-
+  _lock = room.lock(0s) else fail AlreadyMerging {}
   var held = position.take_over(room, first)
   run_round(edit held, room, lateness)
 }
@@ -40,12 +36,20 @@ pub fn run(room: Room, first: Minute, lateness: Lateness) {
 }
 
 fn lead(room: Room, first: Minute, lateness: Lateness) {
-  _lock = room.lock(forever)
+  _lock = room.lock(0s) else stand_by(room)
   var held = position.take_over(room, first)
   Log.line("gauges: publishing from {start_of(held.merge.next)}")
   loop {
     run_round(edit held, room, lateness)
     if tasks.sleep(poll_interval) is not :woke { return }
+  }
+}
+
+// An endless wait would have the library log advice to end the other merger, which is doing fine.
+fn stand_by(room: Room) -> io.Lock {
+  Log.line("gauges: standing by, since another merger is publishing")
+  loop {
+    if room.lock(1m) is some(lock) { return lock }
   }
 }
 

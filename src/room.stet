@@ -30,4 +30,7 @@ pub fn Room.gauge_names(self) -> List<Text> {
 
 // Only the merger that holds this lock may publish. It's on the folder, since a lock file could be
 // removed while it's held, which would let a second merger in.
-pub fn Room.lock(self, wait: Duration) -> io.Lock { io.lock("{@top}/", wait) }
+// Returns none if another merger had it for all of `wait`.
+pub fn Room.lock(self, wait: Duration) -> io.Lock? {
+  io.lock("{@top}/", wait) catch io.Error { reason: :busy, .. } { return none }
+}
