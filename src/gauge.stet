@@ -1,6 +1,6 @@
 // What a merger knows about one gauge, and what it says about it when a minute closes.
 import bytes { Bytes }
-import ./minutes { Minute, minute_of }
+import ./minutes { Minute, end_of, minute_of }
 import ./records { Centimeters, Reading }
 import ./timeline { Measurement, Report, Rise, Status }
 
@@ -24,6 +24,40 @@ pub type Gauge {
 
 pub Gauge is Bytes
 
+pub spec fn has_promised_past(gauge: Gauge, minute: Int) -> Bool {
+  gauge.promised is some(promised) and promised.micros() >= end_of(minute)
+}
+
+pub spec fn count_in(gauge: Gauge, minute: Minute) -> Int {
+  if gauge.open.get(minute) is some(tally) { tally.count } else { 0 }
+}
+
+// Whether a report tells the truth about a gauge, as it was before the minute closed.
+pub spec fn is_faithful(report: Report, gauge: Gauge, minute: Minute) -> Bool {
+  shows_its_own_level = match gauge.open.get(minute) {
+    some(tally) => report.latest is some(shown)
+      and shown.level_cm == tally.latest.level
+      and shown.at == tally.latest.at
+    none => report.latest is none
+  }
+
+  has_outlived_it = gauge.last_heard is some(heard) and heard.micros() >= end_of(minute)
+  is_fair = match report.status {
+    :ok => has_promised_past(gauge, minute) and report.latest is not none
+    :quiet => has_promised_past(gauge, minute)
+      and report.latest is none
+      and (gauge.presence is :alive or has_outlived_it)
+    :overdue => gauge.presence is :alive and not has_promised_past(gauge, minute)
+    :dead => gauge.presence is :dead
+    :unreadable => gauge.presence is :unreadable
+  }
+
+  report.gauge == gauge.name
+    and report.readings == count_in(gauge, minute)
+    and shows_its_own_level
+    and is_fair
+}
+
 pub fn Gauge.new(name: Str) -> Gauge { Gauge { name } }
 
 // A promise replaces the last one even if it's earlier, so that a gauge can take back one that it
@@ -38,6 +72,17 @@ pub fn Gauge.hear(edit self, at: Moment) {
 
 // Keeps a reading until its minute closes. Of two with the same time, the later line wins.
 pub fn Gauge.hold(edit self, reading: Reading) {
+  spec minute = minute_of(reading.at)
+  claim count_in(self, minute) == count_in(old self, minute) + 1
+  claim @open[minute].latest == match (old @open).get(minute) {
+    some(held) if held.latest.at > reading.at => held.latest
+    else => reading
+  }
+
+  claim every other: Minute {
+    other == minute or @open.get(other) == (old @open).get(other)
+  }
+
   edit tally = @open.get_or_insert(minute_of(reading.at), Tally { count: 0, latest: reading })
   tally.count += 1
   if reading.at >= tally.latest.at { tally.latest = reading }
@@ -54,6 +99,12 @@ pub fn Gauge.holds_up(self, minute: Minute) -> Bool {
 
 // Gives up the minute's readings, and says what to publish for it.
 pub fn Gauge.close(edit self, minute: Minute, now: Moment) -> Report {
+  claim is_faithful(result, old self, minute)
+  claim not @open.has(minute)
+  claim every other: Minute {
+    other == minute or @open.get(other) == (old @open).get(other)
+  }
+
   status = @status(minute, now)
   tally = @open.swap_remove(minute)
     else return Report { gauge: @name, status, readings: 0, latest: none }

@@ -25,6 +25,10 @@ data MergeOptions {
 Command is cli.Cli
 MergeOptions is cli.Cli { lateness as "--lateness DURATION", from as "--from TIME" }
 
+// A merger touches the position and the timeline only after it has got the room's lock.
+claim before position.take_over(_, _) { io.lock returned _ }
+claim before position.Position.publish(_, _, _) { position.take_over returned _ }
+
 fn record(top: Path, gauge: Str) -> u8 {
   refused = recorder.run(Room.create(top).gauge_file(gauge)) catch recorder.AlreadyRecording(_) {
     return io.report(3, "gauges: {gauge} already has a recorder")

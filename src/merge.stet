@@ -1,7 +1,7 @@
 // Decides when a minute closes, and where each reading goes. It knows nothing of files or clocks.
 import bytes { Bytes }
-import ./gauge { Gauge, Presence }
-import ./minutes { Minute, minute_of, start_of }
+import ./gauge { Gauge, Presence, count_in, has_promised_past, is_faithful }
+import ./minutes { Minute, end_of, minute_of, start_of }
 import ./records { Record }
 import ./timeline { ClosedMinute, Correction, Report }
 
@@ -30,6 +30,29 @@ pub fn Merge.observe(edit self, index: Size, presence: Presence) {
 
 // Takes in one line of a gauge's file. Returns a correction if it's a reading that came too late.
 pub fn Merge.accept(edit self, index: Size, record: Record) -> Correction? {
+  claim @next == old @next and @gauges.size == old @gauges.size
+  claim every other in 0..@gauges.size {
+    other == index or identical(@gauges[other], (old @gauges)[other])
+  }
+
+  // A reading becomes a correction or counts in its own minute, and never both.
+  claim (result is not none) == (record is :reading(reading) and minute_of(reading.at) < @next)
+  claim if result is some(late) {
+    record is :reading(reading)
+      and late.gauge == @gauges[index].name
+      and minute_of(late.minute) == minute_of(reading.at)
+      and late.reading.at == reading.at
+      and late.reading.level_cm == reading.level
+  }
+
+  claim every minute: Minute {
+    if result is none and record is :reading(reading) and minute_of(reading.at) == minute {
+      count_in(@gauges[index], minute) == count_in((old @gauges)[index], minute) + 1
+    } else {
+      @gauges[index].open.get(minute) == (old @gauges)[index].open.get(minute)
+    }
+  }
+
   edit gauge = @gauges[index]
   match record {
     :promise(at) => gauge.promise(at)
@@ -57,6 +80,37 @@ fn Merge.can_close(self, now: Moment, lateness: Lateness) -> Bool {
 // Closes the next minute, or returns none if it has to stay open. `now` has to be from before the
 // files were read, or a reading that beat the limit could be missed.
 pub fn Merge.close_next(edit self, now: Moment, lateness: Lateness) -> ClosedMinute? {
+  spec is_over = now.micros() >= end_of(old @next)
+  spec is_past_limit = now.micros() >= end_of(old @next) + lateness.micros()
+  spec all_have_passed = every gauge in old @gauges {
+    gauge.presence is :dead or has_promised_past(gauge, old @next)
+  }
+
+  claim (result is not none) == (is_past_limit or (is_over and all_have_passed))
+
+  // Minutes come in order, with no gap and no repeat.
+  claim if result is some(closed) {
+    minute_of(closed.minute) == old @next and @next == old @next + 1
+  } else {
+    identical(self, old self)
+  }
+
+  // Every gauge is reported, and keeps its readings for later minutes.
+  claim if result is some(closed) {
+    closed.gauges.size == old @gauges.size
+      and @gauges.size == old @gauges.size
+      and every index in 0..@gauges.size {
+        is_faithful(closed.gauges[index], (old @gauges)[index], old @next) and every later: Minute {
+          later < @next or @gauges[index].open.get(later) == (old @gauges)[index].open.get(later)
+        }
+      }
+  }
+
+  // Nobody is told that a gauge is overdue while it still has time.
+  claim if result is some(closed) and closed.gauges.any(report => report.status is :overdue) {
+    is_past_limit
+  }
+
   if not @can_close(now, lateness) { return none }
 
   minute = @next

@@ -9,7 +9,14 @@ pub fn minute_of(moment: Moment) -> Minute {
   moment.micros().floor_div(60_000_000)
 }
 
-pub fn start_of(minute: Minute) -> Moment { Moment.epoch() + 1m * minute }
+pub fn start_of(minute: Minute) -> Moment {
+  claim minute_of(result) == minute
+
+  Moment.epoch() + 1m * minute
+}
+
+// In microseconds since 1970.
+pub spec fn end_of(minute: Int) -> Int { (minute + 1) * 60_000_000 }
 
 expect minute_of(Moment.from_seconds(119)) == 1 and minute_of(Moment.from_seconds(-1)) == -1
 expect start_of(2) == Moment.from_seconds(120)

@@ -54,6 +54,9 @@ pub fn Position.publish(edit self, room: Room, take batch: Text) {
 fn Position.end(self) -> Int { @batch_at + @batch.size }
 
 fn Position.commit(self, room: Room, timeline: io.File) {
+  // Nothing reaches the timeline until the position has been saved.
+  claim before io.File.write_at(_, _, _) { io.save returned _ }
+
   var saved = bytes.encode(self)
   saved.put_be32(crc.crc32(0, saved))
   io.save(room.position(), saved)
