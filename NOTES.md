@@ -15,9 +15,36 @@ The spec is silent on these. Each has the answer that the program gives today.
 
 ## Rules that must always hold
 1. Minutes are published in order, with no gaps, and each once, however mergers die or change.
-2. What has been published is never changed or taken back.
+2. What has been published is never changed. If the disk fails to sync the latest batch, that's cut
+   off and put back byte for byte, so a `tail -f` may then see the file shrink and start again.
 3. A living gauge is waited for until it has promised past the minute, or the lateness limit is up.
-4. Nothing else holds the timeline up: not a dead gauge, and not a broken file.
+4. A dead gauge doesn't hold the timeline up, and no gauge does beyond the limit.
 5. A level is shown only if the gauge reported it for that minute. Silence is never zero.
 6. No reading is lost or used twice. It counts in its minute, or if that's closed, it's a correction.
 7. A dead gauge isn't passed off as a quiet one.
+
+## Other rules
+- A gauge is known from when its file appears. To have it marked dead before its recorder has ever
+  run, create the file empty.
+- A gauge whose file can't be read is waited for as if it were alive.
+- Whether a gauge is alive is judged when the minute is published, which after an outage is later.
+- A dead gauge is called quiet only for promised minutes before its last reading.
+- A gauge's latest promise replaces the one before, even if it's earlier. A reading that breaks a
+  promise is still used, and the gauge is waited for until it promises again.
+- A reading that's dated in the future is held until its minute. One from before the timeline's
+  beginning is a correction.
+- Of two readings with the same time, the later line wins.
+- A level has at most one decimal place, and is within 10 km of zero.
+- A rate is measured from the gauge's newest published reading, however long ago, to the nearest
+  0.1 cm/h. A correction counts as published, and has a rate only if it's the newest.
+- A line counts only once it has its newline. A recorder that finds half a line in its file marks it
+  `(torn)`, and it's published as a damaged line.
+- A recorder exits if it can't write, or if its file was moved or changed, so its gauge shows as dead.
+- A gauge's file that was cut or swapped is read from its start, so any old readings that it still
+  has are taken in again. An edit before the last 128 bytes that were read may not be noticed.
+- A merger looks at the gauges every second. If it can't use the position or the timeline, it gives
+  up the lock and tries again after five seconds.
+- The lateness limit is that of whichever merger is publishing. `--from` is ignored once a timeline
+  exists.
+- The timeline can't be rotated. To begin another, stop the mergers, and move it and the position
+  away. Whatever is in the gauges' files from before the new beginning is published as corrections.
