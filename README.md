@@ -81,12 +81,14 @@ before it goes into the timeline. So a merger that takes over just writes that b
 - A gauge is called quiet only if it promised past the minute, and is alive or has reported since.
 - A reading becomes a correction if its minute is closed, and otherwise counts in that minute.
   Closing a minute leaves the readings of later ones alone.
-- A batch is written to the timeline only after the position has been saved.
+- A merger publishes only after it has got the room's lock, and writes a batch to the timeline only
+  after saving the position.
 
-**Only tested:** reading lines and locks, which promise is in force, rates of rise, the JSON and
-`show`. So is the rule that everything appears once when mergers change. For that, simulations
-kill a merger, cut the power and fail the disk at its file operations, and race mergers with each
-other and with a recorder. test/processes.py kills 600 real mergers as they run.
+**Only tested:** reading lines and locks, which promise is in force, when a gauge last reported,
+rates of rise, the JSON and `show`. So is the rule that everything appears once when mergers change,
+including that a merger keeps its lock. For that, simulations kill a merger, cut the power and fail
+the disk at its file operations, and race mergers with each other and with a recorder.
+test/processes.py kills 600 real mergers, leaders and standbys alike.
 
 **Checked at run time:** the position's checksum, and that the timeline is as long as the position
 says. A merger stops if either is wrong.

@@ -20,11 +20,18 @@ pub fn Merge.new(first: Minute) -> Merge { Merge { next: first } }
 
 // Adds a gauge, unless it's known already. That can change the other gauges' indexes.
 pub fn Merge.enroll(edit self, name: Str) {
+  claim @next == old @next
+  claim every known in old @gauges { @gauges.any(gauge => identical(gauge, known)) }
+
   if @gauges.any(gauge => gauge.name == name) { return }
   @gauges.insert(@gauges.count(gauge => gauge.name < name), Gauge.new(name))
 }
 
 pub fn Merge.observe(edit self, index: Size, presence: Presence) {
+  claim @next == old @next and @gauges.size == old @gauges.size
+  claim @gauges[index].presence == presence
+  claim every each in 0..@gauges.size { @gauges[each].open == (old @gauges)[each].open }
+
   @gauges[index].presence = presence
 }
 
@@ -51,6 +58,15 @@ pub fn Merge.accept(edit self, index: Size, record: Record) -> Correction? {
     } else {
       @gauges[index].open.get(minute) == (old @gauges)[index].open.get(minute)
     }
+  }
+
+  // It's the one that its minute will show, unless that already has a newer one.
+  claim if result is none and record is :reading(reading) {
+    @gauges[index].open[minute_of(reading.at)].latest
+      == match (old @gauges)[index].open.get(minute_of(reading.at)) {
+        some(held) if held.latest.at > reading.at => held.latest
+        else => reading
+      }
   }
 
   edit gauge = @gauges[index]
