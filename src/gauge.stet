@@ -58,7 +58,12 @@ pub spec fn is_faithful(report: Report, gauge: Gauge, minute: Minute) -> Bool {
     and is_fair
 }
 
-pub fn Gauge.new(name: Str) -> Gauge { Gauge { name } }
+pub fn Gauge.new(name: Str) -> Gauge {
+  claim result.name == name and result.open.is_empty()
+  claim result.promised is none and result.last_heard is none and result.baseline is none
+
+  Gauge { name }
+}
 
 // A promise replaces the last one even if it's earlier, so that a gauge can take back one that it
 // made while its clock was wrong.

@@ -7,11 +7,16 @@ import ./timeline { ClosedMinute, Correction, Report }
 
 pub type Lateness = Duration where it >= 0s, "can't be negative"
 
-// `next` is the first minute that's still open. The gauges are in order of name.
+// `next` is the first minute that's still open.
 pub type Merge { pub readonly next: Minute, pub readonly gauges: List<Gauge> = [] }
   // No reading is stranded in a minute that has closed.
   claim every gauge in @gauges {
     every minute, _ in gauge.open { minute >= @next }
+  }
+  // The gauges are in order of name, so none is there twice.
+  // allow(slow-guard): it's tested once for each takeover, and a room has tens of gauges.
+  claim every later in 0..@gauges.size {
+    every earlier in 0..later { @gauges[earlier].name < @gauges[later].name }
   }
 
 pub Merge is Bytes
@@ -22,8 +27,19 @@ pub fn Merge.new(first: Minute) -> Merge { Merge { next: first } }
 pub fn Merge.enroll(edit self, name: Str) {
   claim @next == old @next
   claim every known in old @gauges { @gauges.any(gauge => identical(gauge, known)) }
+  claim @gauges.count(gauge => gauge.name == name) == 1
+
+  // No other gauge is added, and this one starts with no promise and no readings.
+  claim every gauge in @gauges {
+    identical(gauge, Gauge.new(name)) or (old @gauges).any(known => identical(gauge, known))
+  }
 
   if @gauges.any(gauge => gauge.name == name) { return }
+
+  spec place = @gauges.find_where(gauge => gauge.name > name) else @gauges.size
+  prove @gauges[..place].count(gauge => gauge.name < name) == place
+  prove @gauges[place..].count(gauge => gauge.name < name) == 0
+  prove @gauges.count(gauge => gauge.name < name) == place
   @gauges.insert(@gauges.count(gauge => gauge.name < name), Gauge.new(name))
 }
 
