@@ -28,6 +28,13 @@ pub spec fn has_promised_past(gauge: Gauge, minute: Int) -> Bool {
   gauge.promised is some(promised) and promised.micros() >= end_of(minute)
 }
 
+// Whether it's the same gauge, with the same promise and the same last sign of life.
+pub spec fn has_said_the_same(gauge: Gauge, earlier: Gauge) -> Bool {
+  gauge.name == earlier.name
+    and gauge.promised == earlier.promised
+    and gauge.last_heard == earlier.last_heard
+}
+
 pub spec fn count_in(gauge: Gauge, minute: Minute) -> Int {
   if gauge.open.get(minute) is some(tally) { tally.count } else { 0 }
 }

@@ -1,6 +1,6 @@
 // Decides when a minute closes, and where each reading goes. It knows nothing of files or clocks.
 import bytes { Bytes }
-import ./gauge { Gauge, Presence, count_in, has_promised_past, is_faithful }
+import ./gauge { Gauge, Presence, count_in, has_promised_past, has_said_the_same, is_faithful }
 import ./minutes { Minute, end_of, minute_of, start_of }
 import ./records { Record }
 import ./timeline { ClosedMinute, Correction, Report }
@@ -46,7 +46,11 @@ pub fn Merge.enroll(edit self, name: Str) {
 pub fn Merge.observe(edit self, index: Size, presence: Presence) {
   claim @next == old @next and @gauges.size == old @gauges.size
   claim @gauges[index].presence == presence
-  claim every each in 0..@gauges.size { @gauges[each].open == (old @gauges)[each].open }
+  claim every each in 0..@gauges.size {
+    @gauges[each].open == (old @gauges)[each].open
+      and has_said_the_same(@gauges[each], (old @gauges)[each])
+      and (each == index or @gauges[each].presence == (old @gauges)[each].presence)
+  }
 
   @gauges[index].presence = presence
 }
@@ -56,6 +60,26 @@ pub fn Merge.accept(edit self, index: Size, record: Record) -> Correction? {
   claim @next == old @next and @gauges.size == old @gauges.size
   claim every other in 0..@gauges.size {
     other == index or identical(@gauges[other], (old @gauges)[other])
+  }
+
+  claim @gauges[index].name == (old @gauges)[index].name
+  claim @gauges[index].presence == (old @gauges)[index].presence
+
+  // The promise that's in force is the gauge's latest, until a reading breaks it.
+  claim @gauges[index].promised == match (record, (old @gauges)[index].promised) {
+    (:promise(at), _) => some(at)
+    (:reading(reading), some(promised)) if promised <= reading.at => some(promised)
+    else => none
+  }
+
+  // Whatever it had promised, a gauge that's still reporting on a minute hasn't passed it.
+  claim if record is :reading(reading) {
+    not has_promised_past(@gauges[index], minute_of(reading.at))
+  }
+
+  claim @gauges[index].last_heard == match record {
+    :reading(reading) => some(reading.at)
+    :promise(_) => (old @gauges)[index].last_heard
   }
 
   // A reading becomes a correction or counts in its own minute, and never both.
@@ -136,6 +160,11 @@ pub fn Merge.close_next(edit self, now: Moment, lateness: Lateness) -> ClosedMin
           later < @next or @gauges[index].open.get(later) == (old @gauges)[index].open.get(later)
         }
       }
+  }
+
+  claim every index in 0..@gauges.size {
+    has_said_the_same(@gauges[index], (old @gauges)[index])
+      and @gauges[index].presence == (old @gauges)[index].presence
   }
 
   // Nobody is told that a gauge is overdue while it still has time.
