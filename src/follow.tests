@@ -7,7 +7,7 @@ fn Cursor.after(edit self, contents: Str) -> Text {
   io.save("depok.log", contents)
   var seen = ""
   _ = @follow("depok.log", event => match event {
-    :line(number, text) => seen.add("{number}:{text.utf8_lossy()}")
+    :line(number, text, _) => seen.add("{number}:{text.utf8_lossy()}")
     :replaced => seen.add("replaced ")
   })
 

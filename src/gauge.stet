@@ -15,7 +15,7 @@ pub type Gauge {
   pub presence: Presence = :dead,
   pub readonly promised: Moment? = none,
   pub readonly open: Map<Minute, Tally> = Map(),
-  // The time of the reading that was written last.
+  // The time of the reading that was written last, leaving out any that was dated in the future.
   pub readonly last_heard: Moment? = none,
   // The newest reading that has been published, which the next rate is measured from.
   pub readonly baseline: Reading? = none,
@@ -40,7 +40,7 @@ pub spec fn count_in(gauge: Gauge, minute: Minute) -> Int {
 }
 
 // Whether a report tells the truth about a gauge, as it was before the minute closed.
-pub spec fn is_faithful(report: Report, gauge: Gauge, minute: Minute) -> Bool {
+pub spec fn is_faithful(report: Report, gauge: Gauge, minute: Minute, now: Moment) -> Bool {
   shows_its_own_level = match gauge.open.get(minute) {
     some(tally) => report.latest is some(shown)
       and shown.level_cm == tally.latest.level
@@ -48,15 +48,18 @@ pub spec fn is_faithful(report: Report, gauge: Gauge, minute: Minute) -> Bool {
     none => report.latest is none
   }
 
-  has_outlived_it = gauge.last_heard is some(heard) and heard.micros() >= end_of(minute)
+  has_outlived_it =
+    gauge.last_heard is some(heard) and end_of(minute) <= heard.micros() <= now.micros()
+  is_accounted_for =
+    has_promised_past(gauge, minute) and (report.latest is not none or has_outlived_it)
   is_fair = match report.status {
     :ok => has_promised_past(gauge, minute) and report.latest is not none
     :quiet => has_promised_past(gauge, minute)
       and report.latest is none
       and (gauge.presence is :alive or has_outlived_it)
     :overdue => gauge.presence is :alive and not has_promised_past(gauge, minute)
-    :dead => gauge.presence is :dead
-    :unreadable => gauge.presence is :unreadable
+    :dead => gauge.presence is :dead and not is_accounted_for
+    :unreadable => gauge.presence is :unreadable and not is_accounted_for
   }
 
   report.gauge == gauge.name
@@ -76,10 +79,14 @@ pub fn Gauge.new(name: Str) -> Gauge {
 // made while its clock was wrong.
 pub fn Gauge.promise(edit self, at: Moment) { @promised = at }
 
-// A promise that has been broken isn't relied on again.
-pub fn Gauge.hear(edit self, at: Moment) {
+// Notes a reading that's dated `at`, and was in the gauge's file by the time `written`.
+pub fn Gauge.hear(edit self, at: Moment, written: Moment) {
+  // A promise that has been broken isn't relied on again.
   if @promised is some(promised) and at < promised { @promised = none }
-  @last_heard = at
+
+  // A date in the future is no sign of life, even once the clock has caught up with it. This
+  // compares minutes because a file's time lags the clock a little.
+  if minute_of(at) <= minute_of(written) { @last_heard = at }
 }
 
 // Keeps a reading until its minute closes. Of two with the same time, the later line wins.
@@ -111,7 +118,7 @@ pub fn Gauge.holds_up(self, minute: Minute) -> Bool {
 
 // Gives up the minute's readings, and says what to publish for it.
 pub fn Gauge.close(edit self, minute: Minute, now: Moment) -> Report {
-  claim is_faithful(result, old self, minute)
+  claim is_faithful(result, old self, minute, now)
   claim not @open.has(minute)
   claim every other: Minute {
     other == minute or @open.get(other) == (old @open).get(other)

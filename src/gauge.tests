@@ -3,7 +3,7 @@ import ./records { Level }
 fn at(seconds: Int) -> Moment { Moment.from_seconds(seconds) }
 
 fn Gauge.read(edit self, seconds: Int, level: Level) {
-  @hear(at(seconds))
+  @hear(at(seconds), at(seconds))
   @hold(Reading { at: at(seconds), level })
 }
 
@@ -70,4 +70,12 @@ test "a dead gauge was quiet only before its last reading, whatever it promised"
 
   gauge.read(6000, 1)
   expect gauge.status(2, at(600)) == :dead
+}
+
+test "a reading is a sign of life only if its minute had begun when it was written" {
+  var gauge = Gauge.new("depok")
+  gauge.hear(at(70), written: at(60))
+  gauge.hear(at(120), written: at(120) - 1us)
+  gauge.promise(at(600))
+  expect [0, 1].map(minute => gauge.status(minute, at(600)).name) == ["quiet", "dead"]
 }

@@ -99,6 +99,34 @@ test "a living gauge is waited for until the limit, and a dead one isn't" with s
   })
 }
 
+test "a dead gauge isn't quiet once the clock passes its misdated reading" with scenarios {
+  with_tool(() => {
+    start = next_minute()
+    _ = start_gauge("karet")  // It says nothing, so each minute waits for the limit.
+    misdated = "reading {start + 3m} 5\npromise {start + 4m}\n"
+    expect run_command("record room depok", input: misdated) == CommandResult {}
+
+    // The merger finds the reading either while it's still in the future, or afterward.
+    outage = each(0s, 4m)
+    wait(outage)
+    _ = start_command("merge room --from {start}")
+    wait(365s - outage)
+    expect published(start) == ["0: depok dead, karet overdue"]
+  })
+}
+
+test "a dead gauge was quiet in a promised minute that it outlived" with scenarios {
+  with_tool(() => {
+    start = next_minute()
+    wait(70s)
+    lines = "reading now 5\npromise {start + 1h}\n"
+    expect run_command("record room depok", input: lines) == CommandResult {}
+    wait(2m)
+    expect run_command("merge room --once --from {start}") == CommandResult {}
+    expect published(start) == ["0: depok quiet", "1: depok ok 5.0", "2: depok dead"]
+  })
+}
+
 test "a standby takes over, with the readings that were still open" with scenarios {
   with_tool(() => {
     start = next_minute()

@@ -55,8 +55,9 @@ pub fn Merge.observe(edit self, index: Size, presence: Presence) {
   @gauges[index].presence = presence
 }
 
-// Takes in one line of a gauge's file. Returns a correction if it's a reading that came too late.
-pub fn Merge.accept(edit self, index: Size, record: Record) -> Correction? {
+// Takes in one line of a gauge's file, which was last changed at the time `written`. Returns a
+// correction if it's a reading that came too late.
+pub fn Merge.accept(edit self, index: Size, record: Record, written: Moment) -> Correction? {
   claim @next == old @next and @gauges.size == old @gauges.size
   claim every other in 0..@gauges.size {
     other == index or identical(@gauges[other], (old @gauges)[other])
@@ -77,9 +78,10 @@ pub fn Merge.accept(edit self, index: Size, record: Record) -> Correction? {
     not has_promised_past(@gauges[index], minute_of(reading.at))
   }
 
+  // Only a reading is a sign of life, and not if it was written before its minute began.
   claim @gauges[index].last_heard == match record {
-    :reading(reading) => some(reading.at)
-    :promise(_) => (old @gauges)[index].last_heard
+    :reading(reading) if minute_of(reading.at) <= minute_of(written) => some(reading.at)
+    else => (old @gauges)[index].last_heard
   }
 
   // A reading becomes a correction or counts in its own minute, and never both.
@@ -113,7 +115,7 @@ pub fn Merge.accept(edit self, index: Size, record: Record) -> Correction? {
   match record {
     :promise(at) => gauge.promise(at)
     :reading(reading) => {
-      gauge.hear(reading.at)
+      gauge.hear(reading.at, written)
       minute = minute_of(reading.at)
       if minute < @next {
         measurement = gauge.measure(reading)
@@ -156,9 +158,10 @@ pub fn Merge.close_next(edit self, now: Moment, lateness: Lateness) -> ClosedMin
     closed.gauges.size == old @gauges.size
       and @gauges.size == old @gauges.size
       and every index in 0..@gauges.size {
-        is_faithful(closed.gauges[index], (old @gauges)[index], old @next) and every later: Minute {
-          later < @next or @gauges[index].open.get(later) == (old @gauges)[index].open.get(later)
-        }
+        is_faithful(closed.gauges[index], (old @gauges)[index], old @next, now)
+          and every later: Minute {
+            later < @next or @gauges[index].open.get(later) == (old @gauges)[index].open.get(later)
+          }
       }
   }
 

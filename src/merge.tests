@@ -9,6 +9,10 @@ fn two_living_gauges() -> Merge {
   merge
 }
 
+fn Merge.receive(edit self, index: Size, record: Record) -> Correction? {
+  @accept(index, record, written: at(600))
+}
+
 fn Merge.close_at(edit self, seconds: Int) -> Text? {
   closed = try @close_next(at(seconds), 5m)
   closed.gauges.map(report => "{report.gauge} {report.status.name}").join(", ")
@@ -16,10 +20,10 @@ fn Merge.close_at(edit self, seconds: Int) -> Text? {
 
 test "a minute closes when every living gauge has passed it" {
   var merge = two_living_gauges()
-  _ = merge.accept(0, :reading(Reading { at: at(5), level: 100 }))
-  _ = merge.accept(0, :promise(at(600)))
+  _ = merge.receive(0, :reading(Reading { at: at(5), level: 100 }))
+  _ = merge.receive(0, :promise(at(600)))
   expect merge.close_at(61) is none
-  _ = merge.accept(1, :promise(at(600)))
+  _ = merge.receive(1, :promise(at(600)))
   expect merge.close_at(59) is none
   expect merge.close_at(61) == "depok ok, manggarai quiet"
   expect merge.close_at(61) is none
@@ -40,8 +44,8 @@ test "a silent gauge is waited for until the limit, unless it's dead" {
 test "a reading for a closed minute is a correction" {
   var merge = two_living_gauges()
   _ = merge.close_at(360)
-  expect merge.accept(1, :reading(Reading { at: at(60), level: 8 })) is none
-  correction = merge.accept(1, :reading(Reading { at: at(59), level: 7 }))
+  expect merge.receive(1, :reading(Reading { at: at(60), level: 8 })) is none
+  correction = merge.receive(1, :reading(Reading { at: at(59), level: 7 }))
   expect correction is some(late)
     and late.minute == at(0)
     and late.gauge == "manggarai"
@@ -65,7 +69,7 @@ test "each reading is published once, in its minute or as a correction" (steps: 
     match step {
       :report(which, seconds) => {
         level = Level.of(Centimeters.units(number)) else panic("there aren't so many steps")
-        correction = merge.accept(which, :reading(Reading { at: at(seconds), level }))
+        correction = merge.receive(which, :reading(Reading { at: at(seconds), level }))
         if seconds < closed.size * 60 {
           expect correction?.reading.level_cm == level
         } else {
@@ -73,7 +77,7 @@ test "each reading is published once, in its minute or as a correction" (steps: 
           on_time.push((which, seconds, level))
         }
       }
-      :promise(which, seconds) => expect merge.accept(which, :promise(at(seconds))) is none
+      :promise(which, seconds) => expect merge.receive(which, :promise(at(seconds))) is none
       :look(which, presence) => merge.observe(which, presence)
       :close(seconds) => if merge.close_next(at(seconds), 2m) is some(minute) {
         closed.push(minute)

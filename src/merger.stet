@@ -96,13 +96,13 @@ fn read_gauge(edit held: Position, room: Room, index: Size, edit batch: Text) {
 fn take_in(edit merge: Merge, index: Size, event: Event) -> Entry? {
   match event {
     :replaced => :replaced_file(ReplacedFile { gauge: merge.gauges[index].name })
-    :line(number, text) => {
+    :line(number, text, written) => {
       if text.trim().is_empty() { return none }
       record = records.parse(text) catch _ {
         return :damaged_line(DamagedLine { gauge: merge.gauges[index].name, line: number })
       }
 
-      :correction(try merge.accept(index, record))
+      :correction(try merge.accept(index, record, written))
     }
   }
 }
