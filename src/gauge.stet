@@ -39,12 +39,33 @@ pub spec fn count_in(gauge: Gauge, minute: Minute) -> Int {
   if gauge.open.get(minute) is some(tally) { tally.count } else { 0 }
 }
 
+// Whether a measurement has the right rate: the change in level for each hour since the baseline,
+// to the nearest 0.1 cm. It has none unless it's newer than the baseline.
+pub spec fn has_rate_from(shown: Measurement, baseline: Reading?) -> Bool {
+  earlier = baseline else return shown.rise is none
+  elapsed = shown.at.micros() - earlier.at.micros()
+  if elapsed <= 0 { return shown.rise is none }
+
+  rise = shown.rise else return false
+  change = shown.level_cm.units - earlier.level.units
+  excess = rise.cm_per_hour.units * elapsed - change * 3_600_000_000
+  rise.since == earlier.at and -elapsed <= 2 * excess <= elapsed
+}
+
+// The baseline is the newest reading that has been published, and the first of two that tie.
+pub spec fn baseline_after(baseline: Reading?, published: Measurement?) -> Reading? {
+  shown = published else return baseline
+  if baseline is some(earlier) and earlier.at >= shown.at { return baseline }
+  Reading { at: shown.at, level: shown.level_cm }
+}
+
 // Whether a report tells the truth about a gauge, as it was before the minute closed.
 pub spec fn is_faithful(report: Report, gauge: Gauge, minute: Minute, now: Moment) -> Bool {
   shows_its_own_level = match gauge.open.get(minute) {
     some(tally) => report.latest is some(shown)
       and shown.level_cm == tally.latest.level
       and shown.at == tally.latest.at
+      and has_rate_from(shown, gauge.baseline)
     none => report.latest is none
   }
 
@@ -155,6 +176,9 @@ fn Gauge.reported_after(self, minute: Minute, now: Moment) -> Bool {
 // Adds the rate of rise to a reading that's about to be published. One that's no newer than the
 // baseline gets no rate, and leaves the baseline alone.
 pub fn Gauge.measure(edit self, reading: Reading) -> Measurement {
+  claim has_rate_from(result, old @baseline)
+  claim @baseline == baseline_after(old @baseline, result)
+
   var rise: Rise? = none
   if @baseline is some(earlier) {
     if reading.at <= earlier.at {
@@ -170,6 +194,11 @@ pub fn Gauge.measure(edit self, reading: Reading) -> Measurement {
 
 fn rise_between(earlier: Reading, later: Reading) -> Rise {
   require earlier.at < later.at
+
+  // A rate never points the wrong way, and any change within two hours shows.
+  claim if later.level >= earlier.level { result.cm_per_hour >= 0 }
+  claim if later.level <= earlier.level { result.cm_per_hour <= 0 }
+  claim if later.level != earlier.level and later.at - earlier.at <= 2h { result.cm_per_hour != 0 }
 
   change = Centimeters.units(later.level.units - earlier.level.units)
   cm_per_hour = change.mul_div(1h.micros(), (later.at - earlier.at).micros(), :half_up)

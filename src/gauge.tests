@@ -39,6 +39,13 @@ test "an old reading gets no rate, and doesn't bend the next one" {
   expect gauge.measure(Reading { at: at(120), level: 11 }).rise?.cm_per_hour == 60
 }
 
+test "a rate is rounded to the nearest 0.1 cm an hour, alike for a rise and a fall" {
+  start = Reading { at: at(0), level: 0 }
+  level: Level = each(0.1, -0.1)
+  expect rise_between(start, Reading { at: at(7200), level }).cm_per_hour == level
+  expect rise_between(start, Reading { at: at(7201), level }).cm_per_hour == 0
+}
+
 test "the steepest rise fits" {
   low = Reading { at: at(0), level: -1_000_000 }
   high = Reading { at: at(0) + 1us, level: 1_000_000 }

@@ -1,6 +1,9 @@
 // Decides when a minute closes, and where each reading goes. It knows nothing of files or clocks.
 import bytes { Bytes }
-import ./gauge { Gauge, Presence, count_in, has_promised_past, has_said_the_same, is_faithful }
+import ./gauge {
+  Gauge, Presence, baseline_after, count_in, has_promised_past, has_rate_from, has_said_the_same,
+  is_faithful,
+}
 import ./minutes { Minute, end_of, minute_of, start_of }
 import ./records { Record }
 import ./timeline { ClosedMinute, Correction, Report }
@@ -48,6 +51,7 @@ pub fn Merge.observe(edit self, index: Size, presence: Presence) {
   claim @gauges[index].presence == presence
   claim every each in 0..@gauges.size {
     @gauges[each].open == (old @gauges)[each].open
+      and @gauges[each].baseline == (old @gauges)[each].baseline
       and has_said_the_same(@gauges[each], (old @gauges)[each])
       and (each == index or @gauges[each].presence == (old @gauges)[each].presence)
   }
@@ -92,7 +96,10 @@ pub fn Merge.accept(edit self, index: Size, record: Record, written: Moment) -> 
       and minute_of(late.minute) == minute_of(reading.at)
       and late.reading.at == reading.at
       and late.reading.level_cm == reading.level
+      and has_rate_from(late.reading, (old @gauges)[index].baseline)
   }
+
+  claim @gauges[index].baseline == baseline_after((old @gauges)[index].baseline, result?.reading)
 
   claim every minute: Minute {
     if result is none and record is :reading(reading) and minute_of(reading.at) == minute {
@@ -168,6 +175,12 @@ pub fn Merge.close_next(edit self, now: Moment, lateness: Lateness) -> ClosedMin
   claim every index in 0..@gauges.size {
     has_said_the_same(@gauges[index], (old @gauges)[index])
       and @gauges[index].presence == (old @gauges)[index].presence
+  }
+
+  claim if result is some(closed) {
+    every index, report in closed.gauges {
+      @gauges[index].baseline == baseline_after((old @gauges)[index].baseline, report.latest)
+    }
   }
 
   // Nobody is told that a gauge is overdue while it still has time.
