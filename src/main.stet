@@ -9,6 +9,7 @@ import ./position
 import ./recorder
 import ./room { GaugeName, Room }
 import ./show
+import ./storage
 
 // Merges the files of river gauges into one timeline.
 type Command =
@@ -28,6 +29,20 @@ MergeOptions is cli.Cli { lateness as "--lateness DURATION", from as "--from TIM
 // A merger touches the position and the timeline only after it has got the room's lock.
 claim before position.take_over(_, _) { io.lock returned _ }
 claim before position.Position.publish(_, _, _) { position.take_over returned _ }
+
+// It still holds the lock, since both of those need the LockedRoom that owns it. Nothing else that
+// a merger does changes a file, and nothing releases a lock that's still owned.
+claim never uses files except [
+  files.read,
+  io.File.sync,
+  io.make_folders,
+  storage.lock,
+  position.take_over,
+  position.Position.publish,
+  recorder.run,
+]
+
+claim never uses io.File.unlock except [recorder.run]
 
 fn record(top: Path, gauge: Str) -> u8 {
   refused = recorder.run(Room.create(top).gauge_file(gauge)) catch recorder.AlreadyRecording(_) {

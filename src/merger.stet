@@ -7,6 +7,7 @@ import ./minutes { Minute, start_of }
 import ./position { Position }
 import ./records
 import ./room { Room }
+import ./storage { LockedRoom }
 import ./timeline { DamagedLine, Entry, ReplacedFile }
 
 pub data AlreadyMerging {}
@@ -18,9 +19,12 @@ const retry_interval = 5s
 const min_batch_bytes = 1 << 22
 
 pub fn run_once(room: Room, first: Minute, lateness: Lateness) {
-  _lock = room.lock(0s) else fail AlreadyMerging {}
-  var held = position.take_over(room, first)
-  run_round(edit held, room, lateness)
+  // The position is used only under the lock that it was loaded under.
+  claim before storage.lock(_, _) { not position.take_over called }
+
+  var files = storage.lock(room, 0s) else fail AlreadyMerging {}
+  var held = position.take_over(edit files, first)
+  run_round(edit held, edit files, lateness)
 }
 
 // A merger outlasts trouble with the disk. If it exited, a full disk would end each standby in
@@ -36,30 +40,32 @@ pub fn run(room: Room, first: Minute, lateness: Lateness) {
 }
 
 fn lead(room: Room, first: Minute, lateness: Lateness) {
-  _lock = room.lock(0s) else stand_by(room)
-  var held = position.take_over(room, first)
+  claim before storage.lock(_, _) { not position.take_over called }
+
+  var files = storage.lock(room, 0s) else stand_by(room)
+  var held = position.take_over(edit files, first)
   Log.line("gauges: publishing from {start_of(held.merge.next)}")
   loop {
-    run_round(edit held, room, lateness)
+    run_round(edit held, edit files, lateness)
     if tasks.sleep(poll_interval) is not :woke { return }
   }
 }
 
 // An endless wait would have the library log advice to end the other merger, which is doing fine.
-fn stand_by(room: Room) -> io.Lock {
+fn stand_by(room: Room) -> LockedRoom {
   Log.line("gauges: standing by, since another merger is publishing")
   loop {
-    if room.lock(1m) is some(lock) { return lock }
+    if storage.lock(room, 1m) is some(files) { return files }
   }
 }
 
-fn run_round(edit held: Position, room: Room, lateness: Lateness) {
+fn run_round(edit held: Position, edit files: LockedRoom, lateness: Lateness) {
   // The time comes first, so that whatever was written by then is read before a limit is applied.
   now = Clock.now()
-  for name in room.gauge_names() { held.merge.enroll(name) }
+  for name in files.room.gauge_names() { held.merge.enroll(name) }
 
   var batch = ""
-  for index in 0..held.merge.gauges.size { read_gauge(edit held, room, index, edit batch) }
+  for index in 0..held.merge.gauges.size { read_gauge(edit held, files.room, index, edit batch) }
 
   loop {
     full = batch_bytes(held.merge)
@@ -68,7 +74,7 @@ fn run_round(edit held: Position, room: Room, lateness: Lateness) {
     }
 
     if batch.is_empty() { return }
-    held.publish(room, replace(edit batch, ""))
+    held.publish(edit files, replace(edit batch, ""))
   }
 }
 

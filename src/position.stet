@@ -9,7 +9,7 @@ import io
 import ./follow { Cursor }
 import ./merge { Merge }
 import ./minutes { Minute }
-import ./room { Room }
+import ./storage { LockedRoom }
 
 // `merge` and `cursors` are saved with each batch, and have to account for just what's in it and
 // before it. Whatever was read since then is read again by the next merger.
@@ -28,54 +28,51 @@ pub table Damage | message: LogLine {
   mismatch       | "the timeline doesn't match the position, so one was cut, replaced or removed"
 }
 
-// Loads the position, and finishes its last batch. A new timeline begins at `first`. The caller has
-// to hold the room's lock for as long as it uses the result.
-pub fn take_over(room: Room, first: Minute) -> Position {
-  position = load(room) else Position { merge: Merge.new(first) }
-  timeline = io.open_to_write(room.timeline())
-  if not (position.batch_at <= timeline.size() <= position.end()) { fail Damage.mismatch }
+// Loads the position, and finishes its last batch. A new timeline begins at `first`.
+pub fn take_over(edit files: LockedRoom, first: Minute) -> Position {
+  position = match files.read_position() {
+    some(saved) => decode(saved)
+    none => Position { merge: Merge.new(first) }
+  }
+
+  if not (position.batch_at <= files.open_timeline() <= position.end()) { fail Damage.mismatch }
 
   // The last merger's syncs may have failed, so even what reads back correctly is written again.
-  position.commit(room, timeline)
+  position.commit(files)
   position
 }
 
 // After a failure, this value is out of step with the disk. Drop it, and take over again.
-pub fn Position.publish(edit self, room: Room, take batch: Text) {
-  timeline = io.open_to_write(room.timeline(), durable: false)
-  size = timeline.size()
+pub fn Position.publish(edit self, edit files: LockedRoom, take batch: Text) {
+  size = files.open_timeline()
   if size != @end() { fail Damage.mismatch }
 
   @batch_at = size
   @batch = batch
-  @commit(room, timeline)
+  @commit(files)
 }
 
 fn Position.end(self) -> Int { @batch_at + @batch.size }
 
-fn Position.commit(self, room: Room, timeline: io.File) {
+fn Position.commit(self, files: LockedRoom) {
   // Nothing reaches the timeline until the position has been saved.
   claim before io.File.write_at(_, _, _) { io.save returned _ }
 
-  var saved = bytes.encode(self)
-  saved.put_be32(crc.crc32(0, saved))
-  io.save(room.position(), saved)
-  timeline.write_at(@batch_at, @batch)
-  timeline.sync() catch e {
-    // Space that a file gained before a failed sync stays unsaved even if it's written again, so
-    // the batch has to be cut off first. The next takeover puts the same bytes back.
-    if Disk.truncate_and_reopen(timeline.handle, @batch_at) is :failed(reason) {
-      fail timeline.error(reason)
-    }
-
-    fail e
-  }
+  files.save_position(encode(self))
+  files.write_batch(@batch_at, @batch)
 }
 
-fn load(room: Room) -> Position? {
-  saved = io.read(room.position()) catch io.Error { reason: :missing, .. } { return none }
+fn encode(position: Position) -> List<u8> {
+  var saved = bytes.encode(position)
+  saved.put_be32(crc.crc32(0, saved))
+  saved
+}
+
+fn decode(saved: [u8]) -> Position {
   checksum = saved.be32(saved.size - 4) else fail Damage.bad_position
   body = saved[..saved.size - 4]
   if crc.crc32(0, body) != checksum { fail Damage.bad_position }
   bytes.try_decode<Position>(body) else fail Damage.bad_position
 }
+
+pub proof fn reads_back(position: Position) { claim decode(encode(position)) == position }

@@ -16,6 +16,7 @@ pub fn Room.create(top: Path) -> Room {
   Room { top }
 }
 
+pub fn Room.folder(self) -> Path { "{@top}/" }
 pub fn Room.gauge_file(self, name: Str) -> Path { "{@top}/gauges/{name}.log" }
 pub fn Room.timeline(self) -> Path { "{@top}/timeline.jsonl" }
 pub fn Room.position(self) -> Path { "{@top}/position" }
@@ -26,11 +27,4 @@ pub fn Room.gauge_names(self) -> List<Text> {
   files
     .filter(file => not file.starts_with("."))
     .filter_map(file => { copy (try file.strip_suffix(".log")) })
-}
-
-// Only the merger that holds this lock may publish. It's on the folder, since a lock file could be
-// removed while it's held, which would let a second merger in.
-// Returns none if another merger had it for all of `wait`.
-pub fn Room.lock(self, wait: Duration) -> io.Lock? {
-  io.lock("{@top}/", wait) catch io.Error { reason: :busy, .. } { return none }
 }
