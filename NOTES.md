@@ -3,6 +3,9 @@
 ## Open questions
 The spec is silent on these. Each has the answer that the program gives today.
 
+- **May `tail -f` start again after a merger is killed during a sync?** It may (rule 2). Nobody can
+  tell whether that sync failed, and if it did, only cutting the batch off keeps a power cut from
+  damaging it. The other choice is to keep a new copy of the file, which would stall `tail -f`.
 - **How long is the lateness limit, and from when?** Five minutes from the minute's end, by the
   machine's clock. `--lateness` changes it.
 - **Can the clock be trusted?** It has to be. If it's set forward, the minutes up to its time are
@@ -15,8 +18,10 @@ The spec is silent on these. Each has the answer that the program gives today.
 
 ## Rules that must always hold
 1. Minutes are published in order, with no gaps, and each once, however mergers die or change.
-2. What has been published is never changed. If the disk fails to sync the latest batch, that's cut
-   off and put back byte for byte, so a `tail -f` may then see the file shrink and start again.
+2. What has been published is never changed. If the disk fails to sync the latest batch, or its
+   merger dies before it knows, that's cut off and put back byte for byte, so a `tail -f` may then
+   see the file shrink and start again. Whoever opens the timeline meanwhile gets a whole copy,
+   unless the disk can't make one.
 3. A living gauge is waited for until it has promised past the minute, or the lateness limit is up.
 4. A dead gauge doesn't hold the timeline up, and no gauge does beyond the limit.
 5. A level is shown only if the gauge reported it for that minute. Silence is never zero.
@@ -45,6 +50,8 @@ The spec is silent on these. Each has the answer that the program gives today.
   has are taken in again. An edit before the last 128 bytes that were read may not be noticed.
 - A merger looks at the gauges every second. If it can't use the position or the timeline, it gives
   up the lock and tries again after five seconds.
+- The takeover after a doubtful sync copies the whole timeline, if twice its size is free and
+  the disk has hard links. ROOM/.syncing and ROOM/.renewing belong to the mergers.
 - The lateness limit is that of whichever merger is publishing. `--from` is ignored once a timeline
   exists.
 - The timeline can't be rotated. To begin another, stop the mergers, and move it and the position

@@ -38,7 +38,7 @@ pub fn take_over(edit files: LockedRoom, first: Minute) -> Position {
   if not (position.batch_at <= files.open_timeline() <= position.end()) { fail Damage.mismatch }
 
   // The last merger's syncs may have failed, so even what reads back correctly is written again.
-  position.commit(files)
+  position.commit(edit files)
   position
 }
 
@@ -49,17 +49,29 @@ pub fn Position.publish(edit self, edit files: LockedRoom, take batch: Text) {
 
   @batch_at = size
   @batch = batch
-  @commit(files)
+  @commit(edit files)
 }
 
 fn Position.end(self) -> Int { @batch_at + @batch.size }
 
-fn Position.commit(self, files: LockedRoom) {
+fn Position.commit(self, edit files: LockedRoom) {
   // Nothing reaches the timeline until the position has been saved.
   claim before io.File.write_at(_, _, _) { io.save returned _ }
 
   files.save_position(encode(self))
-  files.write_batch(@batch_at, @batch)
+
+  // Space that a file gained before a failed sync stays unsaved even if it's written again. A
+  // merger may be killed before it hears of the failure, so each sync counts as failed until it has
+  // worked.
+  if files.has_sync_mark() and not @batch.is_empty() {
+    files.renew(@batch_at, @batch)
+  } else {
+    files.write(@batch_at, @batch)
+  }
+
+  files.mark_sync()
+  files.sync()
+  files.clear_sync_mark()
 }
 
 fn encode(position: Position) -> List<u8> {

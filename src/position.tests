@@ -4,8 +4,12 @@ import ./room { Room }
 
 with Fs, Disk, FileInfo, FileControl = FakeDisk.new()
 
+fn lock_room() -> LockedRoom {
+  storage.lock(Room.create("room"), 0s) else panic("no other merger is running")
+}
+
 fn room_with_two_batches() -> LockedRoom {
-  var files = storage.lock(Room.create("room"), 0s) else panic("no other merger is running")
+  var files = lock_room()
   var position = take_over(edit files, 7)
   position.publish(edit files, "one\n")
   position.publish(edit files, "two\n")
@@ -44,4 +48,94 @@ test "a damaged position is refused" (index: u8, is_cut: Bool) {
   if is_cut { saved.truncate(at) } else { saved[at] ^= 1 }
   io.save(files.room.position(), saved)
   expect take_over(edit files, 7) fails Damage.bad_position
+}
+
+// It reaches new blocks of the disk, which are the ones that a failed sync loses for good.
+const long_batch = "three\n".repeat(1000)
+
+// Publishes long_batch, and fails the timeline's sync. Returns the disk as a kill would leave it
+// after that many changes.
+fn disk_after_failed_sync(changes: Int) -> FakeDisk {
+  var files = room_with_two_batches(), position = take_over(edit files, 7)
+  Disk.syncs_before_failure = 2
+  Disk.snapshot_at = changes
+  expect position.publish(edit files, long_batch) fails io.Error { path: "room/timeline.jsonl", .. }
+  if changes == last_change { expect not Disk.has_snapshot() }
+
+  var left = Disk.at_snapshot()
+  left.syncs_before_failure = none
+  left
+}
+
+// No call makes this many changes to the disk, so tests that count up to it leave none out.
+const last_change = 30
+
+fn expect_next_merger_to_lose_nothing() {
+  var files = lock_room(), position = take_over(edit files, 7)
+  third = if position.batch == long_batch { long_batch } else { "" }
+  position.publish(edit files, "four\n")
+  Disk.restart(0)
+  expect io.read_text(files.room.timeline()) == "one\ntwo\n{third}four\n"
+}
+
+test "a batch whose sync failed outlasts a power cut, wherever its merger was killed" {
+  with Fs, Disk, FileInfo, FileControl = disk_after_failed_sync(each(0..=last_change)) {
+    expect_next_merger_to_lose_nothing()
+  }
+}
+
+// Takes over from a merger whose sync failed, and is killed after that many changes.
+fn disk_after_renewing(changes: Int) -> FakeDisk {
+  with Fs, Disk, FileInfo, FileControl = disk_after_failed_sync(last_change) {
+    var files = lock_room()
+    Disk.snapshot_at = changes
+    _ = take_over(edit files, 7)
+    if changes == last_change { expect not Disk.has_snapshot() }
+    Disk.at_snapshot()
+  }
+}
+
+test "a batch stays in view while it's renewed, and a second kill or a power cut loses nothing" {
+  with Fs, Disk, FileInfo, FileControl = disk_after_renewing(each(0..=last_change)) {
+    expect io.read_text("room/timeline.jsonl") == "one\ntwo\n{long_batch}"
+    if each(false, true) { Disk.restart(each(0..4)) }
+    expect_next_merger_to_lose_nothing()
+  }
+}
+
+test "whichever call fails as a batch is renewed, a reader that follows the timeline goes on" {
+  with Fs, Disk, FileInfo, FileControl = disk_after_failed_sync(last_change) {
+    follower = io.open("room/timeline.jsonl")
+    var files = lock_room()
+    call = each(0..=100)
+    Disk.failing_calls = [call]
+    _ = take_over(edit files, 7) catch io.Error(_) {}
+    if call == 100 { expect not Disk.failing_calls.is_empty() }  // So no call was left out.
+    Disk.failing_calls = []
+
+    var position = take_over(edit files, 7)
+    position.publish(edit files, "four\n")
+    expected = "one\ntwo\n{long_batch}four\n"
+    expect follower.read_all() == expected.bytes
+    expect not io.exists(files.room.set_aside()) and not files.has_sync_mark()
+    Disk.restart(0)
+    expect io.read_text(files.room.timeline()) == expected
+  }
+}
+
+test "a batch is renewed even on a disk that can't make the copy" {
+  var disk = disk_after_failed_sync(last_change)
+  if each(false, true) { disk.supports_links = false } else { disk.free_bytes = 7000 }
+  with Fs, Disk, FileInfo, FileControl = take disk { expect_next_merger_to_lose_nothing() }
+}
+
+test "a timeline that was moved away during a renewal doesn't get into the next one" {
+  with Fs, Disk, FileInfo, FileControl = disk_after_renewing(each(0..=last_change)) {
+    io.rename("room/timeline.jsonl", "archived")
+    io.remove("room/position")
+    files = room_with_two_batches()
+    expect io.read_text(files.room.timeline()) == "one\ntwo\n"
+    expect not io.exists(files.room.set_aside())
+    expect io.read_text("archived") == "one\ntwo\n{long_batch}"
+  }
 }

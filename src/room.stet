@@ -21,6 +21,12 @@ pub fn Room.gauge_file(self, name: Str) -> Path { "{@top}/gauges/{name}.log" }
 pub fn Room.timeline(self) -> Path { "{@top}/timeline.jsonl" }
 pub fn Room.position(self) -> Path { "{@top}/position" }
 
+// This is there from before a sync of the timeline until that's known to have worked.
+pub fn Room.sync_mark(self) -> Path { "{@top}/.syncing" }
+
+// The timeline's name while its last batch is being renewed.
+pub fn Room.set_aside(self) -> Path { "{@top}/.renewing" }
+
 // There's no list of gauges but the files themselves.
 pub fn Room.gauge_names(self) -> List<Text> {
   files = io.list_names("{@top}/gauges") catch io.Error { reason: :missing, .. } { [] }

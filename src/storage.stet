@@ -1,4 +1,5 @@
 // The position's file and the timeline, which a merger can reach only through the room's lock.
+import file_details
 import io
 import ./room { Room }
 
@@ -32,15 +33,42 @@ pub fn LockedRoom.open_timeline(edit self) -> Size {
   @timeline.size()
 }
 
-pub fn LockedRoom.write_batch(self, at: Size, batch: [u8]) {
-  @timeline.write_at(at, batch)
-  @timeline.sync() catch e {
-    // Space that a file gained before a failed sync stays unsaved even if it's written again, so
-    // the batch has to be cut off first. The next takeover puts the same bytes back.
-    if Disk.truncate_and_reopen(@timeline.handle, at) is :failed(reason) {
-      fail @timeline.error(reason)
-    }
+pub fn LockedRoom.write(self, at: Size, batch: [u8]) { @timeline.write_at(at, batch) }
+pub fn LockedRoom.sync(self) { @timeline.sync() }
 
-    fail e
+// The mark needn't outlast a power cut, after which writing a batch again is enough to save it.
+pub fn LockedRoom.mark_sync(self) { _ = io.open_to_write(@room.sync_mark(), durable: false) }
+pub fn LockedRoom.has_sync_mark(self) -> Bool { io.exists(@room.sync_mark()) }
+
+pub fn LockedRoom.clear_sync_mark(self) {
+  if io.exists(@room.set_aside()) { io.remove(@room.set_aside()) }
+  io.remove(@room.sync_mark(), durable: false)
+}
+
+// Cuts the batch off, and writes it again. Meanwhile a copy has the timeline's name, so that nobody
+// who opens it finds the batch gone. The copy doesn't keep the name, since a `tail -f` would then
+// wait on the old file for ever.
+pub fn LockedRoom.renew(edit self, at: Size, batch: [u8]) {
+  @stand_in() catch e { Log.line("gauges: mending the timeline without a copy: {e}") }
+  original = if io.exists(@room.set_aside()) { @room.set_aside() } else { @room.timeline() }
+
+  file = io.open_to_write(original, create: false)
+  if Disk.truncate_and_reopen(file.handle, at) is :failed(reason) { fail file.error(reason) }
+  @timeline = io.open_to_write(original, create: false)
+  @timeline.write_at(at, batch)
+  io.rename(original, @room.timeline())
+}
+
+// A merger that was killed while it renewed the batch may have done either step already.
+fn LockedRoom.stand_in(self) {
+  (timeline, set_aside) = (@room.timeline(), @room.set_aside())
+  file_details.make_hard_link(timeline, set_aside) catch io.Error { reason: :exists, .. } {}
+  if not io.is_same_file(timeline, set_aside) { return }
+
+  // A copy that filled the disk would end the recorders.
+  if Disk.free_space(@timeline.handle) is :ok(free) and free < 2 * @timeline.size() {
+    fail @timeline.error(:full)
   }
+
+  io.copy_file(set_aside, timeline)
 }

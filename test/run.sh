@@ -47,6 +47,16 @@ END
 expect_exit 0 env TZ=WIB-7 "$PROGRAM" show room
 head -n 7 out | diff expected -
 
+# A merger was killed during a sync. The next renews the batch, in the file that `tail -f` has open.
+cp room/timeline.jsonl published
+inode=$(stat -c %i room/timeline.jsonl)
+touch room/.syncing
+expect_exit 0 "$PROGRAM" merge room --once
+diff /dev/null err
+cmp -n "$(stat -c %s published)" published room/timeline.jsonl
+test "$(stat -c %i room/timeline.jsonl)" = "$inode"
+test "$(ls -A room | tr '\n' ' ')" = "gauges position timeline.jsonl "
+
 rm room/position
 expect_exit 1 "$PROGRAM" merge room
 expect_text err "the timeline doesn't match the position"
