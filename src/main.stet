@@ -38,7 +38,7 @@ claim never uses files except [
   io.make_folders,
   storage.lock,
   position.take_over,
-  position.Position.publish,
+  position.Publisher.publish,
   recorder.run,
 ]
 

@@ -1,10 +1,11 @@
 // The merger's loop: take the room's lock, and then read the gauges and publish, round after round.
 import io
 import tasks
+import ./batches { Batch, minutes_in }
 import ./follow { Cursor, Event }
 import ./merge { Lateness, Merge }
 import ./minutes { Minute, start_of }
-import ./position { Position }
+import ./position { Position, Publisher }
 import ./records
 import ./room { Room }
 import ./storage { LockedRoom }
@@ -44,7 +45,7 @@ fn lead(room: Room, first: Minute, lateness: Lateness) {
 
   var files = storage.lock(room, 0s) else stand_by(room)
   var held = position.take_over(edit files, first)
-  Log.line("gauges: publishing from {start_of(held.merge.next)}")
+  Log.line("gauges: publishing from {start_of(held.position.merge.next)}")
   loop {
     run_round(edit held, edit files, lateness)
     if tasks.sleep(poll_interval) is not :woke { return }
@@ -59,22 +60,33 @@ fn stand_by(room: Room) -> LockedRoom {
   }
 }
 
-fn run_round(edit held: Position, edit files: LockedRoom, lateness: Lateness) {
+fn run_round(edit held: Publisher, edit files: LockedRoom, lateness: Lateness) {
+  proved require held.owes([])
+  claim if succeeds { held.owes([]) }
+
   // The time comes first, so that whatever was written by then is read before a limit is applied.
   now = Clock.now()
-  for name in files.room.gauge_names() { held.merge.enroll(name) }
+  for name in files.room.gauge_names() { held.position.merge.enroll(name) }
 
-  var batch = ""
-  for index in 0..held.merge.gauges.size { read_gauge(edit held, files.room, index, edit batch) }
+  var batch = Batch.new()
+  for index in 0..held.position.merge.gauges.size {
+    invariant held.owes(batch.entries)
+
+    read_gauge(edit held.position, files.room, index, edit batch)
+  }
 
   loop {
-    full = batch_bytes(held.merge)
-    while batch.size < full and held.merge.close_next(now, lateness) is some(closed) {
-      batch.add(Entry.minute(closed).line())
+    invariant held.owes(batch.entries)
+
+    full = batch_bytes(held.position.merge)
+    while batch.text.size < full and held.position.merge.close_next(now, lateness) is some(closed) {
+      invariant held.owes(batch.entries)
+
+      batch.add(:minute(closed))
     }
 
     if batch.is_empty() { return }
-    held.publish(edit files, replace(edit batch, ""))
+    held.publish(edit files, replace(edit batch, Batch.new()))
   }
 }
 
@@ -85,11 +97,14 @@ fn batch_bytes(merge: Merge) -> Int {
 }
 
 // One gauge's broken file mustn't stop the others, so a failure only marks that gauge.
-fn read_gauge(edit held: Position, room: Room, index: Size, edit batch: Text) {
+fn read_gauge(edit held: Position, room: Room, index: Size, edit batch: Batch) {
+  claim held.merge.next == old held.merge.next
+  claim minutes_in(batch.entries) == minutes_in(old batch.entries)
+
   name = copy held.merge.gauges[index].name
   edit cursor = held.cursors.get_or_insert(name, Cursor.new())
   presence = cursor.follow(room.gauge_file(name), event => {
-    if take_in(edit held.merge, index, event) is some(entry) { batch.add(entry.line()) }
+    take_in(edit held.merge, index, event, edit batch)
   }) catch e {
     if held.merge.gauges[index].presence is not :unreadable { Log.line("gauges: {e}") }
     :unreadable
@@ -98,17 +113,40 @@ fn read_gauge(edit held: Position, room: Room, index: Size, edit batch: Text) {
   held.merge.observe(index, presence)
 }
 
-// Returns what has to be published about the event right away, if anything.
-fn take_in(edit merge: Merge, index: Size, event: Event) -> Entry? {
+// Adds to the batch what has to be published about the event right away, if anything.
+fn take_in(edit merge: Merge, index: Size, event: Event, edit batch: Batch) {
+  claim merge.next == old merge.next
+  claim minutes_in(batch.entries) == minutes_in(old batch.entries)
+
+  // A line's record is accepted once, as it's written, and nothing else is.
+  claim Merge.accept.calls.size <= 1
+  claim if event is :line(_, text, _) and records.parse(text) returns _ { Merge.accept called }
+  claim before Merge.accept(_, gauge, record, time) {
+    gauge == index
+      and event is :line(_, text, written)
+      and time == written
+      and records.parse(text) returns parsed
+      and record == parsed
+  }
+
+  // If that makes a correction, it goes into the batch once.
+  claim every Merge.accept(_, _, _, _) returned correction {
+    batch.entries == match correction {
+      some(late) => old batch.entries + [Entry.correction(late)]
+      none => old batch.entries
+    }
+  }
+
   match event {
-    :replaced => :replaced_file(ReplacedFile { gauge: merge.gauges[index].name })
+    :replaced => batch.add(:replaced_file(ReplacedFile { gauge: merge.gauges[index].name }))
     :line(number, text, written) => {
-      if text.trim().is_empty() { return none }
+      if text.trim().is_empty() { return }
       record = records.parse(text) catch _ {
-        return :damaged_line(DamagedLine { gauge: merge.gauges[index].name, line: number })
+        batch.add(:damaged_line(DamagedLine { gauge: merge.gauges[index].name, line: number }))
+        return
       }
 
-      :correction(try merge.accept(index, record, written))
+      if merge.accept(index, record, written) is some(late) { batch.add(:correction(late)) }
     }
   }
 }

@@ -6,10 +6,12 @@
 import bytes { Bytes }
 import crc
 import io
+import ./batches { Batch, minutes_in }
 import ./follow { Cursor }
 import ./merge { Merge }
 import ./minutes { Minute }
 import ./storage { LockedRoom }
+import ./timeline { Entry }
 
 // `merge` and `cursors` are saved with each batch, and have to account for just what's in it and
 // before it. Whatever was read since then is read again by the next merger.
@@ -22,6 +24,16 @@ pub type Position {
 
 Position is Bytes { is_saved = true }
 
+// A merger's hold on the position. `saved_next` is the first minute that no saved batch has.
+pub type Publisher { pub position: Position, pub readonly saved_next: ProofOnly<Minute> }
+
+// Whether the entries have each minute that has closed since the last batch, in order, and no
+// other.
+pub spec fn Publisher.owes(self, entries: [Entry]) -> Bool {
+  @saved_next <= @position.merge.next
+    and minutes_in(entries) == range_list(@saved_next, @position.merge.next)
+}
+
 // A guess could publish a minute twice, so these wait for a person.
 pub table Damage | message: LogLine {
   bad_position   | "the position file is damaged"
@@ -29,7 +41,7 @@ pub table Damage | message: LogLine {
 }
 
 // Loads the position, and finishes its last batch. A new timeline begins at `first`.
-pub fn take_over(edit files: LockedRoom, first: Minute) -> Position {
+pub fn take_over(edit files: LockedRoom, first: Minute) -> Publisher {
   position = match files.read_position() {
     some(saved) => decode(saved)
     none => Position { merge: Merge.new(first) }
@@ -39,11 +51,18 @@ pub fn take_over(edit files: LockedRoom, first: Minute) -> Position {
 
   // The last merger's syncs may have failed, so even what reads back correctly is written again.
   position.commit(edit files)
-  position
+  Publisher { saved_next: proof_only(position.merge.next), position }
 }
 
 // After a failure, this value is out of step with the disk. Drop it, and take over again.
-pub fn Position.publish(edit self, edit files: LockedRoom, take batch: Text) {
+pub fn Publisher.publish(edit self, edit files: LockedRoom, take batch: Batch) {
+  proved require @owes(batch.entries)
+
+  @saved_next = proof_only(@position.merge.next)
+  @position.publish(edit files, batch.into_text())
+}
+
+fn Position.publish(edit self, edit files: LockedRoom, take batch: Text) {
   size = files.open_timeline()
   if size != @end() { fail Damage.mismatch }
 

@@ -10,7 +10,7 @@ fn lock_room() -> LockedRoom {
 
 fn room_with_two_batches() -> LockedRoom {
   var files = lock_room()
-  var position = take_over(edit files, 7)
+  var position = take_over(edit files, 7).position
   position.publish(edit files, "one\n")
   position.publish(edit files, "two\n")
   files
@@ -19,7 +19,7 @@ fn room_with_two_batches() -> LockedRoom {
 test "a batch is finished, however much of it reached the timeline" {
   var files = room_with_two_batches()
   io.save(files.room.timeline(), each("one\n", "one\ntw", "one\n\0\0\0\0", "one\ntwo\n"))
-  var position = take_over(edit files, 99)
+  var position = take_over(edit files, 99).position
   expect position.merge.next == 7
   position.publish(edit files, "three\n")
   expect io.read_text(files.room.timeline()) == "one\ntwo\nthree\n"
@@ -27,7 +27,7 @@ test "a batch is finished, however much of it reached the timeline" {
 
 test "a timeline that was cut or added to is left alone" {
   var files = room_with_two_batches()
-  var running = take_over(edit files, 7)
+  var running = take_over(edit files, 7).position
   changed = each("", "one", "one\ntwo\nthree\n")
   io.save(files.room.timeline(), changed)
   expect running.publish(edit files, "four\n") fails Damage.mismatch
@@ -56,7 +56,7 @@ const long_batch = "three\n".repeat(1000)
 // Publishes long_batch, and fails the timeline's sync. Returns the disk as a kill would leave it
 // after that many changes.
 fn disk_after_failed_sync(changes: Int) -> FakeDisk {
-  var files = room_with_two_batches(), position = take_over(edit files, 7)
+  var files = room_with_two_batches(), position = take_over(edit files, 7).position
   Disk.syncs_before_failure = 2
   Disk.snapshot_at = changes
   expect position.publish(edit files, long_batch) fails io.Error { path: "room/timeline.jsonl", .. }
@@ -71,7 +71,7 @@ fn disk_after_failed_sync(changes: Int) -> FakeDisk {
 const last_change = 30
 
 fn expect_next_merger_to_lose_nothing() {
-  var files = lock_room(), position = take_over(edit files, 7)
+  var files = lock_room(), position = take_over(edit files, 7).position
   third = if position.batch == long_batch { long_batch } else { "" }
   position.publish(edit files, "four\n")
   Disk.restart(0)
@@ -113,7 +113,7 @@ test "whichever call fails as a batch is renewed, a reader that follows the time
     if call == 100 { expect not Disk.failing_calls.is_empty() }  // So no call was left out.
     Disk.failing_calls = []
 
-    var position = take_over(edit files, 7)
+    var position = take_over(edit files, 7).position
     position.publish(edit files, "four\n")
     expected = "one\ntwo\n{long_batch}four\n"
     expect follower.read_all() == expected.bytes

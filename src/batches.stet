@@ -1,0 +1,37 @@
+// The entries that are published together, and what the timeline's text has to be for them.
+import ./minutes { minute_of }
+import ./timeline { Entry }
+
+pub type Batch {
+  pub readonly text: Text = "",
+  pub readonly entries: ProofOnly<List<Entry>> = proof_only([]),
+}
+  claim @text.bytes == text_of(@entries)
+  claim @text.is_empty() == @entries.is_empty()
+
+pub spec fn text_of(entries: [Entry]) -> [u8] { entries.flat_map(entry => entry.line().bytes) }
+
+pub spec fn minutes_in(entries: [Entry]) -> [Int] {
+  entries.flat_map(entry => if entry is :minute(closed) {
+    [Int(minute_of(closed.minute))]
+  } else {
+    []
+  })
+}
+
+pub fn Batch.new() -> Batch { Batch {} }
+
+pub fn Batch.add(edit self, entry: Entry) {
+  claim @entries == old @entries + [entry]
+
+  @text.add(entry.line())
+  @entries = proof_only(@entries + [entry])
+}
+
+pub fn Batch.is_empty(self) -> Bool {
+  claim result == @entries.is_empty()
+
+  @text.is_empty()
+}
+
+pub fn Batch.into_text(take self) -> Text { @text }
