@@ -37,8 +37,12 @@ claim never uses files except [
   io.File.sync,
   io.make_folders,
   storage.lock,
-  position.take_over,
-  position.Publisher.publish,
+  storage.LockedRoom.save_position,
+  storage.LockedRoom.open_timeline,
+  storage.LockedRoom.write,
+  storage.LockedRoom.renew,
+  storage.LockedRoom.mark_sync,
+  storage.LockedRoom.clear_sync_mark,
   recorder.run,
 ]
 

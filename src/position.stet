@@ -3,14 +3,15 @@
 // A batch of entries is saved in the position first, with the offset where it belongs, and is then
 // written to the timeline at that offset. Whoever takes over writes the last batch again. Those are
 // the same bytes in the same place, so it doesn't matter how far the last merger got.
+part takeovers
+
 import bytes { Bytes }
-import crc
 import io
-import ./batches { Batch, minutes_in }
+import ./batches { Batch, minutes_in, text_of }
 import ./follow { Cursor }
 import ./merge { Merge }
 import ./minutes { Minute }
-import ./storage { LockedRoom }
+import ./storage { Storage }
 import ./timeline { Entry }
 
 // `merge` and `cursors` are saved with each batch, and have to account for just what's in it and
@@ -22,13 +23,12 @@ pub type Position {
   batch_at: Size = 0,
 }
 
-Position is Bytes { is_saved = true }
+pub Position is Bytes { is_saved = true }
 
 // A merger's hold on the position. `saved_next` is the first minute that no saved batch has.
 pub type Publisher { pub position: Position, pub readonly saved_next: ProofOnly<Minute> }
 
-// Whether the entries have each minute that has closed since the last batch, in order, and no
-// other.
+// Whether the entries have just the minutes that have closed since the last batch, in order.
 pub spec fn Publisher.owes(self, entries: [Entry]) -> Bool {
   @saved_next <= @position.merge.next
     and minutes_in(entries) == range_list(@saved_next, @position.merge.next)
@@ -41,12 +41,8 @@ pub table Damage | message: LogLine {
 }
 
 // Loads the position, and finishes its last batch. A new timeline begins at `first`.
-pub fn take_over(edit files: LockedRoom, first: Minute) -> Publisher {
-  position = match files.read_position() {
-    some(saved) => decode(saved)
-    none => Position { merge: Merge.new(first) }
-  }
-
+pub fn take_over(edit files: any Storage, first: Minute) -> Publisher {
+  position = files.load_position() else Position { merge: Merge.new(first) }
   if not (position.batch_at <= files.open_timeline() <= position.end()) { fail Damage.mismatch }
 
   // The last merger's syncs may have failed, so even what reads back correctly is written again.
@@ -55,14 +51,14 @@ pub fn take_over(edit files: LockedRoom, first: Minute) -> Publisher {
 }
 
 // After a failure, this value is out of step with the disk. Drop it, and take over again.
-pub fn Publisher.publish(edit self, edit files: LockedRoom, take batch: Batch) {
+pub fn Publisher.publish(edit self, edit files: any Storage, take batch: Batch) {
   proved require @owes(batch.entries)
 
   @saved_next = proof_only(@position.merge.next)
   @position.publish(edit files, batch.into_text())
 }
 
-fn Position.publish(edit self, edit files: LockedRoom, take batch: Text) {
+fn Position.publish(edit self, edit files: any Storage, take batch: Text) {
   size = files.open_timeline()
   if size != @end() { fail Damage.mismatch }
 
@@ -73,15 +69,14 @@ fn Position.publish(edit self, edit files: LockedRoom, take batch: Text) {
 
 fn Position.end(self) -> Int { @batch_at + @batch.size }
 
-fn Position.commit(self, edit files: LockedRoom) {
+fn Position.commit(self, edit files: any Storage) {
   // Nothing reaches the timeline until the position has been saved.
   claim before io.File.write_at(_, _, _) { io.save returned _ }
 
-  files.save_position(encode(self))
+  files.save_position(self)
 
-  // Space that a file gained before a failed sync stays unsaved even if it's written again. A
-  // merger may be killed before it hears of the failure, so each sync counts as failed until it has
-  // worked.
+  // Space that a file gained before a failed sync stays unsaved even if it's written again. Its
+  // merger may die before it hears of the failure, so a sync counts as failed until it has worked.
   if files.has_sync_mark() and not @batch.is_empty() {
     files.renew(@batch_at, @batch)
   } else {
@@ -92,18 +87,3 @@ fn Position.commit(self, edit files: LockedRoom) {
   files.sync()
   files.clear_sync_mark()
 }
-
-fn encode(position: Position) -> List<u8> {
-  var saved = bytes.encode(position)
-  saved.put_be32(crc.crc32(0, saved))
-  saved
-}
-
-fn decode(saved: [u8]) -> Position {
-  checksum = saved.be32(saved.size - 4) else fail Damage.bad_position
-  body = saved[..saved.size - 4]
-  if crc.crc32(0, body) != checksum { fail Damage.bad_position }
-  bytes.try_decode<Position>(body) else fail Damage.bad_position
-}
-
-pub proof fn reads_back(position: Position) { claim decode(encode(position)) == position }

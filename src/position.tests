@@ -1,6 +1,7 @@
 import io
 import system { FakeDisk }
 import ./room { Room }
+import ./storage { LockedRoom }
 
 with Fs, Disk, FileInfo, FileControl = FakeDisk.new()
 

@@ -1,7 +1,23 @@
 // The position's file and the timeline, which a merger can reach only through the room's lock.
+import bytes
+import crc
 import file_details
 import io
+import ./position { Damage, Position }
 import ./room { Room }
+
+// Besides the real one, there's a model in takeovers.stet, which says what each call may leave.
+pub trait Storage {
+  load_position(edit self) -> Position? fails io.Error | Damage
+  save_position(edit self, position: Position) fails io.Error
+  open_timeline(edit self) -> Size fails io.Error  // returns its size
+  write(edit self, at: Size, batch: [u8]) fails io.Error
+  renew(edit self, at: Size, batch: [u8]) fails io.Error  // cuts at `at`, and writes
+  sync(edit self) fails io.Error
+  has_sync_mark(edit self) -> Bool fails io.Error
+  mark_sync(edit self) fails io.Error
+  clear_sync_mark(edit self) fails io.Error
+}
 
 // It owns the lock, so that's held for as long as any of these methods can be called.
 pub type LockedRoom { pub readonly room: Room, lock: io.Lock, timeline: io.File }
@@ -21,42 +37,44 @@ pub fn lock(room: Room, wait: Duration) -> LockedRoom? {
   LockedRoom { room, lock: held, timeline: io.open_to_write(room.timeline()) }
 }
 
-pub fn LockedRoom.read_position(self) -> List<u8>? {
-  io.read(@room.position()) catch io.Error { reason: :missing, .. } { return none }
-}
+pub LockedRoom is Storage {
+  fn load_position(edit self) -> Position? {
+    decode(io.read(@room.position()) catch io.Error { reason: :missing, .. } { return none })
+  }
 
-pub fn LockedRoom.save_position(self, saved: [u8]) { io.save(@room.position(), saved) }
+  fn save_position(edit self, position: Position) { io.save(@room.position(), encode(position)) }
 
-// Returns its size. It's opened again for each batch, in case it has been moved or replaced.
-pub fn LockedRoom.open_timeline(edit self) -> Size {
-  @timeline = io.open_to_write(@room.timeline(), durable: false)
-  @timeline.size()
-}
+  // It's opened again for each batch, in case it has been moved or replaced.
+  fn open_timeline(edit self) -> Size {
+    @timeline = io.open_to_write(@room.timeline(), durable: false)
+    @timeline.size()
+  }
 
-pub fn LockedRoom.write(self, at: Size, batch: [u8]) { @timeline.write_at(at, batch) }
-pub fn LockedRoom.sync(self) { @timeline.sync() }
+  fn write(edit self, at: Size, batch: [u8]) { @timeline.write_at(at, batch) }
 
-// The mark needn't outlast a power cut, after which writing a batch again is enough to save it.
-pub fn LockedRoom.mark_sync(self) { _ = io.open_to_write(@room.sync_mark(), durable: false) }
-pub fn LockedRoom.has_sync_mark(self) -> Bool { io.exists(@room.sync_mark()) }
+  // While the batch is cut off, a copy has the timeline's name, so that nobody who opens it finds
+  // the batch gone. The copy doesn't keep the name, since that would stall a `tail -f`.
+  fn renew(edit self, at: Size, batch: [u8]) {
+    @stand_in() catch e { Log.line("gauges: mending the timeline without a copy: {e}") }
+    original = if io.exists(@room.set_aside()) { @room.set_aside() } else { @room.timeline() }
 
-pub fn LockedRoom.clear_sync_mark(self) {
-  if io.exists(@room.set_aside()) { io.remove(@room.set_aside()) }
-  io.remove(@room.sync_mark(), durable: false)
-}
+    file = io.open_to_write(original, create: false)
+    if Disk.truncate_and_reopen(file.handle, at) is :failed(reason) { fail file.error(reason) }
+    @timeline = io.open_to_write(original, create: false)
+    @timeline.write_at(at, batch)
+    io.rename(original, @room.timeline())
+  }
 
-// Cuts the batch off, and writes it again. Meanwhile a copy has the timeline's name, so that nobody
-// who opens it finds the batch gone. The copy doesn't keep the name, since a `tail -f` would then
-// wait on the old file for ever.
-pub fn LockedRoom.renew(edit self, at: Size, batch: [u8]) {
-  @stand_in() catch e { Log.line("gauges: mending the timeline without a copy: {e}") }
-  original = if io.exists(@room.set_aside()) { @room.set_aside() } else { @room.timeline() }
+  fn sync(edit self) { @timeline.sync() }
 
-  file = io.open_to_write(original, create: false)
-  if Disk.truncate_and_reopen(file.handle, at) is :failed(reason) { fail file.error(reason) }
-  @timeline = io.open_to_write(original, create: false)
-  @timeline.write_at(at, batch)
-  io.rename(original, @room.timeline())
+  // The mark needn't outlast a power cut, after which writing a batch again is enough to save it.
+  fn has_sync_mark(edit self) -> Bool { io.exists(@room.sync_mark()) }
+  fn mark_sync(edit self) { _ = io.open_to_write(@room.sync_mark(), durable: false) }
+
+  fn clear_sync_mark(edit self) {
+    if io.exists(@room.set_aside()) { io.remove(@room.set_aside()) }
+    io.remove(@room.sync_mark(), durable: false)
+  }
 }
 
 // A merger that was killed while it renewed the batch may have done either step already.
@@ -72,3 +90,18 @@ fn LockedRoom.stand_in(self) {
 
   io.copy_file(set_aside, timeline)
 }
+
+fn encode(position: Position) -> List<u8> {
+  var saved = bytes.encode(position)
+  saved.put_be32(crc.crc32(0, saved))
+  saved
+}
+
+fn decode(saved: [u8]) -> Position {
+  checksum = saved.be32(saved.size - 4) else fail Damage.bad_position
+  body = saved[..saved.size - 4]
+  if crc.crc32(0, body) != checksum { fail Damage.bad_position }
+  bytes.try_decode<Position>(body) else fail Damage.bad_position
+}
+
+pub proof fn reads_back(position: Position) { claim decode(encode(position)) == position }
