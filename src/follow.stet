@@ -21,10 +21,20 @@ pub fn Cursor.new() -> Cursor { Cursor {} }
 
 // Passes on each new line once it's finished. If this fails, the next call goes on from there.
 pub fn Cursor.follow(edit self, path: Path, handle: fn(Event)) -> Presence {
+  claim if succeeds { (result is :alive) == (Disk.is_locked returned :locked) }
+  claim if succeeds and result is :dead { Disk.is_locked returned :unlocked or io.open failed _ }
+
+  // The lock comes before the size, so that all that a dead writer wrote is read.
+  claim before io.File.size(_) { life_lock.is_held returned _ }
+
+  // The writer may not have synced, and a power cut mustn't take back what has been published.
+  claim before Cursor.read_lines(_, _, size, _) {
+    io.File.sync returned _ and any io.File.size(_) returned found { size == found }
+  }
+
   file = io.open(path) catch io.Error { reason: :missing, .. } { return :dead }
   if file.stat().kind is not :file { fail file.error(:not_file) }
 
-  // The lock comes before the size, so that all that a dead writer wrote is read.
   presence: Presence = if life_lock.is_held(file) { :alive } else { :dead }
   size = file.size()
   if not @recognizes(file) {
@@ -33,7 +43,6 @@ pub fn Cursor.follow(edit self, path: Path, handle: fn(Event)) -> Presence {
   }
 
   if size > @read_to {
-    // The writer may not have synced, and a power cut mustn't take back what has been published.
     file.sync()
     @read_lines(file, size, handle)
   }

@@ -48,6 +48,12 @@ claim never uses files except [
 
 claim never uses io.File.unlock except [recorder.run]
 
+// The position and the timeline are written only by the code that takeovers.stet proves.
+claim before storage.LockedRoom.save_position(_, _) inside position.Position.commit { true }
+claim before storage.LockedRoom.write(_, _, _) inside position.Position.commit { true }
+claim before storage.LockedRoom.renew(_, _, _) inside position.Position.commit { true }
+claim before storage.LockedRoom.clear_sync_mark(_) inside position.Position.commit { true }
+
 fn record(top: Path, gauge: Str) -> u8 {
   refused = recorder.run(Room.create(top).gauge_file(gauge)) catch recorder.AlreadyRecording(_) {
     return io.report(3, "gauges: {gauge} already has a recorder")

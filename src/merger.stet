@@ -65,6 +65,13 @@ fn run_round(edit held: Publisher, edit files: LockedRoom, lateness: Lateness) {
   claim if succeeds { held.owes([]) }
 
   // The time comes first, so that whatever was written by then is read before a limit is applied.
+  claim before Clock.now() { not read_gauge called }
+  claim before Merge.close_next(merge, time, limit) {
+    limit == lateness
+      and (any Clock.now() returned began { time == began })
+      and read_gauge.calls.size == merge.gauges.size
+  }
+
   now = Clock.now()
   for name in files.room.gauge_names() { held.position.merge.enroll(name) }
 
@@ -99,7 +106,13 @@ fn batch_bytes(merge: Merge) -> Int {
 // One gauge's broken file mustn't stop the others, so a failure only marks that gauge.
 fn read_gauge(edit held: Position, room: Room, index: Size, edit batch: Batch) {
   claim held.merge.next == old held.merge.next
+    and held.merge.gauges.size == old held.merge.gauges.size
+  claim (old batch.entries).is_prefix_of(batch.entries)
   claim minutes_in(batch.entries) == minutes_in(old batch.entries)
+
+  // A gauge is taken for dead only on the evidence of its lock, and never because a read failed.
+  claim held.merge.gauges[index].presence is :unreadable
+    or any Cursor.follow(_, _, _) returned found { held.merge.gauges[index].presence == found }
 
   name = copy held.merge.gauges[index].name
   edit cursor = held.cursors.get_or_insert(name, Cursor.new())

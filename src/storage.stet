@@ -39,10 +39,24 @@ pub fn lock(room: Room, wait: Duration) -> LockedRoom? {
 
 pub LockedRoom is Storage {
   fn load_position(edit self) -> Position? {
+    claim if succeeds and result is some(position) {
+      any io.read(path, _) returned saved {
+        path == @room.position() and decode(saved) returns found and identical(found, position)
+      }
+    }
+
     decode(io.read(@room.position()) catch io.Error { reason: :missing, .. } { return none })
   }
 
-  fn save_position(edit self, position: Position) { io.save(@room.position(), encode(position)) }
+  fn save_position(edit self, position: Position) {
+    claim if succeeds {
+      any io.save(path, saved, is_durable) returned _ {
+        path == @room.position() and saved == encode(position) and is_durable
+      }
+    }
+
+    io.save(@room.position(), encode(position))
+  }
 
   // It's opened again for each batch, in case it has been moved or replaced.
   fn open_timeline(edit self) -> Size {
@@ -50,7 +64,11 @@ pub LockedRoom is Storage {
     @timeline.size()
   }
 
-  fn write(edit self, at: Size, batch: [u8]) { @timeline.write_at(at, batch) }
+  fn write(edit self, at: Size, batch: [u8]) {
+    claim if succeeds { io.File.write_at(at: at, data: batch) returned _ }
+
+    @timeline.write_at(at, batch)
+  }
 
   // While the batch is cut off, a copy has the timeline's name, so that nobody who opens it finds
   // the batch gone. The copy doesn't keep the name, since that would stall a `tail -f`.
@@ -65,7 +83,11 @@ pub LockedRoom is Storage {
     io.rename(original, @room.timeline())
   }
 
-  fn sync(edit self) { @timeline.sync() }
+  fn sync(edit self) {
+    claim if succeeds { io.File.sync returned _ }
+
+    @timeline.sync()
+  }
 
   // The mark needn't outlast a power cut, after which writing a batch again is enough to save it.
   fn has_sync_mark(edit self) -> Bool { io.exists(@room.sync_mark()) }
