@@ -6,6 +6,9 @@ The spec is silent on these. Each has the answer that the program gives today.
 - **May `tail -f` start again after a merger is killed during a sync?** It may (rule 2). Nobody can
   tell whether that sync failed, and if it did, only cutting the batch off keeps a power cut from
   damaging it. The other choice is to keep a new copy of the file, which would stall `tail -f`.
+- **Must readings outlast their file being moved or edited?** They don't (rule 6). The spec has
+  gauges only append. To lose none, a recorder would have to keep a second copy, and to repeat none,
+  mergers would have to remember every line.
 - **How long is the lateness limit, and from when?** Five minutes from the minute's end, by the
   machine's clock. `--lateness` changes it.
 - **Can the clock be trusted?** It has to be. If it's set forward, the minutes up to its time are
@@ -26,6 +29,8 @@ The spec is silent on these. Each has the answer that the program gives today.
 4. A dead gauge doesn't hold the timeline up, and no gauge does beyond the limit.
 5. A level is shown only if the gauge reported it for that minute. Silence is never zero.
 6. No reading is lost or used twice. It counts in its minute, or if that's closed, it's a correction.
+   This needs the gauge's file to be only added to. One that's cut, moved or swapped can lose
+   readings or repeat them, as described below.
 7. A dead gauge isn't passed off as a quiet one.
 
 ## Other rules
@@ -46,8 +51,12 @@ The spec is silent on these. Each has the answer that the program gives today.
 - A line counts only once it has its newline. A recorder that finds half a line in its file marks it
   `(torn)`, and it's published as a damaged line.
 - A recorder exits if it can't write, or if its file was moved or changed, so its gauge shows as dead.
-- A gauge's file that was cut or swapped is read from its start, so any old readings that it still
-  has are taken in again. An edit before the last 128 bytes that were read may not be noticed.
+- When a gauge's file is cut, moved or swapped, the readings that go with it can be lost, unless a
+  merger had read them before its last batch. The timeline gets a `replaced_file` entry once there's
+  a file again, but not if no batch had taken in any of the old one.
+- The new file is read from its start, so any old readings that it still has are taken in again,
+  after that entry. They come as corrections, or count twice in a minute that's still open. An edit
+  before the last 128 bytes that were read may not be noticed.
 - A merger looks at the gauges every second. If it can't use the position or the timeline, it gives
   up the lock and tries again after five seconds.
 - The takeover after a doubtful sync copies the whole timeline, if twice its size is free and

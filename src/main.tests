@@ -68,9 +68,13 @@ fn brief(report: Report) -> Text {
   "{report.gauge} {report.status.name}{level}"
 }
 
+fn timeline_entries() -> List<Entry> {
+  (read_file("room/timeline.jsonl") else "").lines().map(line => json.decode<Entry>(line))
+}
+
 // The timeline in short, with minutes counted from `start`.
 fn published(start: Moment) -> List<Text> {
-  (read_file("room/timeline.jsonl") else "").lines().map(line => match json.decode<Entry>(line) {
+  timeline_entries().map(entry => match entry {
     :minute(closed) => "{(closed.minute - start) / 1m}: {closed.gauges.map(brief).join(", ")}"
     :correction(late) => "late {(late.minute - start) / 1m}: {late.gauge} {late.reading.level_cm}"
     :damaged_line(damaged) => "damaged: {damaged.gauge} {damaged.line}"
@@ -161,6 +165,69 @@ test "broken files are marked, and don't stop the other gauges" with scenarios {
     expect published(start)
       == ["damaged: depok 1", "replaced: depok", "0: depok ok 7.0, karet unreadable"]
     expect merging.stderr().count("karet.log") == 1
+  })
+}
+
+fn remove_file(path: Str) {
+  _ = main_host().edit_disk(disk => disk.files.swap_remove(path))
+}
+
+fn record_reading(at: Moment, level: Int) {
+  expect run_command("record room depok", input: "reading {at} {level}\n") == CommandResult {}
+}
+
+fn merge_once(start: Moment) {
+  expect run_command("merge room --once --from {start}") == CommandResult {}
+}
+
+test "a file that's taken away loses just the readings that no batch had saved" with scenarios {
+  with_tool(() => {
+    start = next_minute()
+    record_reading(start + 1m, 1)
+    wait(1m)
+    was_merged = each(false, true)
+    if was_merged { merge_once(start) }
+
+    record_reading(start + 2m, 2)
+    remove_file("room/gauges/depok.log")
+    record_reading(start + 3m, 3)
+    wait(3m)
+    merge_once(start)
+    beginning: List<Text> = if was_merged {
+      ["0: depok dead", "replaced: depok", "1: depok dead 1.0"]
+    } else {
+      ["0: depok dead", "1: depok dead"]
+    }
+
+    expect published(start) == beginning + ["2: depok dead", "3: depok dead 3.0"]
+  })
+}
+
+test "a file that has lost its first line is marked before its readings come again" with scenarios {
+  with_tool(() => {
+    start = next_minute()
+    rest = "reading {start + 9s} 2\nreading {start + 1m} 3\n"
+    write_file("room/gauges/depok.log", "reading {start} 1\n{rest}")
+    wait(1m)
+    merge_once(start)
+    write_file("room/gauges/depok.log", rest)
+    wait(1m)
+    merge_once(start)
+    expect published(start)
+      == ["0: depok dead 2.0", "replaced: depok", "late 0: depok 2.0", "1: depok dead 3.0"]
+    expect timeline_entries()[3] is :minute(closed) and closed.gauges[0].readings == 2
+  })
+}
+
+test "a recorder whose file is taken away exits" with scenarios {
+  with_tool(() => {
+    depok = start_gauge("depok")
+    depok.type_text(reading)
+    wait(1s)
+    remove_file("room/gauges/depok.log")
+    depok.type_text(reading)
+    wait(1s)
+    expect depok.exit_code() == 1
   })
 }
 
