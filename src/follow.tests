@@ -50,3 +50,52 @@ test "a folder isn't taken for a dead gauge" {
   var cursor = Cursor.new()
   expect cursor.follow("depok.log", _ => {}) fails io.Error { reason: :not_file, .. }
 }
+
+// These are the bytes that a reader of lines might treat specially.
+table Piece       | bytes: List<u8> {
+  letter          | ['a']
+  newline         | ['\n']
+  carriage_return | ['\r']
+  byte_order_mark | [0xef, 0xbb, 0xbf]
+  not_utf8        | [0xff, 0]
+  long            | List.filled(200, u8('x'))
+}
+
+test "however a file grows, each finished line is passed on once" (additions: List<List<Piece>>) {
+  var cursor = Cursor.new(), contents = List<u8>(), seen = List<u8>()
+  for pieces in additions {
+    for piece in pieces { contents.extend(piece.bytes) }
+    io.save("depok.log", contents)
+    _ = cursor.follow("depok.log", event => {
+      :line(number, text, _) = event else panic("the file has only grown")
+      seen.extend(text)
+      expect text.find('\n') == text.size - 1 and number == seen.count(byte => byte == '\n')
+    })
+
+    expect seen == contents[..(contents.find_last('\n') else -1) + 1]
+  }
+}
+
+test "whichever call fails, the next look goes on from the right line" {
+  contents = "{"x".repeat(999)}\n".repeat(200)
+  io.save("depok.log", contents)
+  var cursor = Cursor.new(), seen = List<u8>()
+  call = each(0..=40)
+  Disk.failing_calls = [call]
+  _ = cursor.follow("depok.log", event => if event is :line(_, text, _) {
+    seen.extend(text)
+  }) catch _ {}
+
+  if call == 40 { expect not Disk.failing_calls.is_empty() }  // So no call was left out.
+
+  Disk.failing_calls = []
+  _ = cursor.follow("depok.log", event => if event is :line(_, text, _) { seen.extend(text) })
+  expect seen == contents.bytes
+}
+
+test "a file that can't be opened isn't taken for a dead gauge" {
+  io.save("depok.log", "")
+  Fs.denied = ["depok.log"]
+  var cursor = Cursor.new()
+  expect cursor.follow("depok.log", _ => {}) fails io.Error { reason: :denied, .. }
+}

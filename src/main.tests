@@ -331,6 +331,54 @@ test "a reading that races with the close of its minute is published once" with 
   })
 }
 
+type Offset = Int where -2 <= it <= 2
+type Action = report(minutes_from_now: Offset) | pass_time | kill_leader | cut_power
+type Actions = List<Action> where it.size <= 12
+
+test "each reading appears once, through any run of takeovers" (actions: Actions) with scenarios {
+  with_tool(() => {
+    start = next_minute()
+    write_file("room/gauges/depok.log", "")
+    command = "merge room --from {start}"
+    var leader = start_command(command), sent = List<Moment>()
+    for action in actions {
+      match action {
+        :report(offset) => {
+          at = Clock.now().round_down(1m) + 1m * offset
+          record_reading(at, sent.size)
+          sent.push(at)
+        }
+        :pass_time => wait(40s)
+        :kill_leader => {
+          standby = start_command(command)
+          leader.signal(:kill)
+          leader = standby
+        }
+        :cut_power => {
+          power_loss()
+          leader = start_command(command)
+        }
+      }
+    }
+
+    wait(185s)
+    var found = List<Moment>(), next = start
+    for entry in timeline_entries() {
+      match entry {
+        :minute(closed) => {
+          expect closed.minute == next
+          found.grow_by(closed.gauges[0].readings, next)
+          next += 1m
+        }
+        :correction(late) => found.push(late.minute)
+        :damaged_line(_) | :replaced_file(_) => panic("the gauge's file was only added to")
+      }
+    }
+
+    expect found.sorted() == sent.sorted()
+  })
+}
+
 const sample_timeline = """
   \{"type":"minute","minute":"2027-01-07T03:00:00Z","gauges":[]}
   \{"type":"damaged_line","gauge":"depok","line":4}
