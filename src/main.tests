@@ -48,6 +48,15 @@ test "half of a level doesn't become a reading when its recorder starts again" w
   })
 }
 
+test "what a recorder has taken outlasts a power cut" with scenarios {
+  with_tool(() => {
+    start_gauge("depok").type_text(reading)
+    wait(1s)
+    power_loss()
+    expect read_file("room/gauges/depok.log") == reading
+  })
+}
+
 test "a gauge's name can't lead out of the room" with scenarios {
   with_tool(() => {
     expect run_command("record room {each("../x", ".x", "a/b")}").exit_code == 2
@@ -100,6 +109,19 @@ test "a living gauge is waited for until the limit, and a dead one isn't" with s
     wait(5s)
     expect published(start)[2..]
       == ["1: depok quiet, karet dead 41.0", "2: depok quiet, karet dead"]
+  })
+}
+
+test "a gauge that starts after the merger gets five minutes by default" with scenarios {
+  with_tool(() => {
+    start = next_minute()
+    _ = start_command("merge room")
+    wait(30s)
+    _ = start_gauge("depok")
+    wait(328s)
+    expect published(start).is_empty()
+    wait(4s)
+    expect published(start) == ["0: depok overdue"]
   })
 }
 
