@@ -64,6 +64,9 @@ fn run_round(edit held: Publisher, edit files: LockedRoom, lateness: Lateness) {
   proved require held.owes([])
   claim if succeeds { held.owes([]) }
 
+  // Each gauge is read in its turn.
+  claim before read_gauge(_, _, index, _) { index == read_gauge.calls.size }
+
   // The time comes first, so that whatever was written by then is read before a limit is applied.
   claim before Clock.now() { not read_gauge called }
   claim before Merge.close_next(merge, time, limit) {
