@@ -40,6 +40,8 @@ The spec is silent on these. Each has the answer that the program gives today.
 - Whether a gauge is alive is judged when the minute is published, which after an outage is later.
 - A dead gauge is called quiet only for promised minutes before its last reading. That leaves out a
   reading whose minute hadn't begun when it was written, judging by the time of the gauge's file.
+  So a misdated reading can still count if the file changes after that date, and before a merger
+  has read it.
 - A gauge's latest promise replaces the one before, even if it's earlier. A reading that breaks a
   promise is still used, and the gauge is waited for until it promises again.
 - A reading that's dated in the future is held until its minute. One from before the timeline's

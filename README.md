@@ -73,28 +73,50 @@ whose minute had closed, `damaged_line`, for a line of a gauge's file that isn't
 
 ROOM/position is what the mergers share. Each batch of entries is saved there, with its offset,
 before it goes into the timeline. So a merger that takes over just writes that batch again in place.
+If the batch's sync may have failed, it cuts the batch off first, and `tail -f` may then start again.
 
 ## How sure it is
 
-**Proved,** given the time, the lines and the state of the locks that a merger has seen:
-- Each minute that a merger closes is the one after the last.
+**Proved about minutes and readings,** given the records, times and locks that a merger has seen:
 - A minute closes exactly when it's over and every gauge that isn't dead has promised past it, or
-  when the lateness limit is up. No gauge is called overdue before that limit.
-- A closed minute reports every known gauge. Its level is the latest that was held for that minute,
-  and there's none if no reading was.
-- A gauge is called quiet only if it promised past the minute, and is alive or has reported since.
+  when the lateness limit is up. No gauge is called overdue before that limit. The merger reads the
+  clock, then looks at every known gauge, and only then closes minutes.
+- The promise in force is the gauge's latest, until a reading breaks it.
+- A closed minute reports every known gauge once. Its level is the latest that was held for that
+  minute, and there's none if no reading was.
+- A gauge is taken to be alive only if its file was found locked.
+- A gauge is called quiet only if it promised past the minute, and is alive or has a reading from a
+  later one. That reading can't be dated after the clock, or after the minute in which its file had
+  last changed when it was read.
 - A reading becomes a correction if its minute is closed, and otherwise counts in that minute.
   Closing a minute leaves the readings of later ones alone.
-- A merger publishes only after it has got the room's lock, and writes a batch to the timeline only
-  after saving the position.
+- A rate is the change in level for each hour since the gauge's newest published reading, to the
+  nearest 0.1 cm/h, and never has the wrong sign. Every newer level has one, and no other does.
 
-**Only tested:** reading lines and locks, which promise is in force, when a gauge last reported,
-rates of rise, the JSON and `show`. So is the rule that everything appears once when mergers change,
-including that a merger keeps its lock. For that, simulations kill a merger, cut the power and fail
-the disk at its file operations, and race mergers with each other and with a recorder.
-test/processes.py kills 600 real mergers, leaders and standbys alike.
+**Proved about mergers:**
+- A merger writes the position and the timeline only through a value that owns the room's lock, and
+  it never unlocks that. That the lock keeps other mergers out is up to Linux.
+- Each batch has just the minutes that have closed since the last, and a saved position reads
+  back the same.
+- On a model of the disk, after any number of kills, failed calls and power cuts, the published
+  minutes are in order, with no gap or repeat. After each takeover or batch that works, the timeline
+  is every saved batch once, and is safe from a power cut. In between, only the last batch can be
+  incomplete. A merger can always take over if the disk works, and it goes on from the places in the
+  gauges' files that were saved with the last batch.
 
-**Checked at run time:** the position's checksum, and that the timeline is as long as the position
-says. A merger stops if either is wrong.
+That proof, in src/takeovers.stet, is of the real code that takes over and publishes. It stops at the
+calls that touch the files, and assumes one merger at a time, and that nobody else edits them.
+
+**Only tested:**
+- That the real files behave as that model does. Simulations kill a merger, cut the power and fail
+  the disk at its file operations, kill it after a failed sync and again as the next one recovers,
+  and race mergers with each other and with a recorder. test/processes.py kills 600 real mergers.
+- Finding the gauges' files, reading each of their lines once, and parsing it. So it's only tested
+  that a reading gets all the way from its file to the timeline once, and that needs the file to be
+  only added to.
+- The recorder, the options, the JSON and `show`.
+
+**Checked at run time:** the position's checksum, the order of its gauges, and that the timeline is as
+long as the position says. A merger stops if any is wrong.
 
 Catching up on 90 days of 50 gauges (6.5 million readings) took 9 seconds and 670 MB of memory.
