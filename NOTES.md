@@ -28,9 +28,9 @@ The spec is silent on these. Each has the answer that the program gives today.
 3. A living gauge is waited for until it has promised past the minute, or the lateness limit is up.
 4. A dead gauge doesn't hold the timeline up, and no gauge does beyond the limit.
 5. A level is shown only if the gauge reported it for that minute. Silence is never zero.
-6. No reading is lost or used twice. It counts in its minute, or if that's closed, it's a correction.
-   This needs the gauge's file to be only added to. One that's cut, moved or swapped can lose
-   readings or repeat them, as described below.
+6. No reading is lost or used twice. It counts in its minute, or if that's closed, it's a
+correction. This needs the gauge's file to be only added to. One that's cut, moved or swapped can
+lose readings or repeat them, as described below.
 7. A dead gauge isn't passed off as a quiet one.
 
 ## Other rules
@@ -52,7 +52,8 @@ The spec is silent on these. Each has the answer that the program gives today.
   0.1 cm/h. A correction counts as published, and has a rate only if it's the newest.
 - A line counts only once it has its newline. A recorder that finds half a line in its file marks it
   `(torn)`, and it's published as a damaged line.
-- A recorder exits if it can't write, or if its file was moved or changed, so its gauge shows as dead.
+- A recorder exits if it can't write, or if its file was moved or changed, so its gauge shows as
+  dead.
 - When a gauge's file is cut, moved or swapped, the readings that go with it can be lost, unless a
   merger had read them before its last batch. The timeline gets a `replaced_file` entry once there's
   a file again, but not if no batch had taken in any of the old one.

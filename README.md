@@ -73,7 +73,8 @@ whose minute had closed, `damaged_line`, for a line of a gauge's file that isn't
 
 ROOM/position is what the mergers share. Each batch of entries is saved there, with its offset,
 before it goes into the timeline. So a merger that takes over just writes that batch again in place.
-If the batch's sync may have failed, it cuts the batch off first, and `tail -f` may then start again.
+If the batch's sync may have failed, it cuts the batch off first, and `tail -f` may then start
+again.
 
 ## How sure it is
 
@@ -104,8 +105,8 @@ If the batch's sync may have failed, it cuts the batch off first, and `tail -f` 
   incomplete. A merger can always take over if the disk works, and it goes on from the places in the
   gauges' files that were saved with the last batch.
 
-That proof, in src/takeovers.stet, is of the real code that takes over and publishes. It stops at the
-calls that touch the files, and assumes one merger at a time, and that nobody else edits them.
+That proof, in src/takeovers.stet, is of the real code that takes over and publishes. It stops at
+the calls that touch the files, and assumes one merger at a time, and that nobody else edits them.
 
 **Only tested:**
 - That the real files behave as that model does. Simulations kill a merger, cut the power and fail
@@ -116,7 +117,7 @@ calls that touch the files, and assumes one merger at a time, and that nobody el
   only added to.
 - The recorder, the options, the JSON and `show`.
 
-**Checked at run time:** the position's checksum, the order of its gauges, and that the timeline is as
-long as the position says. A merger stops if any is wrong.
+**Checked at run time:** the position's checksum, the order of its gauges, and that the timeline is
+as long as the position says. A merger stops if any is wrong.
 
 Catching up on 90 days of 50 gauges (6.5 million readings) took 9 seconds and 670 MB of memory.

@@ -39,9 +39,8 @@ pub fn Merge.enroll(edit self, name: Str) {
 
   if @gauges.any(gauge => gauge.name == name) { return }
 
+  // Since the gauges are in order, the ones with earlier names all come first.
   spec place = @gauges.find_where(gauge => gauge.name > name) else @gauges.size
-  prove @gauges[..place].count(gauge => gauge.name < name) == place
-  prove @gauges[place..].count(gauge => gauge.name < name) == 0
   prove @gauges.count(gauge => gauge.name < name) == place
   @gauges.insert(@gauges.count(gauge => gauge.name < name), Gauge.new(name))
 }

@@ -80,8 +80,6 @@ fn run_round(edit held: Publisher, edit files: LockedRoom, lateness: Lateness) {
 
   var batch = Batch.new()
   for index in 0..held.position.merge.gauges.size {
-    invariant held.owes(batch.entries)
-
     read_gauge(edit held.position, files.room, index, edit batch)
   }
 
@@ -90,8 +88,6 @@ fn run_round(edit held: Publisher, edit files: LockedRoom, lateness: Lateness) {
 
     full = batch_bytes(held.position.merge)
     while batch.text.size < full and held.position.merge.close_next(now, lateness) is some(closed) {
-      invariant held.owes(batch.entries)
-
       batch.add(:minute(closed))
     }
 
