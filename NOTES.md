@@ -29,8 +29,8 @@ The spec is silent on these. Each has the answer that the program gives today.
 4. A dead gauge doesn't hold the timeline up, and no gauge does beyond the limit.
 5. A level is shown only if the gauge reported it for that minute. Silence is never zero.
 6. No reading is lost or used twice. It counts in its minute, or if that's closed, it's a
-correction. This needs the gauge's file to be only added to. One that's cut, moved or swapped can
-lose readings or repeat them, as described below.
+   correction. This needs the gauge's file to be only added to. One that's cut, moved or swapped can
+   lose readings or repeat them, as described below.
 7. A dead gauge isn't passed off as a quiet one.
 
 ## Other rules
