@@ -174,6 +174,22 @@ test "a standby takes over, with the readings that were still open" with scenari
   })
 }
 
+test "the rate after a corrected level is measured from the correction" with scenarios {
+  with_tool(() => {
+    start = next_minute()
+    record_reading(start, 900)
+    wait(1m)
+    merge_once(start)
+    record_reading(start, 600)
+    record_reading(start + 1m, 610)
+    wait(1m)
+    merge_once(start)
+    expect published(start) == ["0: depok dead 900.0", "late 0: depok 600.0", "1: depok dead 610.0"]
+    expect timeline_entries()[2] is :minute(closed)
+      and closed.gauges[0].latest?.rise?.cm_per_hour == 600
+  })
+}
+
 test "broken files are marked, and don't stop the other gauges" with scenarios {
   with_tool(() => {
     start = next_minute()
