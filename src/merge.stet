@@ -100,6 +100,12 @@ pub fn Merge.accept(edit self, index: Size, record: Record, written: Moment) -> 
 
   claim @gauges[index].baseline == baseline_after((old @gauges)[index].baseline, result?.reading)
 
+  // No rate will be measured from a level that a correction has replaced.
+  claim if result is some(late) {
+    @gauges[index].baseline is some(baseline)
+      and (baseline.at > late.reading.at or baseline.level == late.reading.level_cm)
+  }
+
   claim every minute: Minute {
     if result is none and record is :reading(reading) and minute_of(reading.at) == minute {
       count_in(@gauges[index], minute) == count_in((old @gauges)[index], minute) + 1

@@ -1,4 +1,5 @@
 import ./records { Centimeters, Level, Reading }
+import ./timeline { Measurement }
 
 fn at(seconds: Int) -> Moment { Moment.from_seconds(seconds) }
 
@@ -94,5 +95,29 @@ test "each reading is published once, in its minute or as a correction" (steps: 
       expect minute.gauges[which].readings == own.size
       expect minute.gauges[which].latest?.level_cm == own.sorted().last()?.2
     }
+  }
+}
+
+// There are so few times that many readings tie. Each gap divides an hour, so no rate is rounded.
+type HalfMinutes = Int where -1 <= it <= 4
+type RateStep = report(HalfMinutes, Level) | close
+
+test "each rate agrees with the levels that the timeline last gave" (steps: List<RateStep>) {
+  var merge = two_living_gauges(), shown = List<Measurement>()
+  for step in steps {
+    published = match step {
+      :report(half_minutes, level) =>
+        merge.receive(0, :reading(Reading { at: at(30 * half_minutes), level }))?.reading
+      :close => merge.close_next(at(600), 0s)?.gauges[0].latest
+    }
+
+    current = published else continue
+    if current.rise is some(rise) {
+      earlier = shown.last_where(other => other.at == rise.since) else panic("it wasn't published")
+      half_minutes = (current.at - earlier.at) / 30s
+      expect rise.cm_per_hour * half_minutes == (current.level_cm - earlier.level_cm) * 120
+    }
+
+    shown.push(current)
   }
 }
