@@ -49,7 +49,8 @@ The spec is silent on these. Each has the answer that the program gives today.
 - Of two readings with the same time, the later line wins.
 - A level has at most one decimal place, and is within 10 km of zero.
 - A rate is measured from the gauge's newest published reading, however long ago, to the nearest
-  0.1 cm/h. A correction counts as published, and has a rate only if it's the newest.
+  0.1 cm/h. A correction counts as published, and has a rate only if it's the newest. One with the
+  same time as the newest has no rate, but the next is measured from it.
 - A line counts only once it has its newline. A recorder that finds half a line in its file marks it
   `(torn)`, and it's published as a damaged line.
 - A recorder exits if it can't write, or if its file was moved or changed, so its gauge shows as

@@ -52,10 +52,10 @@ pub spec fn has_rate_from(shown: Measurement, baseline: Reading?) -> Bool {
   rise.since == earlier.at and -elapsed <= 2 * excess <= elapsed
 }
 
-// The baseline is the newest reading that has been published, and the first of two that tie.
+// The baseline is the newest reading that has been published, and the later of two that tie.
 pub spec fn baseline_after(baseline: Reading?, published: Measurement?) -> Reading? {
   shown = published else return baseline
-  if baseline is some(earlier) and earlier.at >= shown.at { return baseline }
+  if baseline is some(earlier) and earlier.at > shown.at { return baseline }
   Reading { at: shown.at, level: shown.level_cm }
 }
 
@@ -174,18 +174,18 @@ fn Gauge.reported_after(self, minute: Minute, now: Moment) -> Bool {
 }
 
 // Adds the rate of rise to a reading that's about to be published. One that's no newer than the
-// baseline gets no rate, and leaves the baseline alone.
+// baseline gets no rate. If it has the same time, it corrects the baseline.
 pub fn Gauge.measure(edit self, reading: Reading) -> Measurement {
   claim has_rate_from(result, old @baseline)
   claim @baseline == baseline_after(old @baseline, result)
 
   var rise: Rise? = none
   if @baseline is some(earlier) {
-    if reading.at <= earlier.at {
+    if reading.at < earlier.at {
       return Measurement { at: reading.at, level_cm: reading.level, rise: none }
     }
 
-    rise = rise_between(earlier, reading)
+    if reading.at > earlier.at { rise = rise_between(earlier, reading) }
   }
 
   @baseline = reading

@@ -35,7 +35,14 @@ test "a rate spans a silence, which has no level" {
 test "an old reading gets no rate, and doesn't bend the next one" {
   var gauge = living()
   _ = gauge.measure(Reading { at: at(60), level: 10 })
-  expect gauge.measure(Reading { at: at(each(0, 60)), level: 500 }).rise is none
+  expect gauge.measure(Reading { at: at(each(0, 59)), level: 500 }).rise is none
+  expect gauge.measure(Reading { at: at(120), level: 11 }).rise?.cm_per_hour == 60
+}
+
+test "a second level for the same time gets no rate, and the next is measured from it" {
+  var gauge = living()
+  _ = gauge.measure(Reading { at: at(60), level: 500 })
+  expect gauge.measure(Reading { at: at(60), level: 10 }).rise is none
   expect gauge.measure(Reading { at: at(120), level: 11 }).rise?.cm_per_hour == 60
 }
 
