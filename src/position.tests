@@ -140,3 +140,19 @@ test "a timeline that was moved away during a renewal doesn't get into the next 
     expect io.read_text("archived") == "one\ntwo\n{long_batch}"
   }
 }
+
+// Moves the room's folder to old/, and puts a copy in its place.
+fn swap_room_for_copy() {
+  io.rename("room", "old")
+  io.make_folders("room")
+  for name in ["position", "timeline.jsonl"] { io.copy_file("old/{name}", "room/{name}") }
+}
+
+test "a merger whose room was swapped for a copy doesn't publish beside the copy's own" {
+  var stale_files = room_with_two_batches(), stale = take_over(edit stale_files, 7).position
+  swap_room_for_copy()
+  var files = lock_room(), position = take_over(edit files, 7).position
+  expect stale.publish(edit stale_files, "stale\n") fails io.Error { reason: :changed, .. }
+  position.publish(edit files, "three\n")
+  expect io.read_text("room/timeline.jsonl") == "one\ntwo\nthree\n"
+}
