@@ -141,18 +141,66 @@ test "a timeline that was moved away during a renewal doesn't get into the next 
   }
 }
 
-// Moves the room's folder to old/, and puts a copy in its place.
-fn swap_room_for_copy() {
-  io.rename("room", "old")
+// Moves the room's folder away, and puts a copy in its place.
+fn swap_room_for_copy(moved_to: Path) {
+  io.rename("room", moved_to)
   io.make_folders("room")
-  for name in ["position", "timeline.jsonl"] { io.copy_file("old/{name}", "room/{name}") }
+  for name in ["position", "timeline.jsonl"] { io.copy_file("{moved_to}/{name}", "room/{name}") }
 }
 
 test "a merger whose room was swapped for a copy doesn't publish beside the copy's own" {
   var stale_files = room_with_two_batches(), stale = take_over(edit stale_files, 7).position
-  swap_room_for_copy()
+  swap_room_for_copy("old")
   var files = lock_room(), position = take_over(edit files, 7).position
   expect stale.publish(edit stale_files, "stale\n") fails io.Error { reason: :changed, .. }
   position.publish(edit files, "three\n")
   expect io.read_text("room/timeline.jsonl") == "one\ntwo\nthree\n"
+}
+
+type Running { files: LockedRoom, position: Position }
+type RoomStep = swap_room | start_merger | publish(merger: u8) | take_over_again(merger: u8)
+type RoomSteps = List<RoomStep> where it.size <= 12
+
+fn start_merger() -> Running? {
+  var files = try storage.lock(Room.create("room"), 0s)
+  position = take_over(edit files, 7).position
+  Running { files, position }
+}
+
+test "only the merger that locked the room's present folder writes to it" (steps: RoomSteps) {
+  var mergers: List<Running> = [start_merger() else panic("it's the first")]
+  var leader: Int? = 0, expected = ""
+  for number, step in steps {
+    match step {
+      :swap_room => {
+        swap_room_for_copy("./old{number}")
+        leader = none
+      }
+      :start_merger => if start_merger() is some(started) {
+        expect leader is none
+        leader = mergers.size
+        mergers.push(started)
+      }
+      :publish(merger) | :take_over_again(merger) => {
+        index = Int(merger) % mergers.size
+        edit running = mergers[index]
+        has_written = {
+          if step is :publish(_) {
+            running.position.publish(edit running.files, "{number}\n")
+            expected.add("{number}\n")
+          } else {
+            running.position = take_over(edit running.files, 7).position
+          }
+
+          true
+        } catch io.Error { reason: :changed, .. } {
+          false
+        }
+
+        expect has_written == (leader == index)
+      }
+    }
+
+    expect io.read_text("room/timeline.jsonl") == expected
+  }
 }
