@@ -63,6 +63,8 @@ The spec is silent on these. Each has the answer that the program gives today.
   before the last 128 bytes that were read may not be noticed.
 - A merger looks at the gauges every second. If it can't use the position or the timeline, it gives
   up the lock and tries again after five seconds.
+- If another folder takes the room's name, its merger notices before the next batch, and then has to
+  get that folder's lock. A swap in the middle of a batch isn't noticed in time.
 - The takeover after a doubtful sync copies the whole timeline, if twice its size is free and
   the disk has hard links. ROOM/.syncing and ROOM/.renewing belong to the mergers.
 - The lateness limit is that of whichever merger is publishing. `--from` is ignored once a timeline

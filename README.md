@@ -44,7 +44,7 @@ copies of `gauges merge room` running. One publishes, and another takes over whe
 
 Only ever add to a gauge's file: moving it can lose readings, and editing it can repeat them. To
 start a new one, stop its recorder, wait until the minute in which you did that is published, and
-then move the file away.
+then move the file away. To move the whole room, stop its recorders and mergers first.
 
 The exit code is 1 for a failure or a skipped line, 2 for a bad command line or time zone, and 3 if
 the gauge already has a recorder or, with `--once`, another merger is publishing.

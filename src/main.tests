@@ -351,7 +351,7 @@ test "a reading that races with the close of its minute is published once" with 
     start = next_minute()
     write_file("room/gauges/depok.log", "")
     wait(1m)
-    operation = each(1..=60)
+    operation = each(1..=70)
     (merged, recorded) = sim.pause_at_file_operation(
       operation,
       5s,
@@ -359,7 +359,7 @@ test "a reading that races with the close of its minute is published once" with 
       _ => run_command("record room depok", input: "reading {start} 5\n"),
     )
     expect merged == CommandResult {}
-    if operation == 60 { expect recorded is none }  // So no operation was left out.
+    if operation == 70 { expect recorded is none }  // So no operation was left out.
     if recorded is none { return }
 
     expect recorded == CommandResult {}

@@ -60,6 +60,7 @@ pub LockedRoom is Storage {
 
   // It's opened again for each batch, in case it has been moved or replaced.
   fn open_timeline(edit self) -> Size {
+    @check_lock()
     @timeline = io.open_to_write(@room.timeline(), durable: false)
     @timeline.size()
   }
@@ -97,6 +98,17 @@ pub LockedRoom is Storage {
     if io.exists(@room.set_aside()) { io.remove(@room.set_aside()) }
     io.remove(@room.sync_mark(), durable: false)
   }
+}
+
+// The files are reached by name, but the lock stays with its folder if another takes the name.
+fn LockedRoom.check_lock(self) {
+  locked = match Disk.stat_file(@lock.file) {
+    :ok(stat) => stat
+    :failed(reason) => fail io.error(@room.folder(), reason)
+  }
+
+  is_in_place = io.stat(@room.folder()) is some(named) and named.is_same_file(locked)
+  if not is_in_place { fail io.error(@room.folder(), :changed) }
 }
 
 // A merger that was killed while it renewed the batch may have done either step already.
