@@ -52,7 +52,8 @@ cp room/timeline.jsonl published
 inode=$(stat -c %i room/timeline.jsonl)
 touch room/.syncing
 expect_exit 0 "$PROGRAM" merge room --once
-diff /dev/null err
+# The quick build that `stet test` makes remarks on the renewal's hard link.
+sed '/^A saved file had other names (hard links)/d' err | diff /dev/null -
 cmp -n "$(stat -c %s published)" published room/timeline.jsonl
 test "$(stat -c %i room/timeline.jsonl)" = "$inode"
 test "$(ls -A room | tr '\n' ' ')" = "gauges position timeline.jsonl "
