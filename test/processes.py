@@ -83,6 +83,16 @@ def locks_tell_the_living_from_the_dead():
     assert statuses(entries("locks")[2]) == ["dead", "dead"]
 
 
+def a_readers_lock_is_no_sign_of_life():
+    promise = f"promise {at(MINUTES)}\n".encode()
+    subprocess.run([PROGRAM, "record", "readers", "depok"], input=promise, check=True)
+    with open("readers/gauges/depok.log") as reader:
+        fcntl.lockf(reader, fcntl.LOCK_SH)
+        start_merger("readers")
+        wait_until(lambda: entries("readers"))
+        assert statuses(entries("readers")[0]) == ["dead"]
+
+
 def killed_mergers_publish_everything_once():
     rng = random.Random(1)
     recorders = [start_recorder("kills", gauge) for gauge in ("a", "b", "c")]
@@ -121,6 +131,7 @@ def killed_mergers_publish_everything_once():
 
 try:
     locks_tell_the_living_from_the_dead()
+    a_readers_lock_is_no_sign_of_life()
     killed_mergers_publish_everything_once()
 finally:
     for child in children:
