@@ -45,6 +45,19 @@ test "a gauge is alive just while its file is locked" {
   expect cursor.follow("depok.log", _ => {}) == :dead
 }
 
+type Holder = Int where 0 <= it <= 2
+
+test "whoever locks a gauge's file, only a writer keeps it alive" (
+  attempts: List<(Holder, system.Lock)>,
+) {
+  files = List.filled_by(3, _ => io.open_to_write("depok.log"))
+  var cursor = Cursor.new(), held = [system.Lock.unlock; 3]
+  for (holder, mode) in attempts {
+    if Disk.lock(files[holder].handle, 0, 100, mode) is :done { held[holder] = mode }
+    expect (cursor.follow("depok.log", _ => {}) is :alive) == held.has(:exclusive)
+  }
+}
+
 test "a folder isn't taken for a dead gauge" {
   io.make_folders("depok.log")
   var cursor = Cursor.new()
