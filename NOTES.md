@@ -55,6 +55,8 @@ The spec is silent on these. Each has the answer that the program gives today.
   `(torn)`, and it's published as a damaged line.
 - A recorder exits if it can't write, or if its file was moved or changed, so its gauge shows as
   dead.
+- A reader's shared lock on a gauge's file is no sign of life. But while anyone has the file locked,
+  a recorder can't start, and says that the gauge already has one.
 - When a gauge's file is cut, moved or swapped, the readings that go with it can be lost, unless a
   merger had read them before its last batch. The timeline gets a `replaced_file` entry once there's
   a file again, but not if no batch had taken in any of the old one.

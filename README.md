@@ -36,7 +36,8 @@ copies of `gauges merge room` running. One publishes, and another takes over whe
 - `record ROOM GAUGE` appends standard input to ROOM/gauges/GAUGE.log, and holds that file's lock
   until the input ends. A line is `reading TIME CENTIMETERS` or `promise TIME`, where TIME is
   RFC 3339 or `now`. A bad line is reported and skipped. Any program can take the recorder's place
-  by holding an fcntl lock on the file (`lockf`, not `flock`) and appending lines with full times.
+  by holding an exclusive fcntl lock on the file (`lockf`, not `flock`) and appending lines with
+  full times.
 - `merge ROOM` publishes a minute once it's over and every living gauge has promised past it, or
   else `--lateness` (5m) after its end. `--from TIME` says where a new timeline begins. `--once`
   publishes what's ready and exits.

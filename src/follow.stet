@@ -21,8 +21,13 @@ pub fn Cursor.new() -> Cursor { Cursor {} }
 
 // Passes on each new line once it's finished. If this fails, the next call goes on from there.
 pub fn Cursor.follow(edit self, path: Path, handle: fn(Event)) -> Presence {
-  claim if succeeds { (result is :alive) == (Disk.is_locked returned :locked) }
-  claim if succeeds and result is :dead { Disk.is_locked returned :unlocked or io.open failed _ }
+  claim if succeeds {
+    (result is :alive) == (Disk.lock(mode: :shared) returned :failed(:busy))
+  }
+
+  claim if succeeds and result is :dead {
+    Disk.is_locked returned :unlocked or Disk.lock(mode: :shared) returned :done or io.open failed _
+  }
 
   // The lock comes before the size, so that all that a dead writer wrote is read.
   claim before io.File.size(_) { life_lock.is_held returned _ }

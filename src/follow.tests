@@ -58,6 +58,26 @@ test "whoever locks a gauge's file, only a writer keeps it alive" (
   }
 }
 
+test "a writer can start while a merger reads a file that a reader had locked" {
+  io.save("depok.log", "a\n")
+  reader = io.open("depok.log")
+  expect Disk.lock(reader.handle, 0, 100, :shared) == :done
+  var cursor = Cursor.new(), has_started = false
+  _ = cursor.follow("depok.log", _ => {
+    expect Disk.lock(reader.handle, 0, 100, :unlock) == :done
+    _ = life_lock.hold("depok.log") catch _ { return }
+    has_started = true
+  })
+
+  expect has_started
+}
+
+test "a writer outlasts a lock that's held for a moment" {
+  Disk.lock.answer_next(:failed(:busy))
+  _lock = life_lock.hold("depok.log")
+  expect life_lock.is_held(io.open("depok.log"))
+}
+
 test "a folder isn't taken for a dead gauge" {
   io.make_folders("depok.log")
   var cursor = Cursor.new()

@@ -10,6 +10,7 @@ import ./recorder
 import ./room { GaugeName, Room }
 import ./show
 import ./storage
+import ./life_lock
 
 // Merges the files of river gauges into one timeline.
 type Command =
@@ -36,6 +37,7 @@ claim never uses files except [
   files.read,
   io.File.sync,
   io.make_folders,
+  life_lock.is_held,
   storage.lock,
   storage.LockedRoom.save_position,
   storage.LockedRoom.open_timeline,
