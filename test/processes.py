@@ -93,6 +93,15 @@ def a_readers_lock_is_no_sign_of_life():
         assert statuses(entries("readers")[0]) == ["dead"]
 
 
+def a_recorder_outlasts_a_touch():
+    recorder = start("record", "touched", "depok")
+    wait_until(lambda: os.path.exists("touched/gauges/depok.log"))
+    time.sleep(0.5)
+    os.utime("touched/gauges/depok.log")
+    recorder.communicate(f"reading {at(0)} 5\n".encode(), 30)
+    assert recorder.returncode == 0 and contents("touched/gauges/depok.log").endswith(b" 5.0\n")
+
+
 def killed_mergers_publish_everything_once():
     rng = random.Random(1)
     recorders = [start_recorder("kills", gauge) for gauge in ("a", "b", "c")]
@@ -132,6 +141,7 @@ def killed_mergers_publish_everything_once():
 try:
     locks_tell_the_living_from_the_dead()
     a_readers_lock_is_no_sign_of_life()
+    a_recorder_outlasts_a_touch()
     killed_mergers_publish_everything_once()
 finally:
     for child in children:
