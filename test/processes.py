@@ -93,13 +93,24 @@ def a_readers_lock_is_no_sign_of_life():
         assert statuses(entries("readers")[0]) == ["dead"]
 
 
-def a_recorder_outlasts_a_touch():
-    recorder = start("record", "touched", "depok")
-    wait_until(lambda: os.path.exists("touched/gauges/depok.log"))
-    time.sleep(0.5)
-    os.utime("touched/gauges/depok.log")
-    recorder.communicate(f"reading {at(0)} 5\n".encode(), 30)
-    assert recorder.returncode == 0 and contents("touched/gauges/depok.log").endswith(b" 5.0\n")
+def a_recorder_outlasts_whatever_leaves_its_lines_alone():
+    chores = {
+        "touched": os.utime,
+        "protected": lambda path: os.chmod(path, 0o640),
+        "linked": lambda path: os.link(path, f"{path}.backup"),
+    }
+    line = f"reading {at(0)[:-1]}.000Z 5.0\n".encode()
+    for name, chore in chores.items():
+        for lines_before in (0, 1):
+            gauge = f"{name}_after_{lines_before}"
+            path = f"chores/gauges/{gauge}.log"
+            recorder = start("record", "chores", gauge)
+            recorder.stdin.write(line * lines_before)
+            wait_until(lambda: os.path.exists(path) and contents(path) == line * lines_before)
+            time.sleep(0.2)  # So that the file's time can be seen to change.
+            chore(path)
+            recorder.communicate(line, 30)
+            assert (recorder.returncode, contents(path)) == (0, line * (lines_before + 1)), gauge
 
 
 def killed_mergers_publish_everything_once():
@@ -141,7 +152,7 @@ def killed_mergers_publish_everything_once():
 try:
     locks_tell_the_living_from_the_dead()
     a_readers_lock_is_no_sign_of_life()
-    a_recorder_outlasts_a_touch()
+    a_recorder_outlasts_whatever_leaves_its_lines_alone()
     killed_mergers_publish_everything_once()
 finally:
     for child in children:
