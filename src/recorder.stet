@@ -15,6 +15,9 @@ pub fn run(path: Path) -> Int {
   _lock = life_lock.hold(path) catch e { refuse(e) }
   spoil_torn_line(edit log)
 
+  // Until its first write, an Appender takes a mere `touch` of the file for an edit, and fails.
+  log.add("")
+
   var unread = List<u8>(), line_number = 0, refused = 0
   while io.read_stdin_chunk() is some(chunk) {
     unread.extend(chunk)
