@@ -18,8 +18,8 @@ pub fn run(path: Path) -> Int {
   // Until its first write, an Appender takes a mere `touch` of the file for an edit, and fails.
   log.add("")
 
-  var unread = List<u8>(), line_number = 0, refused = 0
-  while io.read_stdin_chunk() is some(chunk) {
+  var input = io.stdin(), unread = List<u8>(), line_number = 0, refused = 0
+  while input.next() is some(chunk) {
     unread.extend(chunk)
     last_newline = chunk.find_last('\n') else continue
     end = unread.size - chunk.size + last_newline
