@@ -9,6 +9,10 @@ The spec is silent on these. Each has the answer that the program gives today.
 - **Must readings outlast their file being moved or edited?** They don't (rule 6). The spec has
   gauges only append. To lose none, a recorder would have to keep a second copy, and to repeat none,
   mergers would have to remember every line.
+- **Must readings outlast a failed sync of their gauge's file?** They don't (rule 6). The recorder
+  exits, but a later power cut can also zero up to 4 KB that the next one added. The timeline gets a
+  `damaged_line`, or a `replaced_file` and the file's earlier readings again as corrections. To
+  prevent that, a recorder would have to make a new copy of its file whenever it starts.
 - **How long is the lateness limit, and from when?** Five minutes from the minute's end, by the
   machine's clock. `--lateness` changes it.
 - **Can the clock be trusted?** It has to be. If it's set forward, the minutes up to its time are
@@ -29,8 +33,8 @@ The spec is silent on these. Each has the answer that the program gives today.
 4. A dead gauge doesn't hold the timeline up, and no gauge does beyond the limit.
 5. A level is shown only if the gauge reported it for that minute. Silence is never zero.
 6. No reading is lost or used twice. It counts in its minute, or if that's closed, it's a
-   correction. This needs the gauge's file to be only added to. One that's cut, moved or swapped can
-   lose readings or repeat them, as described below.
+   correction. This needs the gauge's file to be only added to. One that's cut, moved, swapped or
+   damaged by the disk can lose readings or repeat them.
 7. A dead gauge isn't passed off as a quiet one.
 
 ## Other rules

@@ -269,6 +269,40 @@ test "a recorder whose file is taken away exits" with scenarios {
   })
 }
 
+test "a gauge's file that's damaged by a failed sync and a power cut is marked" with scenarios {
+  with_tool(() => {
+    start = next_minute()
+
+    // Blank lines fill the file's first block, since it's a new one that a failed sync loses.
+    first_line = "reading {start} 1\n"
+    write_file("room/gauges/depok.log", first_line.pad_end(4096, '\n'))
+    depok = start_gauge("depok")
+    depok.type_text("\n")
+    wait(1s)
+    main_host().edit_disk(disk => { disk.failing_syncs = 1 })
+    depok.type_text("reading {start + 1s} 2\n")
+    wait(1s)
+    expect depok.exit_code() == 1
+
+    record_reading(start + 2s, 3)
+    wait(1m)
+    was_merged = each(false, true)
+    if was_merged { merge_once(start) }
+
+    power_loss()
+    record_reading(start + 1m, 4)
+    wait(1m)
+    merge_once(start)
+    beginning: List<Text> = if was_merged {
+      ["0: depok dead 3.0", "replaced: depok", "late 0: depok 1.0", "damaged: depok 4063"]
+    } else {
+      ["damaged: depok 4063", "0: depok dead 1.0"]
+    }
+
+    expect published(start) == beginning + ["1: depok dead 4.0"]
+  })
+}
+
 test "a merger outlasts a full disk" with scenarios {
   with_tool(() => {
     start = next_minute()
