@@ -64,6 +64,9 @@ fn run_round(edit held: Publisher, edit files: LockedRoom, lateness: Lateness) {
   proved require held.owes([])
   claim if succeeds { held.owes([]) }
 
+  // A round doesn't end while there's a minute that could close.
+  claim if succeeds { last Merge.close_next(_, _, _) returned none }
+
   // Each gauge is read in its turn.
   claim before read_gauge(_, _, index, _) { index == read_gauge.calls.size }
 
