@@ -3,9 +3,19 @@
 ## Open questions
 The spec is silent on these. Each has the answer that the program gives today.
 
-- **May `tail -f` start again after a merger is killed during a sync?** It may (rule 2). Nobody can
-  tell whether that sync failed, and if it did, only cutting the batch off keeps a power cut from
-  damaging it. The other choice is to keep a new copy of the file, which would stall `tail -f`.
+- **Should a line that a recorder refuses be marked in the timeline?** It isn't: only the recorder's
+  standard error has it. So a gauge that sends levels such as 612.55, and goes on promising, looks
+  quiet. The other choice is to keep the line in its file, so that it's published as damaged.
+- **Should a gauge whose clock is far ahead be believed?** It is. One that writes Jakarta's time
+  with a Z looks quiet for seven hours, and then has levels that are seven hours old shown as `ok`,
+  even after it has died. The other choice is a limit on how far ahead a reading may be dated.
+- **Is a gauge quiet for the time that it was dead, if it's back before that's published?** It is,
+  once it promises past those minutes (rule 7). To mark them dead, each writer would have to record
+  when it started.
+- **May `tail -f` start again after a merger is killed during a sync?** It may (rule 2), and then it
+  prints every minute a second time. Nobody can tell whether that sync failed, and if it did, only
+  cutting the batch off keeps a power cut from damaging it. The other choice is to keep a new copy
+  of the file, which would stall `tail -f`.
 - **Must readings outlast their file being moved or edited?** They don't (rule 6). The spec has
   gauges only append. To lose none, a recorder would have to keep a second copy, and to repeat none,
   mergers would have to remember every line.
@@ -19,6 +29,10 @@ The spec is silent on these. Each has the answer that the program gives today.
   published and can't be taken back. Their real readings then become corrections.
 - **Where does a timeline begin?** At the minute in which its first merger starts, or at `--from`.
   It doesn't begin at the earliest reading, since one gauge whose clock says 1970 would decide that.
+  All earlier readings become corrections, in one batch that has to fit in memory. The other choice
+  is to leave them out.
+- **Should a rate span some least time?** It needn't. Readings a second and 1 cm apart, on either
+  side of a minute's end, give 3,600 cm/h.
 - **Should a frozen merger be replaced?** It isn't. It holds its lock until it's killed, since it
   could wake up and write.
 - **How is a gauge retired?** It isn't. It's marked dead in every minute, even if its file is gone.
@@ -35,19 +49,21 @@ The spec is silent on these. Each has the answer that the program gives today.
 6. No reading is lost or used twice. It counts in its minute, or if that's closed, it's a
    correction. This needs the gauge's file to be only added to. One that's cut, moved, swapped or
    damaged by the disk can lose readings or repeat them.
-7. A dead gauge isn't passed off as a quiet one.
+7. A gauge that's dead when its minute is published isn't passed off as a quiet one.
 
 ## Other rules
 - A gauge is known from when its file appears. To have it marked dead before its recorder has ever
   run, create the file empty.
-- A gauge whose file can't be read is waited for as if it were alive.
+- A gauge whose file can't be read is waited for as if it were alive. A link that leads out of
+  ROOM/gauges can't be read.
 - Whether a gauge is alive is judged when the minute is published, which after an outage is later.
 - A dead gauge is called quiet only for promised minutes before its last reading. That leaves out a
   reading whose minute hadn't begun when it was written, judging by the time of the gauge's file.
   So a misdated reading can still count if the file changes after that date, and before a merger
   has read it.
 - A gauge's latest promise replaces the one before, even if it's earlier. A reading that breaks a
-  promise is still used, and the gauge is waited for until it promises again.
+  promise is still used, and the gauge is waited for until it promises again. Until then, it
+  counts as not having promised any minute that's still open.
 - A reading that's dated in the future is held until its minute. One from before the timeline's
   beginning is a correction.
 - Of two readings with the same time, the later line wins.

@@ -82,22 +82,25 @@ again.
 **Proved about minutes and readings,** given the records, times and locks that a merger has seen:
 - A minute closes exactly when it's over and every gauge that isn't dead has promised past it, or
   when the lateness limit is up. No gauge is called overdue before that limit. The merger reads the
-  clock, then looks at every known gauge, and only then closes minutes.
+  clock, then looks at every known gauge, and only then closes all the minutes that it can.
 - The promise in force is the gauge's latest, until a reading breaks it.
 - A closed minute reports every known gauge once. Its level is the latest that was held for that
   minute, and there's none if no reading was.
-- A gauge is taken to be alive only if its file was found locked.
-- A gauge is called quiet only if it promised past the minute, and is alive or has a reading from a
-  later one. That reading can't be dated after the clock, or after the minute in which its file had
-  last changed when it was read.
+- A gauge is taken to be alive only if its file was found locked by a writer, not a reader.
+- A gauge is called quiet only if it promised past the minute, and is alive when that's published or
+  has a reading from a later one. That reading can't be dated after the clock, or after the minute
+  in which its file had last changed when it was read. The gauge may still have been dead during the
+  minute itself.
 - A reading becomes a correction if its minute is closed, and otherwise counts in that minute.
   Closing a minute leaves the readings of later ones alone.
 - A rate is the change in level for each hour since the gauge's newest published reading, to the
   nearest 0.1 cm/h, and never has the wrong sign. Every newer level has one, and no other does.
+  None is measured from a level that a correction had replaced.
 
 **Proved about mergers:**
 - A merger writes the position and the timeline only through a value that owns the room's lock, and
-  it never unlocks that. That the lock keeps other mergers out is up to Linux.
+  it never unlocks that. That the lock keeps other mergers out is up to Linux, and needs the room's
+  folder to stay in place during a batch.
 - Each batch has just the minutes that have closed since the last, and a saved position reads
   back the same.
 - On a model of the disk, after any number of kills, failed calls and power cuts, the published
@@ -116,9 +119,11 @@ the calls that touch the files, and assumes one merger at a time, and that nobod
 - Finding the gauges' files, reading each of their lines once, and parsing it. So it's only tested
   that a reading gets all the way from its file to the timeline once, and that needs the file to be
   only added to.
+- That a merger notices between batches if its room has been swapped for another folder.
 - The recorder, the options, the JSON and `show`.
 
 **Checked at run time:** the position's checksum, the order of its gauges, and that the timeline is
 as long as the position says. A merger stops if any is wrong.
 
 Catching up on 90 days of 50 gauges (6.5 million readings) took 9 seconds and 670 MB of memory.
+As corrections, which they are for a new timeline without `--from`, they took 2.5 GB.
