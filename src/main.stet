@@ -2,6 +2,7 @@ import cli
 import io
 import system
 import zone
+import ./life_lock
 import ./merge { Lateness }
 import ./merger
 import ./minutes { minute_of }
@@ -10,7 +11,6 @@ import ./recorder
 import ./room { GaugeName, Room }
 import ./show
 import ./storage
-import ./life_lock
 
 // Merges the files of river gauges into one timeline.
 type Command =
