@@ -468,3 +468,16 @@ test "show leaves out a line that's being written, and reports a damaged one" wi
     expect run_command("show room") == CommandResult { exit_code: 1, stdout, stderr }
   })
 }
+
+fn wait_until(time: Moment) { wait(time - Clock.now()) }
+
+test "a last line with no end is marked, and gives no level" with scenarios {
+  with_tool(() => {
+    start = next_minute()
+    wait_until(start + 10m + 30s)
+    input = "reading {start + 9m + 20s} 61"
+    expect run_command("record room depok", input).exit_code == 1
+    merge_once(start + 9m)
+    expect published(start) == ["damaged: depok 1", "9: depok dead"]
+  })
+}
