@@ -3,8 +3,8 @@ import json
 import sim
 import tasks
 import server/scenarios {
-  CommandResult, HostProcess, main_host, power_loss, read_file, run_command, start_command, wait,
-  write_file,
+  CommandResult, HostProcess, main_host, power_loss, read_file, read_file_bytes, run_command,
+  start_command, wait, write_file,
 }
 import ./timeline { Entry, Report }
 
@@ -479,5 +479,62 @@ test "a last line with no end is marked, and gives no level" with scenarios {
     expect run_command("record room depok", input).exit_code == 1
     merge_once(start + 9m)
     expect published(start) == ["damaged: depok 1", "9: depok dead"]
+  })
+}
+
+// Whatever surrounds it here, a reading is refused. Some of these end a line for other programs.
+table Noise       | bytes: List<u8> {
+  word            | [' ', 'x', ' ']
+  carriage_return | ['\r', 'x', '\r']
+  byte_order_mark | [0xef, 0xbb, 0xbf]
+  not_utf8        | [0xff]
+  zero            | [0]
+}
+
+type InputLine = good | blank | only(Noise) | before_reading(Noise) | after_reading(Noise)
+type InputLines = List<InputLine> where it.size <= 8
+
+test "each refused line is kept and marked once, and gives no level" (
+  lines: InputLines,
+  has_last_newline: Bool,
+) with scenarios {
+  with_tool(() => {
+    start = next_minute()
+    good = "reading {start} 5"
+    var input = List<u8>(), refused = List<List<u8>>(), readings = 0
+    for index, line in lines {
+      text: List<u8> = match line {
+        :good => copy good.bytes
+        :blank => [' ', '\r']
+        :only(noise) => noise.bytes
+        :before_reading(noise) => concat([noise.bytes, good])
+        :after_reading(noise) => concat([good, noise.bytes])
+      }
+
+      is_finished = has_last_newline or index < lines.size - 1
+      input.extend(text)
+      if is_finished { input.push('\n') }
+      if line is :good and is_finished {
+        readings += 1
+      } else if line is not :blank {
+        refused.push(text)
+      }
+    }
+
+    recorded = run_command("record room depok", input)
+    expect recorded.exit_code == if refused.is_empty() { 0 } else { 1 }
+    expect recorded.stderr.lines().size == refused.size
+
+    merge_once(start)
+    wait(1m)
+    merge_once(start)
+    (entries, file) = (timeline_entries(), read_file_bytes("room/gauges/depok.log") else [])
+    expect entries.size == refused.size + 1
+    expect entries.last() is some(:minute(closed)) and closed.gauges[0].readings == readings
+    for index, text in refused {
+      expect entries[index] is :damaged_line(damaged)
+        and file.split('\n').get(damaged.line - 1) is some(kept)
+        and kept.ends_with(text)
+    }
   })
 }
