@@ -3,9 +3,6 @@
 ## Open questions
 The spec is silent on these. Each has the answer that the program gives today.
 
-- **Should a line that a recorder refuses be marked in the timeline?** It isn't: only the recorder's
-  standard error has it. So a gauge that sends levels such as 612.55, and goes on promising, looks
-  quiet. The other choice is to keep the line in its file, so that it's published as damaged.
 - **Should a gauge whose clock is far ahead be believed?** It is. One that writes Jakarta's time
   with a Z looks quiet for seven hours, and then has levels that are seven hours old shown as `ok`,
   even after it has died. The other choice is a limit on how far ahead a reading may be dated.
@@ -50,6 +47,7 @@ The spec is silent on these. Each has the answer that the program gives today.
    correction. This needs the gauge's file to be only added to. One that's cut, moved, swapped or
    damaged by the disk can lose readings or repeat them.
 7. A gauge that's dead when its minute is published isn't passed off as a quiet one.
+8. Every line that a recorder refuses is marked in the timeline once, and never gives a level.
 
 ## Other rules
 - A gauge is known from when its file appears. To have it marked dead before its recorder has ever

@@ -35,9 +35,10 @@ copies of `gauges merge room` running. One publishes, and another takes over whe
 
 - `record ROOM GAUGE` appends standard input to ROOM/gauges/GAUGE.log, and holds that file's lock
   until the input ends. A line is `reading TIME CENTIMETERS` or `promise TIME`, where TIME is
-  RFC 3339 or `now`. A bad line is reported and skipped. Any program can take the recorder's place
-  by holding an exclusive fcntl lock on the file (`lockf`, not `flock`) and appending lines with
-  full times.
+  RFC 3339 or `now`. Any other line that isn't blank is refused: it's reported, kept in the file
+  after the word `refused`, and published as a `damaged_line`. Any program can take the recorder's
+  place by holding an exclusive fcntl lock on the file (`lockf`, not `flock`) and appending lines
+  with full times.
 - `merge ROOM` publishes a minute once it's over and every living gauge has promised past it, or
   else `--lateness` (5m) after its end. `--from TIME` says where a new timeline begins. `--once`
   publishes what's ready and exits.
@@ -47,7 +48,7 @@ Only ever add to a gauge's file: moving it can lose readings, and editing it can
 start a new one, stop its recorder, wait until the minute in which you did that is published, and
 then move the file away. To move the whole room, stop its recorders and mergers first.
 
-The exit code is 1 for a failure or a skipped line, 2 for a bad command line or time zone, and 3 if
+The exit code is 1 for a failure or a refused line, 2 for a bad command line or time zone, and 3 if
 the gauge already has a recorder or, with `--once`, another merger is publishing.
 
 ## The timeline

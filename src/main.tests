@@ -13,7 +13,7 @@ fn with_tool(scene: fn()) { scenarios.run(main, autostart: false, scene) }
 const reading = "reading 2027-01-07T03:00:20.000Z 612.5\n"
 const promise = "promise 2027-01-07T03:01:00.000Z\n"
 
-test "a recorder keeps the good lines, and reports the others" with scenarios {
+test "a recorder keeps the good lines, and marks and reports the others" with scenarios {
   with_tool(() => {
     result = run_command("record room depok", input: "{reading}\nrain\n{promise}reading now 61")
     expect result.exit_code == 1
@@ -21,7 +21,8 @@ test "a recorder keeps the good lines, and reports the others" with scenarios {
       "gauges: line 3 wasn't recorded: expected `reading TIME LEVEL` or `promise TIME`",
       "gauges: line 5 wasn't recorded: the line has no end, so it may have been cut short",
     ]
-    expect read_file("room/gauges/depok.log") == "{reading}{promise}"
+    expect read_file("room/gauges/depok.log")
+      == "{reading}refused rain\n{promise}refused reading now 61\n"
   })
 }
 

@@ -11,8 +11,8 @@ const lock_wait = 2s
 // Returns how many lines were refused. The system releases the lock however the process ends.
 pub fn run(path: Path) -> Int {
   // A merger may have read any byte that's in the file, so none is ever removed.
-  var log = io.open_appender(path, wait: lock_wait, append_only: true) catch e { refuse(e) }
-  _lock = life_lock.hold(path) catch e { refuse(e) }
+  var log = io.open_appender(path, wait: lock_wait, append_only: true) catch e { give_up(e) }
+  _lock = life_lock.hold(path) catch e { give_up(e) }
   spoil_torn_line(edit log)
 
   // Until its first write, an Appender takes a mere `touch` of the file for an edit, and fails.
@@ -24,33 +24,51 @@ pub fn run(path: Path) -> Int {
     last_newline = chunk.find_last('\n') else continue
     end = unread.size - chunk.size + last_newline
 
-    var batch = ""
+    var addition = Addition {}
     for line in unread[..end].split('\n') {
       line_number += 1
       if line.trim().is_empty() { continue }
       record = records.parse(line, Clock.now()) catch problem {
-        report(line_number, problem)
+        addition.refuse(line_number, line, problem)
         refused += 1
         continue
       }
 
-      batch.add(record.line())
+      addition.lines.extend(record.line())
     }
 
     unread.remove_range(0, end + 1)
-    log.add(batch)
-    log.sync()
+    addition.save(edit log)
   }
 
   if not unread.trim().is_empty() {
-    report(line_number + 1, :unfinished)
+    var addition = Addition {}
+    addition.refuse(line_number + 1, unread, :unfinished)
     refused += 1
+    addition.save(edit log)
   }
 
   refused
 }
 
-fn refuse(failure: io.Error) -> never {
+// The lines that go into the file together, and why any of them were refused.
+type Addition { lines: List<u8> = [], problems: List<(Int, Problem)> = [] }
+
+fn Addition.refuse(edit self, line_number: Int, line: [u8], problem: Problem) {
+  @lines.extend(records.refused_line(line))
+  @problems.push((line_number, problem))
+}
+
+fn Addition.save(self, edit log: io.Appender) {
+  // A refusal that has been reported reaches the timeline, even if the recorder is then killed.
+  claim before report(_, _) { io.Appender.sync returned _ }
+
+  log.add(@lines)
+  log.sync()
+  for (line_number, problem) in @problems { report(line_number, problem) }
+}
+
+fn give_up(failure: io.Error) -> never {
   if failure.reason is :busy { fail AlreadyRecording {} }
   fail failure
 }

@@ -2,6 +2,7 @@
 //
 //     reading 2027-01-07T10:00:20+07:00 612.5
 //     promise 2027-01-07T10:01:00+07:00
+//     refused reading now 612.55
 import time
 
 // A water level in centimeters. Ten kilometers either way covers any datum, and keeps the
@@ -48,3 +49,7 @@ pub fn Record.line(self) -> Text {
     :promise(at) => "promise {time.format(at)}\n"
   }
 }
+
+// How a recorder keeps a line that it refused. No record begins like this, so neither the line nor
+// a torn part of it can count as one.
+pub fn refused_line(line: [u8]) -> List<u8> { concat(["refused ", line, "\n"]) }
