@@ -6,6 +6,7 @@ import server/scenarios {
   CommandResult, HostProcess, main_host, power_loss, read_file, read_file_bytes, run_command,
   start_command, wait, write_file,
 }
+import ./records { Centimeters }
 import ./timeline { Entry, Report }
 
 fn with_tool(scene: fn()) { scenarios.run(main, autostart: false, scene) }
@@ -537,5 +538,49 @@ test "each refused line is kept and marked once, and gives no level" (
         and file.split('\n').get(damaged.line - 1) is some(kept)
         and kept.ends_with(text)
     }
+  })
+}
+
+fn send(recorder: HostProcess, lines: Str) {
+  recorder.type_text(lines)
+  wait(1s)
+}
+
+test "a gauge whose readings are refused is faulty, though it promises" with scenarios {
+  with_tool(() => {
+    start = next_minute()
+    wait_until(start + 10m + 30s)
+    send(start_gauge("depok"), "reading {start + 7m + 20s} 612.55\npromise now\n")
+    merge_once(start + 7m)
+    expect published(start)
+      == ["damaged: depok 1", "7: depok faulty", "8: depok faulty", "9: depok faulty"]
+    expect read_file("room/gauges/depok.log") is some(file) and file.lines()[0].contains("612.55")
+  })
+}
+
+fn rate_in(entry: Entry) -> Centimeters? {
+  :minute(closed) = entry else return none
+  closed.gauges[0].latest?.rise?.cm_per_hour
+}
+
+test "a gauge is faulty from its last good reading until its next" with scenarios {
+  with_tool(() => {
+    start = next_minute()
+    wait_until(start + 10m + 30s)
+    depok = start_gauge("depok")
+    send(depok, "reading {start + 5m + 20s} 600\nreading {start + 7m + 20s} 610\n")
+    send(depok, "junk\npromise now\n")
+    merge_once(start + 5m)
+    expect published(start) == [
+      "damaged: depok 3", "5: depok ok 600.0", "6: depok quiet", "7: depok ok 610.0",
+      "8: depok faulty", "9: depok faulty",
+    ]
+    expect rate_in(timeline_entries()[3]) == 300
+
+    wait_until(start + 12m + 30s)
+    send(depok, "reading {start + 10m + 20s} 616\npromise now\n")
+    merge_once(start + 5m)
+    expect published(start)[6..] == ["10: depok ok 616.0", "11: depok quiet"]
+    expect rate_in(timeline_entries()[6]) == 120
   })
 }
