@@ -65,10 +65,13 @@ test "a gauge's name can't lead out of the room" with scenarios {
   })
 }
 
+// A wait is rounded down to whole milliseconds.
+fn wait_until(time: Moment) { wait(time - Clock.now() + 1ms) }
+
 // Waits for a minute to begin, and returns its start.
 fn next_minute() -> Moment {
   start = Clock.now().round_down(1m) + 1m
-  wait(start - Clock.now())
+  wait_until(start)
   start
 }
 
@@ -471,8 +474,6 @@ test "show leaves out a line that's being written, and reports a damaged one" wi
   })
 }
 
-fn wait_until(time: Moment) { wait(time - Clock.now()) }
-
 test "a last line with no end is marked, and gives no level" with scenarios {
   with_tool(() => {
     start = next_minute()
@@ -582,5 +583,63 @@ test "a gauge is faulty from its last good reading until its next" with scenario
     merge_once(start + 5m)
     expect published(start)[6..] == ["10: depok ok 616.0", "11: depok quiet"]
     expect rate_in(timeline_entries()[6]) == 120
+  })
+}
+
+// A slow model of what a gauge's file says of a minute, if it's alive and has promised past it.
+type Logged = good_reading(Moment) | damaged
+
+fn last_reading_in(file: [Logged]) -> Moment? {
+  some(:good_reading(at)) = file.last_where(line => line is :good_reading(_)) else return none
+  at
+}
+
+fn expected_status(file: [Logged], minute: Moment) -> Str {
+  if file.any(line => line is :good_reading(at) and at.round_down(1m) == minute) { return "ok" }
+
+  since_reading = file[(file.find_last_where(line => line is :good_reading(_)) else 0)..]
+  is_after_reading = not (last_reading_in(file) is some(at) and at >= minute)
+  if since_reading.has(:damaged) and is_after_reading { "faulty" } else { "quiet" }
+}
+
+type Incident = report(minutes_from_now: Offset) | send_junk | pass_time | merge
+type Incidents = List<Incident> where it.size <= 12
+
+test "a living gauge's statuses agree with a model of its file" (incidents: Incidents)
+    with scenarios {
+  with_tool(() => {
+    start = next_minute()
+    depok = start_gauge("depok")
+    var file = List<Logged>(), expected = List<Text>()
+    for incident in incidents + [:pass_time, :merge] {
+      match incident {
+        :report(offset) => {
+          at = Clock.now() + 1m * offset
+          send(depok, "reading {at} 5\n")
+          file.push(:good_reading(at))
+        }
+        :send_junk => {
+          send(depok, "junk\n")
+          file.push(:damaged)
+        }
+        :pass_time => wait(2m)
+        :merge => {
+          send(depok, "promise now\n")
+          merge_once(start)
+          for minute in expected.size..(Clock.now() - start) / 1m {
+            expected.push(expected_status(file, start + 1m * minute))
+          }
+        }
+      }
+    }
+
+    entries = timeline_entries()
+    statuses = entries.filter_map(entry => {
+      :minute(closed) = entry else return none
+      copy closed.gauges[0].status.name
+    })
+
+    expect statuses == expected
+    expect entries.count(entry => entry is :damaged_line(_)) == file.count(line => line is :damaged)
   })
 }
