@@ -48,6 +48,8 @@ The spec is silent on these. Each has the answer that the program gives today.
    damaged by the disk can lose readings or repeat them.
 7. A gauge that's dead when its minute is published isn't passed off as a quiet one.
 8. Every line that a recorder refuses is marked in the timeline once, and never gives a level.
+9. A gauge isn't called quiet after the minute of its last good reading, while its file has a
+   damaged line after that reading.
 
 ## Other rules
 - A gauge is known from when its file appears. To have it marked dead before its recorder has ever
@@ -59,6 +61,8 @@ The spec is silent on these. Each has the answer that the program gives today.
   reading whose minute hadn't begun when it was written, judging by the time of the gauge's file.
   So a misdated reading can still count if the file changes after that date, and before a merger
   has read it.
+- A gauge's last good reading is the last in its file, even if an earlier line has a later time.
+  Once a file is replaced, its readings and damaged lines no longer count for that.
 - A gauge's latest promise replaces the one before, even if it's earlier. A reading that breaks a
   promise is still used, and the gauge is waited for until it promises again. Until then, it
   counts as not having promised any minute that's still open.
@@ -70,7 +74,7 @@ The spec is silent on these. Each has the answer that the program gives today.
   0.1 cm/h. A correction counts as published, and has a rate only if it's the newest. One with the
   same time as the newest has no rate, but the next is measured from it.
 - A line counts only once it has its newline. A recorder that finds half a line in its file marks it
-  `(torn)`, and it's published as a damaged line.
+  `(torn)`, and it's published as a damaged line. So its gauge is faulty until its next reading.
 - A recorder exits if it can't write, or if its file was moved or changed, so its gauge shows as
   dead.
 - A reader's shared lock on a gauge's file is no sign of life. But while anyone has the file locked,

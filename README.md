@@ -65,6 +65,7 @@ every gauge, with its latest reading in that minute or else `null`. This one is 
 |-|-|
 | `ok` | reported, and promised that there's no more for this minute |
 | `quiet` | promised that there's nothing for this minute |
+| `faulty` | would be quiet, but its file has a damaged line after its last good reading |
 | `overdue` | is alive, but hadn't promised by the lateness limit |
 | `dead` | has no writer holding its lock |
 | `unreadable` | has a file that couldn't be read |
@@ -72,6 +73,10 @@ every gauge, with its latest reading in that minute or else `null`. This one is 
 The last three still show a level if one arrived. The other entries are `correction`, for a reading
 whose minute had closed, `damaged_line`, for a line of a gauge's file that isn't a record, and
 `replaced_file`, for a gauge's file that was cut or swapped.
+
+A gauge is `faulty` only for minutes after that of its last good reading, and promises don't clear
+it. That's judged when the minute is published. So once a good reading has followed, only the
+`damaged_line` marks the minutes that were still open.
 
 ROOM/position is what the mergers share. Each batch of entries is saved there, with its offset,
 before it goes into the timeline. So a merger that takes over just writes that batch again in place.

@@ -1,5 +1,6 @@
 // What a merger knows about one gauge, and what it says about it when a minute closes.
 import bytes { Bytes }
+import ./health { Health, was_faulty }
 import ./minutes { Minute, end_of, minute_of }
 import ./records { Centimeters, Reading }
 import ./timeline { Measurement, Report, Rise, Status }
@@ -19,6 +20,7 @@ pub type Gauge {
   pub readonly last_heard: Moment? = none,
   // The newest reading that has been published, which the next rate is measured from.
   pub readonly baseline: Reading? = none,
+  pub health: Health = Health.new(),
 }
   claim every minute, tally in @open { minute_of(tally.latest.at) == minute and tally.count > 0 }
 
@@ -73,11 +75,13 @@ pub spec fn is_faithful(report: Report, gauge: Gauge, minute: Minute, now: Momen
     gauge.last_heard is some(heard) and end_of(minute) <= heard.micros() <= now.micros()
   is_accounted_for =
     has_promised_past(gauge, minute) and (report.latest is not none or has_outlived_it)
+  seems_quiet = has_promised_past(gauge, minute)
+    and report.latest is none
+    and (gauge.presence is :alive or has_outlived_it)
   is_fair = match report.status {
     :ok => has_promised_past(gauge, minute) and report.latest is not none
-    :quiet => has_promised_past(gauge, minute)
-      and report.latest is none
-      and (gauge.presence is :alive or has_outlived_it)
+    :quiet => seems_quiet and not was_faulty(gauge.health, minute)
+    :faulty => seems_quiet and was_faulty(gauge.health, minute)
     :overdue => gauge.presence is :alive and not has_promised_past(gauge, minute)
     :dead => gauge.presence is :dead and not is_accounted_for
     :unreadable => gauge.presence is :unreadable and not is_accounted_for
@@ -158,7 +162,9 @@ fn Gauge.status(self, minute: Minute, now: Moment) -> Status {
     if @open.has(minute) { return :ok }
 
     // A promise can reach far past its writer's death, so it isn't enough to show a quiet gauge.
-    if @presence is :alive or @reported_after(minute, now) { return :quiet }
+    if @presence is :alive or @reported_after(minute, now) {
+      return if @health.is_faulty(minute) { :faulty } else { :quiet }
+    }
   }
 
   match @presence {

@@ -586,6 +586,20 @@ test "a gauge is faulty from its last good reading until its next" with scenario
   })
 }
 
+test "a gauge is faulty by its present file, and not by one that was replaced" with scenarios {
+  with_tool(() => {
+    start = next_minute()
+    send(start_gauge("depok"), "junk\npromise {start + 1h}\n")
+    wait(1m)
+    merge_once(start)
+    write_file("room/gauges/depok.log", "promise {start + 1h}\n")
+    wait(1m)
+    merge_once(start)
+    expect published(start)
+      == ["damaged: depok 1", "0: depok faulty", "replaced: depok", "1: depok quiet"]
+  })
+}
+
 // A slow model of what a gauge's file says of a minute, if it's alive and has promised past it.
 type Logged = good_reading(Moment) | damaged
 

@@ -4,6 +4,7 @@ import ./gauge {
   Gauge, Presence, baseline_after, count_in, has_promised_past, has_rate_from, has_said_the_same,
   is_faithful,
 }
+import ./health { Sign }
 import ./minutes { Minute, end_of, minute_of, start_of }
 import ./records { Record }
 import ./timeline { ClosedMinute, Correction, Report }
@@ -57,6 +58,9 @@ pub fn Merge.observe(edit self, index: Size, presence: Presence) {
 
   @gauges[index].presence = presence
 }
+
+// Takes in something that bears only on a gauge's health.
+pub fn Merge.note(edit self, index: Size, sign: Sign) { @gauges[index].health.note(sign) }
 
 // Takes in one line of a gauge's file, which was last changed at the time `written`. Returns a
 // correction if it's a reading that came too late.
@@ -124,6 +128,7 @@ pub fn Merge.accept(edit self, index: Size, record: Record, written: Moment) -> 
   }
 
   edit gauge = @gauges[index]
+  gauge.health.note(:record(record))
   match record {
     :promise(at) => gauge.promise(at)
     :reading(reading) => {

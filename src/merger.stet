@@ -153,10 +153,14 @@ fn take_in(edit merge: Merge, index: Size, event: Event, edit batch: Batch) {
   }
 
   match event {
-    :replaced => batch.add(:replaced_file(ReplacedFile { gauge: merge.gauges[index].name }))
+    :replaced => {
+      merge.note(index, :new_file)
+      batch.add(:replaced_file(ReplacedFile { gauge: merge.gauges[index].name }))
+    }
     :line(number, text, written) => {
       if text.trim().is_empty() { return }
       record = records.parse(text) catch _ {
+        merge.note(index, :damaged_line)
         batch.add(:damaged_line(DamagedLine { gauge: merge.gauges[index].name, line: number }))
         return
       }

@@ -28,6 +28,7 @@ pub fn print(path: Path, local: Zone) {
 table label(status: Status) -> Str {
   :ok         => "ok"
   :quiet      => "quiet"
+  :faulty     => "FAULTY"
   :overdue    => "OVERDUE"
   :dead       => "DEAD"
   :unreadable => "UNREADABLE"
