@@ -600,6 +600,43 @@ test "a gauge is faulty by its present file, and not by one that was replaced" w
   })
 }
 
+test "a recorder refuses a reading that's more than five minutes ahead" with scenarios {
+  with_tool(() => {
+    start = next_minute()
+    wait_until(start + 10m + 30s)
+    input = [15m + 30s, 15m + 31s, 7h + 10m + 30s].map(at => "reading {start + at} 5\n").join("")
+    why = "wasn't recorded: the reading is dated more than five minutes ahead of the clock"
+    expect run_command("record room depok", input)
+      == CommandResult { exit_code: 1, stderr: "gauges: line 2 {why}\ngauges: line 3 {why}\n" }
+
+    wait_until(start + 8h)
+    merge_once(start + 10m)
+    expect published(start).filter(entry => not entry.ends_with("depok dead"))
+      == ["damaged: depok 2", "damaged: depok 3", "15: depok dead 5.0"]
+  })
+}
+
+// Adds lines as another writer would. An idle recorder can stand in for that writer's lock.
+fn append_directly(lines: Str) {
+  earlier = read_file("room/gauges/depok.log") else ""
+  write_file("room/gauges/depok.log", "{earlier}{lines}")
+}
+
+test "another writer's reading that's hours ahead is damaged, and stays so" with scenarios {
+  with_tool(() => {
+    start = next_minute()
+    _ = start_gauge("depok")
+    wait_until(start + 10m + 30s)
+    append_directly("reading {start + 7h + 8m + 20s} 700\npromise {start + 7h + 10m}\n")
+    merge_once(start + 8m)
+    expect published(start) == ["damaged: depok 1", "8: depok faulty", "9: depok faulty"]
+
+    wait_until(start + 7h + 10m + 30s)
+    merge_once(start + 8m)
+    expect published(start)[3..] == List.filled_by(7 * 60, index => "{10 + index}: depok faulty")
+  })
+}
+
 // A slow model of what a gauge's file says of a minute, if it's alive and has promised past it.
 type Logged = good_reading(Moment) | damaged
 
