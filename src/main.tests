@@ -653,30 +653,46 @@ fn expected_status(file: [Logged], minute: Moment) -> Str {
   if since_reading.has(:damaged) and is_after_reading { "faulty" } else { "quiet" }
 }
 
-type Incident = report(minutes_from_now: Offset) | send_junk | pass_time | merge
-type Incidents = List<Incident> where it.size <= 12
+fn judged_now(line: Logged) -> Logged {
+  if line is :good_reading(at) and at > Clock.now() + 5m { :damaged } else { line }
+}
 
-test "a living gauge's statuses agree with a model of its file" (incidents: Incidents)
-    with scenarios {
+// How many minutes ahead of the machine's clock a reading is dated.
+type Lead = Int where -3 <= it <= 8
+type Incident = report(Lead) | send_junk | pass_time | merge
+type Incidents = List<Incident> where it.size <= 12
+type Writer = recorder | other_program
+
+fn Writer.write(self, lock_holder: HostProcess, lines: Str) {
+  if self is :recorder { send(lock_holder, lines) } else { append_directly(lines) }
+}
+
+test "a living gauge's statuses agree with a model of its file" (
+  writer: Writer,
+  incidents: Incidents,
+) with scenarios {
   with_tool(() => {
     start = next_minute()
     depok = start_gauge("depok")
+    wait(1s)
     var file = List<Logged>(), expected = List<Text>()
     for incident in incidents + [:pass_time, :merge] {
       match incident {
-        :report(offset) => {
-          at = Clock.now() + 1m * offset
-          send(depok, "reading {at} 5\n")
-          file.push(:good_reading(at))
+        :report(lead) => {
+          at = Clock.now() + 1m * lead
+          line = Logged.good_reading(at)
+          file.push(if writer is :recorder { judged_now(line) } else { line })
+          writer.write(depok, "reading {at} 5\n")
         }
         :send_junk => {
-          send(depok, "junk\n")
           file.push(:damaged)
+          writer.write(depok, "junk\n")
         }
         :pass_time => wait(2m)
         :merge => {
-          send(depok, "promise now\n")
+          writer.write(depok, "promise {Clock.now()}\n")
           merge_once(start)
+          file = file.map(judged_now)
           for minute in expected.size..(Clock.now() - start) / 1m {
             expected.push(expected_status(file, start + 1m * minute))
           }
