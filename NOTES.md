@@ -3,9 +3,6 @@
 ## Open questions
 The spec is silent on these. Each has the answer that the program gives today.
 
-- **Should a gauge whose clock is far ahead be believed?** It is. One that writes Jakarta's time
-  with a Z looks quiet for seven hours, and then has levels that are seven hours old shown as `ok`,
-  even after it has died. The other choice is a limit on how far ahead a reading may be dated.
 - **Is a gauge quiet for the time that it was dead, if it's back before that's published?** It is,
   once it promises past those minutes (rule 7). To mark them dead, each writer would have to record
   when it started.
@@ -43,13 +40,15 @@ The spec is silent on these. Each has the answer that the program gives today.
 3. A living gauge is waited for until it has promised past the minute, or the lateness limit is up.
 4. A dead gauge doesn't hold the timeline up, and no gauge does beyond the limit.
 5. A level is shown only if the gauge reported it for that minute. Silence is never zero.
-6. No reading is lost or used twice. It counts in its minute, or if that's closed, it's a
+6. No good reading is lost or used twice. It counts in its minute, or if that's closed, it's a
    correction. This needs the gauge's file to be only added to. One that's cut, moved, swapped or
    damaged by the disk can lose readings or repeat them.
 7. A gauge that's dead when its minute is published isn't passed off as a quiet one.
 8. Every line that a recorder refuses is marked in the timeline once, and never gives a level.
 9. A gauge isn't called quiet after the minute of its last good reading, while its file has a
    damaged line after that reading.
+10. A reading never gives a level if it's more than five minutes ahead of the machine's clock when
+    it's recorded, or when a merger reads it.
 
 ## Other rules
 - A gauge is known from when its file appears. To have it marked dead before its recorder has ever
@@ -66,8 +65,10 @@ The spec is silent on these. Each has the answer that the program gives today.
 - A gauge's latest promise replaces the one before, even if it's earlier. A reading that breaks a
   promise is still used, and the gauge is waited for until it promises again. Until then, it
   counts as not having promised any minute that's still open.
-- A reading that's dated in the future is held until its minute. One from before the timeline's
+- A reading that's up to five minutes ahead is held until its minute. One from before the timeline's
   beginning is a correction.
+- A reading that's too far ahead doesn't break a promise. A merger can't tell who wrote a line, so
+  if the clock is set back, a recorder's readings that no batch has saved can be too far ahead.
 - Of two readings with the same time, the later line wins.
 - A level has at most one decimal place, and is within 10 km of zero.
 - A rate is measured from the gauge's newest published reading, however long ago, to the nearest

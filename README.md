@@ -78,6 +78,10 @@ A gauge is `faulty` only for minutes after that of its last good reading, and pr
 it. That's judged when the minute is published. So once a good reading has followed, only the
 `damaged_line` marks the minutes that were still open.
 
+A recorder refuses a reading that's dated more than five minutes ahead of the machine's clock. From
+any other writer, that's a damaged line only if it's still so far ahead when a merger reads it. If no
+merger runs until later, it's believed. A promise may reach any distance ahead.
+
 ROOM/position is what the mergers share. Each batch of entries is saved there, with its offset,
 before it goes into the timeline. So a merger that takes over just writes that batch again in place.
 If the batch's sync may have failed, it cuts the batch off first, and `tail -f` may then start

@@ -14,8 +14,9 @@ pub Cursor is Bytes
 const remembered_bytes = 128
 
 // `written` is when the file was last changed, so the line is no newer than that.
+// `read_at` is the clock's time as it's read.
 // `replaced` means that the file no longer has what was read, and the lines begin again at 1.
-pub type Event = line(number: Int, text: [u8], written: Moment) | replaced
+pub type Event = line(number: Int, text: [u8], written: Moment, read_at: Moment) | replaced
 
 pub fn Cursor.new() -> Cursor { Cursor {} }
 
@@ -61,6 +62,9 @@ fn Cursor.recognizes(self, file: io.File) -> Bool {
 
 fn Cursor.read_lines(edit self, file: io.File, size: Size, handle: fn(Event)) {
   written = file.stat().modified.moment()
+
+  // This comes after the size, so it's no earlier than when a recorder checked any of these lines.
+  read_at = Clock.now()
   var lines = streams.LineReader.new(system.no_limit), at = @read_to
   loop {
     has_line = lines.next(() => file.next_at(edit at)) catch streams.LineTooLong(_) {
@@ -76,6 +80,6 @@ fn Cursor.read_lines(edit self, file: io.File, size: Size, handle: fn(Event)) {
     @lines_read += 1
     @last_bytes.extend(line.last_items(remembered_bytes))
     @last_bytes.remove_range(0, max(@last_bytes.size - remembered_bytes, 0))
-    handle(:line(@lines_read, line, written))
+    handle(:line(@lines_read, line, written, read_at))
   }
 }

@@ -637,6 +637,25 @@ test "another writer's reading that's hours ahead is damaged, and stays so" with
   })
 }
 
+test "a reading that a recorder took isn't too far ahead for a slow merger" with scenarios {
+  with_tool(() => {
+    start = next_minute()
+    write_file("room/gauges/depok.log", "")
+    operation = each(1..=70)
+    (_, sent) = sim.pause_at_file_operation(
+      operation,
+      1m,
+      () => merge_once(start),
+      _ => {
+        wait(10s)
+        record_reading(Clock.now() + 5m, 5)
+      },
+    )
+    if operation == 70 { expect sent is none }  // So no operation was left out.
+    expect published(start).is_empty()
+  })
+}
+
 // A slow model of what a gauge's file says of a minute, if it's alive and has promised past it.
 type Logged = good_reading(Moment) | damaged
 

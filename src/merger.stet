@@ -6,7 +6,7 @@ import ./follow { Cursor, Event }
 import ./merge { Lateness, Merge }
 import ./minutes { Minute, start_of }
 import ./position { Position, Publisher }
-import ./records
+import ./records { Record }
 import ./room { Room }
 import ./storage { LockedRoom }
 import ./timeline { DamagedLine, Entry, ReplacedFile }
@@ -71,14 +71,14 @@ fn run_round(edit held: Publisher, edit files: LockedRoom, lateness: Lateness) {
   claim before read_gauge(_, _, index, _) { index == read_gauge.calls.size }
 
   // The time comes first, so that whatever was written by then is read before a limit is applied.
-  claim before Clock.now() { not read_gauge called }
+  claim before round_time() { not read_gauge called }
   claim before Merge.close_next(merge, time, limit) {
     limit == lateness
-      and (any Clock.now() returned began { time == began })
+      and (any round_time() returned began { time == began })
       and read_gauge.calls.size == merge.gauges.size
   }
 
-  now = Clock.now()
+  now = round_time()
   for name in files.room.gauge_names() { held.position.merge.enroll(name) }
 
   var batch = Batch.new()
@@ -97,6 +97,13 @@ fn run_round(edit held: Publisher, edit files: LockedRoom, lateness: Lateness) {
     if batch.is_empty() { return }
     held.publish(edit files, replace(edit batch, Batch.new()))
   }
+}
+
+// The time that a round closes minutes by. Its claims tell this from the times that lines are read.
+fn round_time() -> Moment {
+  claim any Clock.now() returned now { result == now }
+
+  Clock.now()
 }
 
 // Every open reading is saved again with each batch. So batches grow with the backlog, or catching
@@ -128,20 +135,28 @@ fn read_gauge(edit held: Position, room: Room, index: Size, edit batch: Batch) {
   held.merge.observe(index, presence)
 }
 
+spec fn is_misdated(record: Record, read_at: Moment) -> Bool {
+  record is :reading(reading) and reading.at.micros() > read_at.micros() + 300_000_000
+}
+
 // Adds to the batch what has to be published about the event right away, if anything.
 fn take_in(edit merge: Merge, index: Size, event: Event, edit batch: Batch) {
   claim merge.next == old merge.next
   claim minutes_in(batch.entries) == minutes_in(old batch.entries)
 
-  // A line's record is accepted once, as it's written, and nothing else is.
+  // A line's record is accepted once, as it's written, unless it's misdated. Nothing else is.
   claim Merge.accept.calls.size <= 1
-  claim if event is :line(_, text, _) and records.parse(text) returns _ { Merge.accept called }
+  claim if event is :line(_, text, _, read_at) and records.parse(text) returns record {
+    is_misdated(record, read_at) or Merge.accept called
+  }
+
   claim before Merge.accept(_, gauge, record, time) {
     gauge == index
-      and event is :line(_, text, written)
+      and event is :line(_, text, written, read_at)
       and time == written
       and records.parse(text) returns parsed
       and record == parsed
+      and not is_misdated(record, read_at)
   }
 
   // If that makes a correction, it goes into the batch once.
@@ -157,9 +172,9 @@ fn take_in(edit merge: Merge, index: Size, event: Event, edit batch: Batch) {
       merge.note(index, :new_file)
       batch.add(:replaced_file(ReplacedFile { gauge: merge.gauges[index].name }))
     }
-    :line(number, text, written) => {
+    :line(number, text, written, read_at) => {
       if text.trim().is_empty() { return }
-      record = records.parse(text) catch _ {
+      record = records.parse(text).checked_at(read_at) catch _ {
         merge.note(index, :damaged_line)
         batch.add(:damaged_line(DamagedLine { gauge: merge.gauges[index].name, line: number }))
         return

@@ -28,7 +28,8 @@ pub fn run(path: Path) -> Int {
     for line in unread[..end].split('\n') {
       line_number += 1
       if line.trim().is_empty() { continue }
-      record = records.parse(line, Clock.now()) catch problem {
+      now = Clock.now()
+      record = records.parse(line, now).checked_at(now) catch problem {
         addition.refuse(line_number, line, problem)
         refused += 1
         continue

@@ -15,10 +15,13 @@ pub data Reading { at: Moment, level: Level }
 // A promise says that no reading from before its time is still to come.
 pub type Record = reading(Reading) | promise(Moment)
 
+const max_lead = 5m
+
 pub table Problem | message: LogLine {
   unknown_form    | "expected `reading TIME LEVEL` or `promise TIME`"
   bad_time        | "expected a time such as 2027-01-07T10:00:00+07:00"
   bad_level       | "expected centimeters with at most one decimal place, within 10 km of zero"
+  too_far_ahead   | "the reading is dated more than five minutes ahead of the clock"
   unfinished      | "the line has no end, so it may have been cut short"
 }
 
@@ -41,6 +44,12 @@ fn parse_time(word: Str, now: Moment?) -> Moment {
 fn parse_level(word: Str) -> Level {
   centimeters = Centimeters.read(word) else fail Problem.bad_level
   Level.of(centimeters) else fail Problem.bad_level
+}
+
+// Refuses a reading whose gauge's clock must be wrong. A promise may reach any distance ahead.
+pub fn Record.checked_at(self, now: Moment) -> Record {
+  if self is :reading(reading) and reading.at - now > max_lead { fail Problem.too_far_ahead }
+  self
 }
 
 pub fn Record.line(self) -> Text {

@@ -24,3 +24,10 @@ test "a reading reads back" (seconds: u32, micros: u16, level: Level) {
   record = Record.reading(Reading { at: Moment.from_seconds(seconds) + 1us * Int(micros), level })
   expect parse(record.line()) == record
 }
+
+test "a reading may be five minutes ahead of the clock, and a promise any distance" {
+  now = Moment.epoch()
+  expect parse("reading 1970-01-01T00:05:00Z 5").checked_at(now) succeeds
+  expect parse("reading 1970-01-01T00:05:00.000001Z 5").checked_at(now) fails Problem.too_far_ahead
+  expect parse("promise 9999-01-01T00:00:00Z").checked_at(now) succeeds
+}

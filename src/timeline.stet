@@ -33,7 +33,7 @@ pub data Rise { cm_per_hour: Centimeters, since: Moment }
 // A reading that came after its minute was closed.
 pub data Correction { minute: Moment, gauge: Text, reading: Measurement }
 
-// A line of a gauge's file that isn't a record. It may have been a reading.
+// A line of a gauge's file that isn't a record, or is a reading from too far ahead of the clock.
 pub data DamagedLine { gauge: Text, line: Int }
 
 // A gauge's file no longer has what was read from it, and is being read from its start.
