@@ -656,6 +656,62 @@ test "a reading that a recorder took isn't too far ahead for a slow merger" with
   })
 }
 
+test "an outage is dead, though the gauge is back before it's published" with scenarios {
+  with_tool(() => {
+    start = next_minute()
+    first = start_gauge("depok")
+    wait_until(start + 4m + 20s)
+    send(first, "reading now 200\n")
+    wait_until(start + 4m + 30s)
+    if each(false, true) { power_loss() } else { first.signal(:kill) }
+
+    wait_until(start + 8m + 30s)
+    second = start_gauge("depok")
+    wait_until(start + 10m + 30s)
+    send(second, "promise now\n")
+    merge_once(start + 4m)
+    expect published(start) == [
+      "4: depok ok 200.0", "5: depok dead", "6: depok dead", "7: depok dead", "8: depok quiet",
+      "9: depok quiet",
+    ]
+  })
+}
+
+// The first gauge's status in each published minute.
+fn statuses() -> List<Text> {
+  timeline_entries().filter_map(entry => {
+    :minute(closed) = entry else return none
+    copy closed.gauges[0].status.name
+  })
+}
+
+test "each of several outages is dead, and the silences between them are quiet" with scenarios {
+  with_tool(() => {
+    start = next_minute()
+    wait_until(start + 20s)
+    first = start_gauge("depok")
+    send(first, "reading now 1\n")
+    first.signal(:kill)
+
+    wait_until(start + 3m + 10s)
+    second = start_gauge("depok")
+    for at in [3m + 20s, 5m + 20s] {
+      wait_until(start + at)
+      send(second, "reading now 2\n")
+    }
+
+    second.signal(:kill)
+
+    wait_until(start + 8m + 10s)
+    third = start_gauge("depok")
+    wait_until(start + 9m + 20s)
+    send(third, "reading now 3\npromise {start + 10m}\n")
+    wait_until(start + 10m + 30s)
+    merge_once(start)
+    expect statuses().join(" ") == "ok dead dead ok quiet ok dead dead quiet ok"
+  })
+}
+
 // A slow model of what a gauge's file says of a minute, if it's alive and has promised past it.
 type Logged = good_reading(Moment) | damaged
 
@@ -719,13 +775,8 @@ test "a living gauge's statuses agree with a model of its file" (
       }
     }
 
-    entries = timeline_entries()
-    statuses = entries.filter_map(entry => {
-      :minute(closed) = entry else return none
-      copy closed.gauges[0].status.name
-    })
-
-    expect statuses == expected
-    expect entries.count(entry => entry is :damaged_line(_)) == file.count(line => line is :damaged)
+    expect statuses() == expected
+    expect timeline_entries().count(entry => entry is :damaged_line(_))
+      == file.count(line => line is :damaged)
   })
 }
