@@ -713,19 +713,28 @@ test "each of several outages is dead, and the silences between them are quiet" 
 }
 
 // A slow model of what a gauge's file says of a minute, if it's alive and has promised past it.
-type Logged = good_reading(Moment) | damaged
+type Logged = good_reading(Moment) | damaged | restart(Moment)
 
-fn last_reading_in(file: [Logged]) -> Moment? {
-  some(:good_reading(at)) = file.last_where(line => line is :good_reading(_)) else return none
-  at
+fn is_after_last_reading(file: [Logged], minute: Moment) -> Bool {
+  some(:good_reading(at)) = file.last_where(line => line is :good_reading(_)) else return true
+  at < minute
 }
 
 fn expected_status(file: [Logged], minute: Moment) -> Str {
   if file.any(line => line is :good_reading(at) and at.round_down(1m) == minute) { return "ok" }
 
+  for index, line in file {
+    if line is :restart(at) and minute + 1m <= at and is_after_last_reading(file[..index], minute) {
+      return "dead"
+    }
+  }
+
   since_reading = file[(file.find_last_where(line => line is :good_reading(_)) else 0)..]
-  is_after_reading = not (last_reading_in(file) is some(at) and at >= minute)
-  if since_reading.has(:damaged) and is_after_reading { "faulty" } else { "quiet" }
+  if since_reading.has(:damaged) and is_after_last_reading(file, minute) {
+    "faulty"
+  } else {
+    "quiet"
+  }
 }
 
 fn judged_now(line: Logged) -> Logged {
@@ -734,7 +743,7 @@ fn judged_now(line: Logged) -> Logged {
 
 // How many minutes ahead of the machine's clock a reading is dated.
 type Lead = Int where -3 <= it <= 8
-type Incident = report(Lead) | send_junk | pass_time | merge
+type Incident = report(Lead) | send_junk | promise_far | pass_time | restart | merge
 type Incidents = List<Incident> where it.size <= 12
 type Writer = recorder | other_program
 
@@ -748,7 +757,7 @@ test "a living gauge's statuses agree with a model of its file" (
 ) with scenarios {
   with_tool(() => {
     start = next_minute()
-    depok = start_gauge("depok")
+    var depok = start_gauge("depok")
     wait(1s)
     var file = List<Logged>(), expected = List<Text>()
     for incident in incidents + [:pass_time, :merge] {
@@ -763,7 +772,14 @@ test "a living gauge's statuses agree with a model of its file" (
           file.push(:damaged)
           writer.write(depok, "junk\n")
         }
+        :promise_far => writer.write(depok, "promise {start + 24h}\n")
         :pass_time => wait(2m)
+        :restart => {
+          if read_file("room/gauges/depok.log") != "" { file.push(:restart(Clock.now())) }
+          depok.signal(:kill)
+          depok = start_gauge("depok")
+          wait(1s)
+        }
         :merge => {
           writer.write(depok, "promise {Clock.now()}\n")
           merge_once(start)
@@ -778,5 +794,23 @@ test "a living gauge's statuses agree with a model of its file" (
     expect statuses() == expected
     expect timeline_entries().count(entry => entry is :damaged_line(_))
       == file.count(line => line is :damaged)
+  })
+}
+
+test "an outage isn't quiet, at whatever point of the restart a merger looks" with scenarios {
+  with_tool(() => {
+    start = next_minute()
+    write_file("room/gauges/depok.log", "promise {start + 1h}\n")
+    wait(2m)
+    operation = each(1..=50)
+    (_, merged) = sim.pause_at_file_operation(
+      operation,
+      5s,
+      () => send(start_gauge("depok"), "\n"),
+      _ => merge_once(start),
+    )
+    if operation == 50 { expect merged is none }  // So no operation was left out.
+    merge_once(start)
+    expect statuses() == ["dead", "dead"]
   })
 }
