@@ -3,9 +3,6 @@
 ## Open questions
 The spec is silent on these. Each has the answer that the program gives today.
 
-- **Is a gauge quiet for the time that it was dead, if it's back before that's published?** It is,
-  once it promises past those minutes (rule 7). To mark them dead, each writer would have to record
-  when it started.
 - **May `tail -f` start again after a merger is killed during a sync?** It may (rule 2), and then it
   prints every minute a second time. Nobody can tell whether that sync failed, and if it did, only
   cutting the batch off keeps a power cut from damaging it. The other choice is to keep a new copy
@@ -43,7 +40,9 @@ The spec is silent on these. Each has the answer that the program gives today.
 6. No good reading is lost or used twice. It counts in its minute, or if that's closed, it's a
    correction. This needs the gauge's file to be only added to. One that's cut, moved, swapped or
    damaged by the disk can lose readings or repeat them.
-7. A gauge that's dead when its minute is published isn't passed off as a quiet one.
+7. A dead gauge isn't passed off as a quiet one, even if it's back before its minutes are published:
+   it's never called quiet for a minute in an outage. A writer other than the recorder has to
+   announce its restart for that.
 8. Every line that a recorder refuses is marked in the timeline once, and never gives a level.
 9. A gauge isn't called quiet after the minute of its last good reading, while its file has a
    damaged line after that reading.
@@ -55,7 +54,12 @@ The spec is silent on these. Each has the answer that the program gives today.
   run, create the file empty.
 - A gauge whose file can't be read is waited for as if it were alive. A link that leads out of
   ROOM/gauges can't be read.
-- Whether a gauge is alive is judged when the minute is published, which after an outage is later.
+- Whether a gauge is alive is judged when the minute is published, which may be much later.
+- A restart leaves the gauge's promise in force, and doesn't clear `faulty`. A minute in an outage
+  is `overdue` if the gauge is back, but hasn't promised past it by the limit.
+- A recorder refuses a `restart` line in its input. A merger believes one whatever its date, so one
+  that's dated ahead makes the gauge's silent minutes dead until then. An outage outlasts its file
+  being replaced.
 - A dead gauge is called quiet only for promised minutes before its last reading. That leaves out a
   reading whose minute hadn't begun when it was written, judging by the time of the gauge's file.
   So a misdated reading can still count if the file changes after that date, and before a merger

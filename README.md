@@ -67,7 +67,7 @@ every gauge, with its latest reading in that minute or else `null`. This one is 
 | `quiet` | promised that there's nothing for this minute |
 | `faulty` | would be quiet, but its file has a damaged line after its last good reading |
 | `overdue` | is alive, but hadn't promised by the lateness limit |
-| `dead` | has no writer holding its lock |
+| `dead` | has no writer holding its lock, or was in an outage |
 | `unreadable` | has a file that couldn't be read |
 
 The last three still show a level if one arrived. The other entries are `correction`, for a reading
@@ -81,6 +81,13 @@ it. That's judged when the minute is published. So once a good reading has follo
 A recorder refuses a reading that's dated more than five minutes ahead of the machine's clock. From
 any other writer, that's a damaged line only if it's still so far ahead when a merger reads it. If no
 merger runs until later, it's believed. A promise may reach any distance ahead.
+
+A recorder that starts on a file that isn't empty appends `restart TIME`. Its *outage* is the minutes
+after that of the file's last good reading, if it has one, up to the last that had ended by then.
+Any of those that would be `quiet` or `faulty` is `dead`. Another writer can announce its restart by
+appending the same line, with the full time, and without this its outage can look quiet. It should
+do that under a shared lock, and only then make the lock exclusive, or a merger could find it alive
+before the line is there.
 
 ROOM/position is what the mergers share. Each batch of entries is saved there, with its offset,
 before it goes into the timeline. So a merger that takes over just writes that batch again in place.

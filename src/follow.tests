@@ -39,7 +39,7 @@ test "a long file is still recognized" {
 test "a gauge is alive just while its file is locked" {
   var cursor = Cursor.new()
   expect cursor.follow("depok.log", _ => {}) == :dead
-  lock = life_lock.hold("depok.log")
+  lock = life_lock.hold("depok.log", () => {})
   expect cursor.follow("depok.log", _ => {}) == :alive
   _ = take lock
   expect cursor.follow("depok.log", _ => {}) == :dead
@@ -65,16 +65,25 @@ test "a writer can start while a merger reads a file that a reader had locked" {
   var cursor = Cursor.new(), has_started = false
   _ = cursor.follow("depok.log", _ => {
     expect Disk.lock(reader.handle, 0, 100, :unlock) == :done
-    _ = life_lock.hold("depok.log") catch _ { return }
+    _ = life_lock.hold("depok.log", () => {}) catch _ { return }
     has_started = true
   })
 
   expect has_started
 }
 
+test "a writer that's kept out by a lock doesn't get to announce a restart" {
+  other = io.open_to_write("depok.log")
+  expect Disk.lock(other.handle, 0, 100, each(:shared, :exclusive)) == :done
+  expect life_lock.hold("depok.log", () => panic("it hasn't started")) fails io.Error {
+    reason: :busy,
+    ..,
+  }
+}
+
 test "a writer outlasts a lock that's held for a moment" {
   Disk.lock.answer_next(:failed(:busy))
-  _lock = life_lock.hold("depok.log")
+  _lock = life_lock.hold("depok.log", () => {})
   expect life_lock.is_held(io.open("depok.log"))
 }
 

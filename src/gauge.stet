@@ -1,6 +1,6 @@
 // What a merger knows about one gauge, and what it says about it when a minute closes.
 import bytes { Bytes }
-import ./health { Health, was_faulty }
+import ./health { Health, was_faulty, was_out }
 import ./minutes { Minute, end_of, minute_of }
 import ./records { Centimeters, Reading }
 import ./timeline { Measurement, Report, Rise, Status }
@@ -78,12 +78,13 @@ pub spec fn is_faithful(report: Report, gauge: Gauge, minute: Minute, now: Momen
   seems_quiet = has_promised_past(gauge, minute)
     and report.latest is none
     and (gauge.presence is :alive or has_outlived_it)
+  is_outage = was_out(gauge.health, minute)
   is_fair = match report.status {
     :ok => has_promised_past(gauge, minute) and report.latest is not none
-    :quiet => seems_quiet and not was_faulty(gauge.health, minute)
-    :faulty => seems_quiet and was_faulty(gauge.health, minute)
+    :quiet => seems_quiet and not is_outage and not was_faulty(gauge.health, minute)
+    :faulty => seems_quiet and not is_outage and was_faulty(gauge.health, minute)
     :overdue => gauge.presence is :alive and not has_promised_past(gauge, minute)
-    :dead => gauge.presence is :dead and not is_accounted_for
+    :dead => (gauge.presence is :dead and not is_accounted_for) or (seems_quiet and is_outage)
     :unreadable => gauge.presence is :unreadable and not is_accounted_for
   }
 
@@ -150,6 +151,7 @@ pub fn Gauge.close(edit self, minute: Minute, now: Moment) -> Report {
   }
 
   status = @status(minute, now)
+  @health.close(minute)
   tally = @open.swap_remove(minute)
     else return Report { gauge: @name, status, readings: 0, latest: none }
 
@@ -162,9 +164,7 @@ fn Gauge.status(self, minute: Minute, now: Moment) -> Status {
     if @open.has(minute) { return :ok }
 
     // A promise can reach far past its writer's death, so it isn't enough to show a quiet gauge.
-    if @presence is :alive or @reported_after(minute, now) {
-      return if @health.is_faulty(minute) { :faulty } else { :quiet }
-    }
+    if @presence is :alive or @reported_after(minute, now) { return @health.judge_silence(minute) }
   }
 
   match @presence {

@@ -2,6 +2,7 @@
 import bytes { Bytes }
 import ./minutes { Minute, end_of, minute_of }
 import ./records { Record }
+import ./timeline { Status }
 
 // What a merger comes across as it reads a gauge's file.
 pub type Sign = record(Record) | damaged_line | new_file
@@ -11,6 +12,8 @@ pub type Health {
   pub readonly last_reading: Moment? = none,
   // Whether the file has a damaged line after that.
   pub readonly is_damaged: Bool = false,
+  // The last minute of each outage, by its first minute that's still open. They may overlap.
+  pub readonly outages: Map<Minute, Minute> = Map(),
 }
 
 pub Health is Bytes
@@ -23,9 +26,22 @@ pub spec fn was_faulty(health: Health, minute: Int) -> Bool {
   health.is_damaged and is_after_last_reading(health, minute)
 }
 
-// Whether `health` is what `earlier` becomes with one more sign.
-pub spec fn follows_from(health: Health, earlier: Health, sign: Sign) -> Bool {
-  match sign {
+pub spec fn was_out(health: Health, minute: Int) -> Bool {
+  any first, last in health.outages { first <= minute <= last }
+}
+
+// Whether `health` is what `earlier` becomes with one more sign. A restart adds the minutes that
+// are after the last reading's and had ended by then, and nothing takes an open minute out of an
+// outage.
+pub spec fn follows_from(health: Health, earlier: Health, sign: Sign, first_open: Minute) -> Bool {
+  has_right_outages = every minute: Minute {
+    is_added = sign is :record(:restart(at))
+      and is_after_last_reading(earlier, minute)
+      and end_of(minute) <= at.micros()
+    minute < first_open or was_out(health, minute) == (was_out(earlier, minute) or is_added)
+  }
+
+  has_right_outages and match sign {
     :record(:reading(reading)) => health.last_reading == reading.at and not health.is_damaged
     :record(_) =>
       health.last_reading == earlier.last_reading and health.is_damaged == earlier.is_damaged
@@ -36,17 +52,40 @@ pub spec fn follows_from(health: Health, earlier: Health, sign: Sign) -> Bool {
 
 pub fn Health.new() -> Health { Health {} }
 
-pub fn Health.note(edit self, sign: Sign) {
-  claim follows_from(self, old self, sign)
+pub fn Health.note(edit self, sign: Sign, first_open: Minute) {
+  claim follows_from(self, old self, sign, first_open)
 
   match sign {
     :record(:reading(reading)) => (@last_reading, @is_damaged) = (reading.at, false)
     :record(:promise(_)) => {}
+    :record(:restart(at)) => @restart(at, first_open)
     :damaged_line => @is_damaged = true
     :new_file => (@last_reading, @is_damaged) = (none, false)
   }
 }
 
-pub fn Health.is_faulty(self, minute: Minute) -> Bool {
-  @is_damaged and not (@last_reading is some(at) and minute_of(at) >= minute)
+fn Health.restart(edit self, at: Moment, first_open: Minute) {
+  first = match @last_reading {
+    some(reading) => max(minute_of(reading) + 1, first_open)
+    none => first_open
+  }
+
+  if first < minute_of(at) { @add_outage(first, minute_of(at) - 1) }
+}
+
+fn Health.add_outage(edit self, first: Minute, last: Minute) {
+  @outages[first] = max(last, @outages.get(first) else last)
+}
+
+// Moves on from the first open minute. An outage that goes on is handed to the next one, so that a
+// long backlog of them never has to be searched.
+pub fn Health.close(edit self, minute: Minute) {
+  if @outages.swap_remove(minute) is some(last) and last > minute { @add_outage(minute + 1, last) }
+}
+
+// What to call the first open minute, if the gauge has promised that it has no reading.
+pub fn Health.judge_silence(self, minute: Minute) -> Status {
+  if @outages.has(minute) { return :dead }
+  has_read_since = @last_reading is some(at) and minute_of(at) >= minute
+  if @is_damaged and not has_read_since { :faulty } else { :quiet }
 }

@@ -4,28 +4,36 @@
 // taking it. A merger that stalled while it tried an flock would keep the recorder from starting.
 import backoff
 import io
+import system
 
 const whole_file = 1 << 61
 
 // Fails with `busy` if someone else keeps the file locked. It lasts until the result is dropped.
-pub fn hold(path: Path) -> io.File {
+// `prepare` runs once other writers are kept out, and before a merger can take this one for alive.
+pub fn hold(path: Path, prepare: fn() fails io.Error) -> io.File {
   file = io.open_to_write(path)
 
-  // A merger has a shared lock for a moment if the last writer died just as it looked.
+  // Both steps are retried, since a merger may have a shared lock for a moment as it looks.
   backoff.retry_any_failure(() => {
-    if Disk.lock(file.handle, 0, whole_file, :exclusive) is :failed(reason) {
-      fail file.error(reason)
-    }
+    set_lock(file, :shared)
+    if is_locked(file) { fail file.error(:busy) }
   })
 
+  prepare()
+  backoff.retry_any_failure(() => set_lock(file, :exclusive))
   file
 }
 
 pub fn is_held(file: io.File) -> Bool {
   claim never uses files except [Disk.is_locked, Disk.lock]
 
+  is_locked(file) and keeps_readers_out(file)
+}
+
+// Whether anyone else has a lock on the file, of either kind.
+fn is_locked(file: io.File) -> Bool {
   match Disk.is_locked(file.handle, 0, whole_file) {
-    :locked => keeps_readers_out(file)
+    :locked => true
     :unlocked => false
     :failed(reason) => fail file.error(reason)
   }
@@ -39,6 +47,10 @@ fn keeps_readers_out(file: io.File) -> Bool {
     :done => {}
   }
 
-  if Disk.lock(file.handle, 0, whole_file, :unlock) is :failed(reason) { fail file.error(reason) }
+  set_lock(file, :unlock)
   false
+}
+
+fn set_lock(file: io.File, mode: system.Lock) {
+  if Disk.lock(file.handle, 0, whole_file, mode) is :failed(reason) { fail file.error(reason) }
 }

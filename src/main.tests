@@ -2,6 +2,7 @@
 import json
 import sim
 import tasks
+import time
 import server/scenarios {
   CommandResult, HostProcess, main_host, power_loss, read_file, read_file_bytes, run_command,
   start_command, wait, write_file,
@@ -27,6 +28,18 @@ test "a recorder keeps the good lines, and marks and reports the others" with sc
   })
 }
 
+// The gauge's file, with `now` for the time of a restart in the last second.
+fn file_after_restart() -> Text {
+  (read_file("room/gauges/depok.log") else "").split('\n')
+    .map(line => {
+      is_recent = line.strip_prefix("restart ") is some(word)
+        and time.parse(word) is some(at)
+        and Clock.now() - 1s < at <= Clock.now()
+      if is_recent { "restart now" } else { "{line}" }
+    })
+    .join("\n")
+}
+
 test "a gauge has one recorder at a time" with scenarios {
   with_tool(() => {
     first = start_command("record room depok")
@@ -38,7 +51,7 @@ test "a gauge has one recorder at a time" with scenarios {
 
     first.signal(:kill)
     expect run_command("record room depok", input: promise) == CommandResult {}
-    expect read_file("room/gauges/depok.log") == "{reading}{promise}"
+    expect file_after_restart() == "{reading}restart now\n{promise}"
   })
 }
 
@@ -46,7 +59,7 @@ test "half of a level doesn't become a reading when its recorder starts again" w
   with_tool(() => {
     write_file("room/gauges/depok.log", "reading 2027-01-07T03:00:20Z 61")
     expect run_command("record room depok", input: promise) == CommandResult {}
-    expect read_file("room/gauges/depok.log") == "reading 2027-01-07T03:00:20Z 61 (torn)\n{promise}"
+    expect file_after_restart() == "reading 2027-01-07T03:00:20Z 61 (torn)\nrestart now\n{promise}"
   })
 }
 
@@ -66,7 +79,7 @@ test "a gauge's name can't lead out of the room" with scenarios {
 }
 
 // A wait is rounded down to whole milliseconds.
-fn wait_until(time: Moment) { wait(time - Clock.now() + 1ms) }
+fn wait_until(at: Moment) { wait(at - Clock.now() + 1ms) }
 
 // Waits for a minute to begin, and returns its start.
 fn next_minute() -> Moment {
@@ -278,12 +291,10 @@ test "a gauge's file that's damaged by a failed sync and a power cut is marked" 
   with_tool(() => {
     start = next_minute()
 
-    // Blank lines fill the file's first block, since it's a new one that a failed sync loses.
-    first_line = "reading {start} 1\n"
-    write_file("room/gauges/depok.log", first_line.pad_end(4096, '\n'))
+    // Promises fill the file's first block, since it's a new one that a failed sync loses.
     depok = start_gauge("depok")
-    depok.type_text("\n")
-    wait(1s)
+    send(depok, "reading {start} 1\n" + "promise {start}\n".repeat(123))
+    expect read_file("room/gauges/depok.log")?.size == 4096
     main_host().edit_disk(disk => { disk.failing_syncs = 1 })
     depok.type_text("reading {start + 1s} 2\n")
     wait(1s)
@@ -299,9 +310,9 @@ test "a gauge's file that's damaged by a failed sync and a power cut is marked" 
     wait(1m)
     merge_once(start)
     beginning: List<Text> = if was_merged {
-      ["0: depok dead 3.0", "replaced: depok", "late 0: depok 1.0", "damaged: depok 4063"]
+      ["0: depok dead 3.0", "replaced: depok", "late 0: depok 1.0", "damaged: depok 125"]
     } else {
-      ["damaged: depok 4063", "0: depok dead 1.0"]
+      ["damaged: depok 125", "0: depok dead 1.0"]
     }
 
     expect published(start) == beginning + ["1: depok dead 4.0"]
@@ -709,6 +720,30 @@ test "each of several outages is dead, and the silences between them are quiet" 
     wait_until(start + 10m + 30s)
     merge_once(start)
     expect statuses().join(" ") == "ok dead dead ok quiet ok dead dead quiet ok"
+  })
+}
+
+test "a restart leaves the gauge's promise in force" with scenarios {
+  with_tool(() => {
+    start = next_minute()
+    write_file("room/gauges/depok.log", "promise {start + 2m}\n")
+    wait(1m)
+    _ = start_gauge("depok")
+    wait(2m)
+    merge_once(start)
+    expect statuses() == ["dead", "quiet"]
+  })
+}
+
+test "a minute in an outage is overdue if its gauge is back but hasn't promised" with scenarios {
+  with_tool(() => {
+    start = next_minute()
+    write_file("room/gauges/depok.log", "promise {start}\n")
+    wait(2m)
+    _ = start_gauge("depok")
+    wait(4m)
+    merge_once(start)
+    expect statuses() == ["overdue"]
   })
 }
 

@@ -60,7 +60,7 @@ pub fn Merge.observe(edit self, index: Size, presence: Presence) {
 }
 
 // Takes in something that bears only on a gauge's health.
-pub fn Merge.note(edit self, index: Size, sign: Sign) { @gauges[index].health.note(sign) }
+pub fn Merge.note(edit self, index: Size, sign: Sign) { @gauges[index].health.note(sign, @next) }
 
 // Takes in one line of a gauge's file, which was last changed at the time `written`. Returns a
 // correction if it's a reading that came too late.
@@ -128,9 +128,10 @@ pub fn Merge.accept(edit self, index: Size, record: Record, written: Moment) -> 
   }
 
   edit gauge = @gauges[index]
-  gauge.health.note(:record(record))
+  gauge.health.note(:record(record), @next)
   match record {
     :promise(at) => gauge.promise(at)
+    :restart(_) => {}
     :reading(reading) => {
       gauge.hear(reading.at, written)
       minute = minute_of(reading.at)

@@ -1,7 +1,7 @@
 // Copies one gauge's records from standard input to its file, and holds the file's lock meanwhile.
 import io
 import ./life_lock
-import ./records { Problem }
+import ./records { Problem, Record }
 
 pub data AlreadyRecording {}
 
@@ -10,15 +10,20 @@ const lock_wait = 2s
 
 // Returns how many lines were refused. The system releases the lock however the process ends.
 pub fn run(path: Path) -> Int {
+  // This comes first, so that if the input is the gauge's own file, it ends before what's added.
+  var input = io.stdin()
+
   // A merger may have read any byte that's in the file, so none is ever removed.
   var log = io.open_appender(path, wait: lock_wait, append_only: true) catch e { give_up(e) }
-  _lock = life_lock.hold(path) catch e { give_up(e) }
-  spoil_torn_line(edit log)
+
+  // A merger that found the gauge alive before its restart was in the file could call it quiet.
+  _lock = life_lock.hold(path, () => announce_restart(edit log)) catch e { give_up(e) }
 
   // Until its first write, an Appender takes a mere `touch` of the file for an edit, and fails.
   log.add("")
+  log.sync()
 
-  var input = io.stdin(), unread = List<u8>(), line_number = 0, refused = 0
+  var unread = List<u8>(), line_number = 0, refused = 0
   while input.next() is some(chunk) {
     unread.extend(chunk)
     last_newline = chunk.find_last('\n') else continue
@@ -74,10 +79,15 @@ fn give_up(failure: io.Error) -> never {
   fail failure
 }
 
+fn announce_restart(edit log: io.Appender) {
+  if log.size == 0 { return }
+  spoil_torn_line(edit log)
+  log.add(Record.restart(Clock.now()).line())
+}
+
 // An earlier recorder may have died after writing the 61 of 612.5. A plain newline would turn that
 // into a reading, so the line is ended in a way that no record can be.
 fn spoil_torn_line(edit log: io.Appender) {
-  if log.size == 0 { return }
   last = log.file.read_exact(log.size - 1, 1) else fail log.file.error(:changed)
   if last[0] != '\n' { log.add(" (torn)\n") }
 }

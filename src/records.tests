@@ -31,3 +31,9 @@ test "a reading may be five minutes ahead of the clock, and a promise any distan
   expect parse("reading 1970-01-01T00:05:00.000001Z 5").checked_at(now) fails Problem.too_far_ahead
   expect parse("promise 9999-01-01T00:00:00Z").checked_at(now) succeeds
 }
+
+test "only a file may have a restart" {
+  line = Record.restart(Moment.epoch()).line()
+  expect line == "restart 1970-01-01T00:00:00.000Z\n" and parse(line) == :restart(Moment.epoch())
+  expect parse(line, Moment.epoch()) fails Problem.unknown_form
+}

@@ -21,7 +21,7 @@ pub type Status =
   | quiet       // It promised that there's nothing to report.
   | faulty      // It would be quiet, but has had a damaged line since its last reading.
   | overdue     // It's alive, but hadn't promised by the lateness limit.
-  | dead        // Nobody holds its lock.
+  | dead        // Nobody holds its lock, or the minute is in the outage before a restart.
   | unreadable  // Its file couldn't be read by the lateness limit.
 
 pub data Measurement { at: Moment, level_cm: Level, rise: Rise? }

@@ -65,7 +65,7 @@ expect_text err "the timeline doesn't match the position"
 # A recorder that's given its own file doesn't go on to read what it has added.
 echo "promise $(at 0)" | "$PROGRAM" record loop depok
 expect_exit 0 timeout 20 "$PROGRAM" record loop depok < loop/gauges/depok.log
-test "$(wc -l < loop/gauges/depok.log)" = 2
+test "$(cut -d ' ' -f 1 loop/gauges/depok.log | tr '\n' ' ')" = "promise restart promise "
 
 expect_exit 1 "$PROGRAM" show nowhere
 expect_text err 'no such file or folder'
