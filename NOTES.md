@@ -7,6 +7,9 @@ The spec is silent on these. Each has the answer that the program gives today.
   prints every minute a second time. Nobody can tell whether that sync failed, and if it did, only
   cutting the batch off keeps a power cut from damaging it. The other choice is to keep a new copy
   of the file, which would stall `tail -f`.
+- **Should misdated readings that an older version had taken in be dropped?** They aren't (rule 6).
+  Any that a room's position holds are still shown in their minutes, though they don't count as good
+  readings for `faulty` or an outage. A position doesn't know their line numbers, to mark them.
 - **Must readings outlast their file being moved or edited?** They don't (rule 6). The spec has
   gauges only append. To lose none, a recorder would have to keep a second copy, and to repeat none,
   mergers would have to remember every line.

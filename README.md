@@ -48,6 +48,10 @@ Only ever add to a gauge's file: moving it can lose readings, and editing it can
 start a new one, stop its recorder, wait until the minute in which you did that is published, and
 then move the file away. To move the whole room, stop its recorders and mergers first.
 
+To upgrade a room, replace all its mergers before its recorders. An older merger takes a `restart`
+for a damaged line, and can't read a newer one's position. The first new merger reads each gauge's
+file again, to find its last good reading, but publishes nothing twice.
+
 The exit code is 1 for a failure or a refused line, 2 for a bad command line or time zone, and 3 if
 the gauge already has a recorder or, with `--once`, another merger is publishing.
 

@@ -8,7 +8,14 @@ import ./life_lock
 
 // How far a file has been read. It's recognized by the last bytes that were read, and not by its
 // inode, so that a room can be copied to another disk without every reading being taken as new.
-pub type Cursor { read_to: Size = 0, lines_read: Int = 0, last_bytes: List<u8> = [] }
+pub type Cursor {
+  read_to: Size = 0,
+  lines_read: Int = 0,
+  last_bytes: List<u8> = [],
+  // The default is for a cursor that was saved before gauges had a Health.
+  needs_recap: Bool = true,
+}
+
 pub Cursor is Bytes
 
 const remembered_bytes = 128
@@ -16,9 +23,13 @@ const remembered_bytes = 128
 // `written` is when the file was last changed, so the line is no newer than that.
 // `read_at` is the clock's time as it's read.
 // `replaced` means that the file no longer has what was read, and the lines begin again at 1.
-pub type Event = line(number: Int, text: [u8], written: Moment, read_at: Moment) | replaced
+// `recap` repeats a line that has been taken in, but not into the gauge's Health.
+pub type Event =
+  | line(number: Int, text: [u8], written: Moment, read_at: Moment)
+  | replaced
+  | recap(text: [u8], read_at: Moment)
 
-pub fn Cursor.new() -> Cursor { Cursor {} }
+pub fn Cursor.new() -> Cursor { Cursor { needs_recap: false } }
 
 // Passes on each new line once it's finished. If this fails, the next call goes on from there.
 pub fn Cursor.follow(edit self, path: Path, handle: fn(Event)) -> Presence {
@@ -44,10 +55,11 @@ pub fn Cursor.follow(edit self, path: Path, handle: fn(Event)) -> Presence {
   presence: Presence = if life_lock.is_held(file) { :alive } else { :dead }
   size = file.size()
   if not @recognizes(file) {
-    self = Cursor {}
+    self = Cursor.new()
     handle(:replaced)
   }
 
+  if @needs_recap { @recap(file, handle) }
   if size > @read_to {
     file.sync()
     @read_lines(file, size, handle)
@@ -58,6 +70,13 @@ pub fn Cursor.follow(edit self, path: Path, handle: fn(Event)) -> Presence {
 
 fn Cursor.recognizes(self, file: io.File) -> Bool {
   file.read_exact(@read_to - @last_bytes.size, @last_bytes.size) == @last_bytes
+}
+
+fn Cursor.recap(edit self, file: io.File, handle: fn(Event)) {
+  read_at = Clock.now()
+  var lines = file.reader(max_bytes: @read_to)
+  while lines.read_until('\n') is some(line) { handle(:recap(line, read_at)) }
+  @needs_recap = false
 }
 
 fn Cursor.read_lines(edit self, file: io.File, size: Size, handle: fn(Event)) {

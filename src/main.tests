@@ -1,4 +1,5 @@
 // These tests run the real main on a simulated machine.
+import codec
 import json
 import sim
 import tasks
@@ -744,6 +745,33 @@ test "a minute in an outage is overdue if its gauge is back but hasn't promised"
     wait(4m)
     merge_once(start)
     expect statuses() == ["overdue"]
+  })
+}
+
+// A room as the program left it before gauges had a Health. Its first open minute is 09:01.
+const old_gauge_file = "reading 2027-03-01T09:02:20Z 5\njunk\npromise 2027-03-01T10:00:00Z\n"
+const old_timeline = `{"type":"damaged_line","gauge":"depok","line":2}`
+
+const old_position = [
+  "hGVT+MVV51H/YkVkZXBva4NVLWebjtMDGEFYQXJlYWRpbmcgMjAyNy0wMy0wMVQwOTowMjoyMFogNQpqdW5rCnBy",
+  "b21pc2UgMjAyNy0wMy0wMVQxMDowMDowMFoKWDF7InR5cGUiOiJkYW1hZ2VkX2xpbmUiLCJnYXVnZSI6ImRlcG9r",
+  "IiwibGluZSI6Mn0KAIIsol7RoQaXF98wunWgn1fDdtdiG97AygGCNgNF5IKtQkR8HgA/YEahaAYYMgFFZGVwb2vg",
+  "4MD4nh4AqJsUomgGG93AygEtehAZ",
+].join("")
+
+test "an older room carries on, and the lines that it had read still count" with scenarios {
+  with_tool(() => {
+    start = next_minute()
+    write_file("room/gauges/depok.log", old_gauge_file)
+    write_file("room/timeline.jsonl", "{old_timeline}\n")
+    write_file("room/position", codec.from_base64(old_position) else panic("it's base64"))
+    wait(3m)
+    _ = start_gauge("depok")
+    wait(1m)
+    merge_once(start)
+    expect published(start) == [
+      "damaged: depok 2", "0: depok quiet", "1: depok ok 5.0", "2: depok dead", "3: depok faulty",
+    ]
   })
 }
 

@@ -3,6 +3,7 @@ import io
 import tasks
 import ./batches { Batch, minutes_in }
 import ./follow { Cursor, Event }
+import ./health { Sign }
 import ./merge { Lateness, Merge }
 import ./minutes { Minute, start_of }
 import ./position { Position, Publisher }
@@ -171,6 +172,11 @@ fn take_in(edit merge: Merge, index: Size, event: Event, edit batch: Batch) {
     :replaced => {
       merge.note(index, :new_file)
       batch.add(:replaced_file(ReplacedFile { gauge: merge.gauges[index].name }))
+    }
+    :recap(text, read_at) => {
+      if text.trim().is_empty() { return }
+      sign = Sign.record(records.parse(text).checked_at(read_at)) catch _ { :damaged_line }
+      merge.note(index, sign)
     }
     :line(number, text, written, read_at) => {
       if text.trim().is_empty() { return }
