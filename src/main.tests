@@ -877,3 +877,20 @@ test "an outage isn't quiet, at whatever point of the restart a merger looks" wi
     expect statuses() == ["dead", "dead"]
   })
 }
+
+test "follow waits for a timeline, and doesn't repeat a batch that's renewed" with scenarios {
+  with_tool(() => {
+    follower = start_command("follow room")
+    wait(5s)
+    expect main_host().edit_disk(disk => not disk.folders.has("room"))
+
+    start = prepare_backlog()
+    expect read_file("room/timeline.jsonl") == follower.stdout()
+    write_file("room/.syncing", "")
+    merge_once(start)
+    wait(2s)
+    expect_backlog_once(start)
+    expect read_file("room/timeline.jsonl") == follower.stdout()
+    expect follower.exit_code() is none and follower.stderr() == ""
+  })
+}
