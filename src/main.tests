@@ -894,3 +894,53 @@ test "follow waits for a timeline, and doesn't repeat a batch that's renewed" wi
     expect follower.exit_code() is none and follower.stderr() == ""
   })
 }
+
+// What can happen to the timeline's file. Each number picks a place in it.
+type Upset = write_up_to(u8) | lose_to_zeros(from: u8, count: u8) | swap_for_copy | vanish
+type Upsets = List<Upset> where it.size <= 12
+
+test "follow prints each whole line once, whatever happens to the file" (upsets: Upsets)
+    with scenarios {
+  with_tool(() => {
+    (path, whole) = ("room/timeline.jsonl", List.filled_by(9, line => "line {line}\n").join(""))
+    follower = start_command("follow room")
+    var file = List<u8>(), expected = ""
+    for upset in upsets + [:write_up_to(u8(whole.size))] {
+      match upset {
+        :write_up_to(size) => file = copy whole.bytes[..Int(size) % (whole.size + 1)]
+        :lose_to_zeros(from, count) => for at in 0..file.size {
+          if 0 <= at - Int(from) % file.size < count { file[at] = 0 }
+        }
+        :swap_for_copy | :vanish => remove_file(path)
+      }
+
+      if upset is not :vanish { write_file(path, file) }
+      wait(2s)
+      for size in expected.size..=whole.size {
+        if whole[..size].ends_with("\n") and file.starts_with(whole[..size]) {
+          expected = whole[..size]
+        }
+      }
+
+      expect follower.stdout() == expected
+    }
+  })
+}
+
+test "follow prints everything once, wherever a renewal stalls" with scenarios {
+  with_tool(() => {
+    start = prepare_backlog()
+    follower = start_command("follow room")
+    wait(1s)
+
+    // Without hard links, the file that has the timeline's name is the one that's cut.
+    has_links = each(false, true)
+    main_host().edit_disk(disk => { disk.supports_links = has_links })
+    write_file("room/.syncing", "")
+    sim.set_max_delay(4s)
+    expect simulate(only: [:slow], () => run_command("merge room --once").exit_code) == 0
+    wait(2s)
+    expect_backlog_once(start)
+    expect read_file("room/timeline.jsonl") == follower.stdout()
+  })
+}

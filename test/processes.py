@@ -18,8 +18,8 @@ def at(minute, second=0):
     return time.strftime("%Y-%m-%dT%H:%M:%SZ", time.gmtime(START + minute * 60 + second))
 
 
-def start(*arguments):
-    child = subprocess.Popen([PROGRAM, *arguments], stdin=subprocess.PIPE, bufsize=0)
+def start(*arguments, stdout=None):
+    child = subprocess.Popen([PROGRAM, *arguments], stdin=subprocess.PIPE, stdout=stdout, bufsize=0)
     children.append(child)
     return child
 
@@ -115,6 +115,12 @@ def a_recorder_outlasts_whatever_leaves_its_lines_alone():
 
 def killed_mergers_publish_everything_once():
     rng = random.Random(1)
+    with open("followed", "wb") as followed:
+        start("follow", "kills", stdout=followed)
+    start("follow", "kills", stdout=subprocess.PIPE)  # Nobody reads this one, so it gets stuck.
+    time.sleep(0.2)
+    assert not os.path.exists("kills")
+
     recorders = [start_recorder("kills", gauge) for gauge in ("a", "b", "c")]
     mergers = [start_merger("kills") for _ in range(3)]
     seen = b""
@@ -147,6 +153,9 @@ def killed_mergers_publish_everything_once():
     for number, entry in enumerate(minutes):
         found = [(r["status"], r["readings"], r["latest"]["level_cm"]) for r in entry["gauges"]]
         assert found == [("ok", 1, number)] * 3, entry
+
+    time.sleep(2)
+    assert contents("followed") == contents("kills/timeline.jsonl")
 
 
 try:
