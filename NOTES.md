@@ -3,10 +3,6 @@
 ## Open questions
 The spec is silent on these. Each has the answer that the program gives today.
 
-- **May `tail -f` start again after a merger is killed during a sync?** It may (rule 2), and then it
-  prints every minute a second time. Nobody can tell whether that sync failed, and if it did, only
-  cutting the batch off keeps a power cut from damaging it. The other choice is to keep a new copy
-  of the file, which would stall `tail -f`.
 - **Should misdated readings that an older version had taken in be dropped?** They aren't (rule 6).
   Any that a room's position holds are still shown in their minutes, though they don't count as good
   readings for `faulty` or an outage. A position doesn't know their line numbers, to mark them.
@@ -33,10 +29,10 @@ The spec is silent on these. Each has the answer that the program gives today.
 
 ## Rules that must always hold
 1. Minutes are published in order, with no gaps, and each once, however mergers die or change.
-2. What has been published is never changed. If the disk fails to sync the latest batch, or its
-   merger dies before it knows, that's cut off and put back byte for byte, so a `tail -f` may then
-   see the file shrink and start again. Whoever opens the timeline meanwhile gets a whole copy,
-   unless the disk can't make one.
+2. What has been published is never changed, and `follow` prints each entry once and in order,
+   however mergers die or change. If the disk fails to sync the latest batch, or its merger dies
+   before it knows, that's cut off and put back byte for byte. Whoever opens the timeline meanwhile
+   gets a whole copy, unless the disk can't make one.
 3. A living gauge is waited for until it has promised past the minute, or the lateness limit is up.
 4. A dead gauge doesn't hold the timeline up, and no gauge does beyond the limit.
 5. A level is shown only if the gauge reported it for that minute. Silence is never zero.
@@ -103,3 +99,6 @@ The spec is silent on these. Each has the answer that the program gives today.
   exists.
 - The timeline can't be rotated. To begin another, stop the mergers, and move it and the position
   away. Whatever is in the gauges' files from before the new beginning is published as corrections.
+- `follow` waits at a line that has a zero byte, as a power cut can leave, until a merger mends it.
+  It also waits if the timeline no longer has the last line that it printed. It says so on standard
+  error, unless the file is just too short or missing. It exits with 1 if it can't read the file.

@@ -43,6 +43,9 @@ copies of `gauges merge room` running. One publishes, and another takes over whe
   else `--lateness` (5m) after its end. `--from TIME` says where a new timeline begins. `--once`
   publishes what's ready and exits.
 - `show ROOM` prints the timeline in local time.
+- `follow ROOM` prints the timeline's lines from the first, exactly as they are, and then each new
+  one within two seconds, until it's stopped. It waits if there's no timeline yet. Use it in place of
+  `tail -f`, which can repeat lines after a takeover, and restart it when a new timeline is begun.
 
 Only ever add to a gauge's file: moving it can lose readings, and editing it can repeat them. To
 start a new one, stop its recorder, wait until the minute in which you did that is published, and
@@ -57,8 +60,8 @@ the gauge already has a recorder or, with `--once`, another merger is publishing
 
 ## The timeline
 
-ROOM/timeline.jsonl has a line for each entry, and can be followed with `tail -f`. A minute lists
-every gauge, with its latest reading in that minute or else `null`. This one is wrapped to fit:
+ROOM/timeline.jsonl has a line for each entry. A minute lists every gauge, with its latest reading
+in that minute or else `null`. This one is wrapped to fit:
 
     {"type":"minute","minute":"2027-01-07T03:02:00.000Z","gauges":[
       {"gauge":"depok","status":"ok","readings":1,"latest":{"at":"2027-01-07T03:02:20.000Z",
@@ -95,8 +98,7 @@ before the line is there.
 
 ROOM/position is what the mergers share. Each batch of entries is saved there, with its offset,
 before it goes into the timeline. So a merger that takes over just writes that batch again in place.
-If the batch's sync may have failed, it cuts the batch off first, and `tail -f` may then start
-again.
+If the batch's sync may have failed, it cuts the batch off first.
 
 ## How sure it is
 

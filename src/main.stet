@@ -11,12 +11,14 @@ import ./recorder
 import ./room { GaugeName, Room }
 import ./show
 import ./storage
+import ./tail
 
 // Merges the files of river gauges into one timeline.
 type Command =
   | record(room: cli.File, gauge: GaugeName)  // append standard input's readings and promises
   | merge(room: cli.File, MergeOptions)       // publish the timeline, or stand by to take it over
   | show(room: cli.File)                      // print the timeline in local time
+  | follow(room: cli.File)                    // print the timeline's lines as they're published
 
 data MergeOptions {
   lateness: Lateness = 5m,  // how long after a minute's end to wait for a living gauge
@@ -84,6 +86,10 @@ fn run(command: Command) -> u8 {
     :merge(top, options) => run_merger(top.path(), options)
     :show(top) => {
       show.print(Room.at(top.path()).timeline(), zone.local(system.time_zone()))
+      0
+    }
+    :follow(top) => {
+      tail.run(Room.at(top.path()).timeline())
       0
     }
   }

@@ -944,3 +944,15 @@ test "follow prints everything once, wherever a renewal stalls" with scenarios {
     expect read_file("room/timeline.jsonl") == follower.stdout()
   })
 }
+
+test "follow prints nothing of a new timeline, and says so once" with scenarios {
+  with_tool(() => {
+    write_file("room/timeline.jsonl", "old\n")
+    follower = start_command("follow room")
+    wait(2s)
+    write_file("room/timeline.jsonl", "a new one\n")
+    wait(2s)
+    expect follower.stdout() == "old\n"
+    expect follower.stderr() == "gauges: waiting, since the timeline is damaged or was replaced\n"
+  })
+}
