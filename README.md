@@ -44,8 +44,9 @@ copies of `gauges merge room` running. One publishes, and another takes over whe
   publishes what's ready and exits.
 - `show ROOM` prints the timeline in local time.
 - `follow ROOM` prints the timeline's lines from the first, exactly as they are, and then each new
-  one within two seconds, until it's stopped. It waits if there's no timeline yet. Use it in place of
-  `tail -f`, which can repeat lines after a takeover, and restart it when a new timeline is begun.
+  one within two seconds, until it's stopped. It waits if there's no timeline yet. Use it in place
+  of `tail -f`, which can repeat lines after a takeover, and restart it when a new timeline is
+  begun.
 
 Only ever add to a gauge's file: moving it can lose readings, and editing it can repeat them. To
 start a new one, stop its recorder, wait until the minute in which you did that is published, and
@@ -86,15 +87,15 @@ it. That's judged when the minute is published. So once a good reading has follo
 `damaged_line` marks the minutes that were still open.
 
 A recorder refuses a reading that's dated more than five minutes ahead of the machine's clock. From
-any other writer, that's a damaged line only if it's still so far ahead when a merger reads it. If no
-merger runs until later, it's believed. A promise may reach any distance ahead.
+any other writer, that's a damaged line only if it's still so far ahead when a merger reads it. If
+no merger runs until later, it's believed. A promise may reach any distance ahead.
 
-A recorder that starts on a file that isn't empty appends `restart TIME`. Its *outage* is the minutes
-after that of the file's last good reading, if it has one, up to the last that had ended by then.
-Any of those that would be `quiet` or `faulty` is `dead`. Another writer can announce its restart by
-appending the same line, with the full time, and without this its outage can look quiet. It should
-do that under a shared lock, and only then make the lock exclusive, or a merger could find it alive
-before the line is there.
+A recorder that starts on a file that isn't empty appends `restart TIME`. Its *outage* is the
+minutes after that of the file's last good reading, if it has one, up to the last that had ended by
+then. Any of those that would be `quiet` or `faulty` is `dead`. Another writer can announce its
+restart by appending the same line, with the full time, and without this its outage can look quiet.
+It should do that under a shared lock, and only then make the lock exclusive, or a merger could find
+it alive before the line is there.
 
 ROOM/position is what the mergers share. Each batch of entries is saved there, with its offset,
 before it goes into the timeline. So a merger that takes over just writes that batch again in place.
@@ -112,8 +113,12 @@ If the batch's sync may have failed, it cuts the batch off first.
 - A gauge is taken to be alive only if its file was found locked by a writer, not a reader.
 - A gauge is called quiet only if it promised past the minute, and is alive when that's published or
   has a reading from a later one. That reading can't be dated after the clock, or after the minute
-  in which its file had last changed when it was read. The gauge may still have been dead during the
-  minute itself.
+  in which its file had last changed when it was read.
+- Such a minute is called dead exactly if it's in the outage of a restart that has been read, and
+  otherwise faulty exactly if it's after the last good reading, and a damaged line has followed
+  that. Nothing takes an open minute out of an outage.
+- Each line that's read, unless it's blank, is either taken as a record or marked as damaged, once.
+  A reading that's more than five minutes ahead is damaged, and a damaged line gives no level.
 - A reading becomes a correction if its minute is closed, and otherwise counts in that minute.
   Closing a minute leaves the readings of later ones alone.
 - A rate is the change in level for each hour since the gauge's newest published reading, to the
@@ -143,7 +148,12 @@ the calls that touch the files, and assumes one merger at a time, and that nobod
   that a reading gets all the way from its file to the timeline once, and that needs the file to be
   only added to.
 - That a merger notices between batches if its room has been swapped for another folder.
-- The recorder, the options, the JSON and `show`.
+- The recorder. It's proved to report a refusal only after a sync, and to take its exclusive lock
+  only after the step that announces a restart. What it writes is only tested, and so is that a
+  refused line can't be parsed as a record.
+- What `follow` prints. It's proved only to read files. It knows the zeros that a power cut leaves
+  in an unsynced batch, but would print other garbage if it ran before the next merger.
+- That an older room carries on, the options, the JSON and `show`.
 
 **Checked at run time:** the position's checksum, the order of its gauges, and that the timeline is
 as long as the position says. A merger stops if any is wrong.

@@ -1,6 +1,6 @@
 // What a merger knows about one gauge, and what it says about it when a minute closes.
 import bytes { Bytes }
-import ./health { Health, was_faulty, was_out }
+import ./health { Health, is_same_after, was_faulty, was_out }
 import ./minutes { Minute, end_of, minute_of }
 import ./records { Centimeters, Reading }
 import ./timeline { Measurement, Report, Rise, Status }
@@ -144,7 +144,9 @@ pub fn Gauge.holds_up(self, minute: Minute) -> Bool {
 
 // Gives up the minute's readings, and says what to publish for it.
 pub fn Gauge.close(edit self, minute: Minute, now: Moment) -> Report {
+  proved require every first, _ in @health.outages { first >= minute }
   claim is_faithful(result, old self, minute, now)
+  claim is_same_after(@health, old @health, minute)
   claim not @open.has(minute)
   claim every other: Minute {
     other == minute or @open.get(other) == (old @open).get(other)

@@ -15,6 +15,7 @@ pub type Health {
   // The last minute of each outage, by its first minute that's still open. They may overlap.
   pub readonly outages: Map<Minute, Minute> = Map(),
 }
+  claim every first, last in @outages { first <= last }
 
 pub Health is Bytes
 
@@ -50,7 +51,20 @@ pub spec fn follows_from(health: Health, earlier: Health, sign: Sign, first_open
   }
 }
 
-pub fn Health.new() -> Health { Health {} }
+// Whether `health` says the same as `earlier` of every minute after `closed`.
+pub spec fn is_same_after(health: Health, earlier: Health, closed: Minute) -> Bool {
+  health.last_reading == earlier.last_reading
+    and health.is_damaged == earlier.is_damaged
+    and every minute: Minute {
+      minute <= closed or was_out(health, minute) == was_out(earlier, minute)
+    }
+}
+
+pub fn Health.new() -> Health {
+  claim result.last_reading is none and not result.is_damaged and result.outages.is_empty()
+
+  Health {}
+}
 
 pub fn Health.note(edit self, sign: Sign, first_open: Minute) {
   claim follows_from(self, old self, sign, first_open)
@@ -74,12 +88,16 @@ fn Health.restart(edit self, at: Moment, first_open: Minute) {
 }
 
 fn Health.add_outage(edit self, first: Minute, last: Minute) {
+  proved require first <= last
+
   @outages[first] = max(last, @outages.get(first) else last)
 }
 
 // Moves on from the first open minute. An outage that goes on is handed to the next one, so that a
 // long backlog of them never has to be searched.
 pub fn Health.close(edit self, minute: Minute) {
+  claim is_same_after(self, old self, minute)
+
   if @outages.swap_remove(minute) is some(last) and last > minute { @add_outage(minute + 1, last) }
 }
 

@@ -4,7 +4,7 @@ import ./gauge {
   Gauge, Presence, baseline_after, count_in, has_promised_past, has_rate_from, has_said_the_same,
   is_faithful,
 }
-import ./health { Sign }
+import ./health { Sign, follows_from, is_same_after, was_out }
 import ./minutes { Minute, end_of, minute_of, start_of }
 import ./records { Record }
 import ./timeline { ClosedMinute, Correction, Report }
@@ -16,6 +16,10 @@ pub type Merge { pub readonly next: Minute, pub readonly gauges: List<Gauge> = [
   // No reading is stranded in a minute that has closed.
   claim every gauge in @gauges {
     every minute, _ in gauge.open { minute >= @next }
+  }
+  // Nor is an outage.
+  claim every gauge in @gauges {
+    every first, _ in gauge.health.outages { first >= @next }
   }
   // The gauges are in order of name, so none is there twice.
   // allow(slow-guard): it's tested once for each takeover, and a room has tens of gauges.
@@ -52,6 +56,7 @@ pub fn Merge.observe(edit self, index: Size, presence: Presence) {
   claim every each in 0..@gauges.size {
     @gauges[each].open == (old @gauges)[each].open
       and @gauges[each].baseline == (old @gauges)[each].baseline
+      and identical(@gauges[each].health, (old @gauges)[each].health)
       and has_said_the_same(@gauges[each], (old @gauges)[each])
       and (each == index or @gauges[each].presence == (old @gauges)[each].presence)
   }
@@ -60,7 +65,22 @@ pub fn Merge.observe(edit self, index: Size, presence: Presence) {
 }
 
 // Takes in something that bears only on a gauge's health.
-pub fn Merge.note(edit self, index: Size, sign: Sign) { @gauges[index].health.note(sign, @next) }
+pub fn Merge.note(edit self, index: Size, sign: Sign) {
+  claim @next == old @next and @gauges.size == old @gauges.size
+  claim every other in 0..@gauges.size {
+    other == index or identical(@gauges[other], (old @gauges)[other])
+  }
+
+  claim follows_from(@gauges[index].health, (old @gauges)[index].health, sign, @next)
+
+  // It gives no level, and doesn't change when a minute closes.
+  claim @gauges[index].open == (old @gauges)[index].open
+    and @gauges[index].baseline == (old @gauges)[index].baseline
+    and @gauges[index].presence == (old @gauges)[index].presence
+    and has_said_the_same(@gauges[index], (old @gauges)[index])
+
+  @gauges[index].health.note(sign, @next)
+}
 
 // Takes in one line of a gauge's file, which was last changed at the time `written`. Returns a
 // correction if it's a reading that came too late.
@@ -72,11 +92,13 @@ pub fn Merge.accept(edit self, index: Size, record: Record, written: Moment) -> 
 
   claim @gauges[index].name == (old @gauges)[index].name
   claim @gauges[index].presence == (old @gauges)[index].presence
+  claim follows_from(@gauges[index].health, (old @gauges)[index].health, :record(record), @next)
 
   // The promise that's in force is the gauge's latest, until a reading breaks it.
   claim @gauges[index].promised == match (record, (old @gauges)[index].promised) {
     (:promise(at), _) => some(at)
     (:reading(reading), some(promised)) if promised <= reading.at => some(promised)
+    (:restart(_), promised) => promised
     else => none
   }
 
@@ -186,6 +208,7 @@ pub fn Merge.close_next(edit self, now: Moment, lateness: Lateness) -> ClosedMin
   claim every index in 0..@gauges.size {
     has_said_the_same(@gauges[index], (old @gauges)[index])
       and @gauges[index].presence == (old @gauges)[index].presence
+      and is_same_after(@gauges[index].health, (old @gauges)[index].health, old @next)
   }
 
   claim if result is some(closed) {
@@ -197,6 +220,13 @@ pub fn Merge.close_next(edit self, now: Moment, lateness: Lateness) -> ClosedMin
   // Nobody is told that a gauge is overdue while it still has time.
   claim if result is some(closed) and closed.gauges.any(report => report.status is :overdue) {
     is_past_limit
+  }
+
+  // Nor that it was quiet, or only faulty, while it was out.
+  claim if result is some(closed) {
+    every index, report in closed.gauges {
+      if was_out((old @gauges)[index].health, old @next) { report.status is not :quiet | :faulty }
+    }
   }
 
   if not @can_close(now, lateness) { return none }

@@ -168,6 +168,22 @@ fn take_in(edit merge: Merge, index: Size, event: Event, edit batch: Batch) {
     }
   }
 
+  // Any other line that isn't blank is marked once, and counts against its gauge.
+  claim if event is :line(number, text, _, _) and not text.trim().is_empty() {
+    Merge.accept called
+      or (merge.gauges[index].health.is_damaged
+        and batch.entries
+          == old batch.entries
+            + [Entry.damaged_line(DamagedLine { gauge: merge.gauges[index].name, line: number })])
+  }
+
+  // Nothing else in a new line changes the gauge's health.
+  claim before Merge.note(_, gauge, sign) {
+    gauge == index and (event is not :line(_, _, _, _) or sign is :damaged_line)
+  }
+
+  claim not Merge.note called or not Merge.accept called
+
   match event {
     :replaced => {
       merge.note(index, :new_file)

@@ -10,13 +10,14 @@ const lock_wait = 2s
 
 // Returns how many lines were refused. The system releases the lock however the process ends.
 pub fn run(path: Path) -> Int {
+  // A merger that found the gauge alive before its restart was in the file could call it quiet.
+  claim before life_lock.set_lock(_, mode) { mode is not :exclusive or announce_restart returned _ }
+
   // This comes first, so that if the input is the gauge's own file, it ends before what's added.
   var input = io.stdin()
 
   // A merger may have read any byte that's in the file, so none is ever removed.
   var log = io.open_appender(path, wait: lock_wait, append_only: true) catch e { give_up(e) }
-
-  // A merger that found the gauge alive before its restart was in the file could call it quiet.
   _lock = life_lock.hold(path, () => announce_restart(edit log)) catch e { give_up(e) }
 
   // Until its first write, an Appender takes a mere `touch` of the file for an edit, and fails.
