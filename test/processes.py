@@ -93,6 +93,19 @@ def a_readers_lock_is_no_sign_of_life():
         assert statuses(entries("readers")[0]) == ["dead"]
 
 
+def another_writer_announces_its_restart_as_the_readme_says():
+    lines = f"reading {at(0)} 5\npromise {at(5)}\n".encode()
+    subprocess.run([PROGRAM, "record", "restarts", "depok"], input=lines, check=True)
+    with open("restarts/gauges/depok.log", "a+") as depok:
+        fcntl.lockf(depok, fcntl.LOCK_SH)
+        print(f"restart {at(3, 30)}", file=depok, flush=True)
+        fcntl.lockf(depok, fcntl.LOCK_EX)
+        start_merger("restarts")
+        wait_until(lambda: len(entries("restarts")) >= 5)
+        found = [statuses(entry)[0] for entry in entries("restarts")]
+        assert found == ["ok", "dead", "dead", "quiet", "quiet"]
+
+
 def a_recorder_outlasts_whatever_leaves_its_lines_alone():
     chores = {
         "touched": os.utime,
@@ -158,11 +171,34 @@ def killed_mergers_publish_everything_once():
     assert contents("followed") == contents("kills/timeline.jsonl")
 
 
+def a_follower_outlasts_killed_renewals():
+    rng = random.Random(2)
+    with open("renewed", "wb") as followed:
+        start("follow", "renewals", stdout=followed)
+    merge = ["merge", "renewals", "--once"]
+    for level in range(30):
+        late = f"reading {at(0)} {level}\n".encode() * 300
+        subprocess.run([PROGRAM, "record", "renewals", "depok"], input=late, check=True)
+
+        # This is the mark that a kill during a sync leaves.
+        open("renewals/.syncing", "w").close()
+        victim = start(*merge)
+        time.sleep(rng.uniform(0, 0.02))
+        victim.kill()
+        victim.wait()
+        subprocess.run([PROGRAM, *merge], check=True)
+
+    time.sleep(2)
+    assert contents("renewed") == contents("renewals/timeline.jsonl")
+
+
 try:
     locks_tell_the_living_from_the_dead()
     a_readers_lock_is_no_sign_of_life()
+    another_writer_announces_its_restart_as_the_readme_says()
     a_recorder_outlasts_whatever_leaves_its_lines_alone()
     killed_mergers_publish_everything_once()
+    a_follower_outlasts_killed_renewals()
 finally:
     for child in children:
         child.kill()
