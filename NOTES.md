@@ -6,26 +6,9 @@ The spec is silent on these. Each has the answer that the program gives today.
 - **Should misdated readings that an older version had taken in be dropped?** They aren't (rule 6).
   Any that a room's position holds are still shown in their minutes, though they don't count as good
   readings for `faulty` or an outage. A position doesn't know their line numbers, to mark them.
-- **Must readings outlast their file being moved or edited?** They don't (rule 6). The spec has
-  gauges only append. To lose none, a recorder would have to keep a second copy, and to repeat none,
-  mergers would have to remember every line.
-- **Must readings outlast a failed sync of their gauge's file?** They don't (rule 6). The recorder
-  exits, but a later power cut can also zero up to 4 KB that the next one added. The timeline gets a
-  `damaged_line`, or a `replaced_file` and the file's earlier readings again as corrections. To
-  prevent that, a recorder would have to make a new copy of its file whenever it starts.
-- **How long is the lateness limit, and from when?** Five minutes from the minute's end, by the
-  machine's clock. `--lateness` changes it.
-- **Can the clock be trusted?** It has to be. If it's set forward, the minutes up to its time are
-  published and can't be taken back. Their real readings then become corrections.
-- **Where does a timeline begin?** At the minute in which its first merger starts, or at `--from`.
-  It doesn't begin at the earliest reading, since one gauge whose clock says 1970 would decide that.
-  All earlier readings become corrections, in one batch that has to fit in memory. The other choice
-  is to leave them out.
-- **Should a rate span some least time?** It needn't. Readings a second and 1 cm apart, on either
-  side of a minute's end, give 3,600 cm/h.
-- **Should a frozen merger be replaced?** It isn't. It holds its lock until it's killed, since it
-  could wake up and write.
-- **How is a gauge retired?** It isn't. It's marked dead in every minute, even if its file is gone.
+- **Should a reading from a little ahead of the clock put off `faulty` and an outage?** It does,
+  since both begin after its minute. So a gauge whose clock is five minutes fast, and which then
+  breaks or restarts, can look quiet for those five minutes.
 
 ## Rules that must always hold
 1. Minutes are published in order, with no gaps, and each once, however mergers die or change.
@@ -42,13 +25,20 @@ The spec is silent on these. Each has the answer that the program gives today.
 7. A dead gauge isn't passed off as a quiet one, even if it's back before its minutes are published:
    it's never called quiet for a minute in an outage. A writer other than the recorder has to
    announce its restart for that.
-8. Every line that a recorder refuses is marked in the timeline once, and never gives a level.
+8. Every line that a recorder refuses is marked in the timeline once, and never gives a level. This
+   has the same limits as rule 6.
 9. A gauge isn't called quiet after the minute of its last good reading, while its file has a
    damaged line after that reading.
 10. A reading never gives a level if it's more than five minutes ahead of the machine's clock when
     it's recorded, or when a merger reads it.
 
 ## Other rules
+- The machine's clock is trusted. If it's set forward, the minutes up to its time are published and
+  can't be taken back. Their real readings then become corrections.
+- Without `--from`, a timeline begins at the minute in which its first merger starts. All earlier
+  readings become corrections, in one batch that has to fit in memory.
+- A frozen merger isn't replaced. It holds its lock until it's killed.
+- A gauge is never retired. It's marked dead in every minute, even if its file is gone.
 - A gauge is known from when its file appears. To have it marked dead before its recorder has ever
   run, create the file empty.
 - A gauge whose file can't be read is waited for as if it were alive. A link that leads out of
@@ -77,10 +67,15 @@ The spec is silent on these. Each has the answer that the program gives today.
 - A rate is measured from the gauge's newest published reading, however long ago, to the nearest
   0.1 cm/h. A correction counts as published, and has a rate only if it's the newest. One with the
   same time as the newest has no rate, but the next is measured from it.
+- A rate needn't span any least time. Readings a second and 1 cm apart, on either side of a minute's
+  end, give 3,600 cm/h.
 - A line counts only once it has its newline. A recorder that finds half a line in its file marks it
   `(torn)`, and it's published as a damaged line. So its gauge is faulty until its next reading.
 - A recorder exits if it can't write, or if its file was moved or changed, so its gauge shows as
   dead.
+- After a failed sync of a gauge's file, a power cut can zero up to 4 KB that the next recorder
+  added. The timeline gets a `damaged_line`, or a `replaced_file` and the file's earlier readings
+  again as corrections.
 - A reader's shared lock on a gauge's file is no sign of life. But while anyone has the file locked,
   a recorder can't start, and says that the gauge already has one.
 - When a gauge's file is cut, moved or swapped, the readings that go with it can be lost, unless a
