@@ -30,7 +30,7 @@ The spec is silent on these. Each has the answer that the program gives today.
 9. A gauge isn't called quiet after the minute of its last good reading, while its file has a
    damaged line after that reading.
 10. A reading never gives a level if it's more than five minutes ahead of the machine's clock when
-    it's recorded, or when a merger reads it.
+    it's recorded, or when a merger reads it. The first open question is the one exception.
 
 ## Other rules
 - The machine's clock is trusted. If it's set forward, the minutes up to its time are published and

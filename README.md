@@ -153,7 +153,8 @@ the calls that touch the files, and assumes one merger at a time, and that nobod
   refused line can't be parsed as a record.
 - What `follow` prints. It's proved only to read files. It knows the zeros that a power cut leaves
   in an unsynced batch, but would print other garbage if it ran before the next merger.
-- That an older room carries on, the options, the JSON and `show`.
+- That a gauge is judged afresh when its file is replaced, and that an older room carries on.
+- The options, the JSON and `show`.
 
 **Checked at run time:** the position's checksum, the order of its gauges, and that the timeline is
 as long as the position says. A merger stops if any is wrong.

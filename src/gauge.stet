@@ -97,6 +97,7 @@ pub spec fn is_faithful(report: Report, gauge: Gauge, minute: Minute, now: Momen
 pub fn Gauge.new(name: Str) -> Gauge {
   claim result.name == name and result.open.is_empty()
   claim result.promised is none and result.last_heard is none and result.baseline is none
+  claim identical(result.health, Health.new())
 
   Gauge { name }
 }
