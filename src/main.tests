@@ -937,7 +937,7 @@ test "follow prints everything once, wherever a renewal stalls" with scenarios {
     has_links = each(false, true)
     main_host().edit_disk(disk => { disk.supports_links = has_links })
     write_file("room/.syncing", "")
-    sim.set_max_delay(4s)
+    sim.set_max_delay(10ms)  // This applies to the follower too, which has two seconds.
     expect simulate(only: [:slow], () => run_command("merge room --once").exit_code) == 0
     wait(2s)
     expect_backlog_once(start)
