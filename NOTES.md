@@ -3,12 +3,9 @@
 ## Open questions
 The spec is silent on these. Each has the answer that the program gives today.
 
-- **Should misdated readings that an older version had taken in be dropped?** They aren't (rule 6).
-  Any that a room's position holds are still shown in their minutes, though they don't count as good
-  readings for `faulty` or an outage. A position doesn't know their line numbers, to mark them.
-- **Should a reading from a little ahead of the clock put off `faulty` and an outage?** It does,
-  since both begin after its minute. So a gauge whose clock is five minutes fast, and which then
-  breaks or restarts, can look quiet for those five minutes.
+- **Does a reading count for the peak if a later line has the same time?** It does. So 960 and then
+  700, both for 10:00:20, show as 700 in their minute, but raise Siaga 1. The other answer could
+  miss a flood.
 
 ## Rules that must always hold
 1. Minutes are published in order, with no gaps, and each once, however mergers die or change.
@@ -30,7 +27,15 @@ The spec is silent on these. Each has the answer that the program gives today.
 9. A gauge isn't called quiet after the minute of its last good reading, while its file has a
    damaged line after that reading.
 10. A reading never gives a level if it's more than five minutes ahead of the machine's clock when
-    it's recorded, or when a merger reads it. The first open question is the one exception.
+    it's recorded, or when a merger reads it. The one exception is a reading that an older version
+    had taken into a room's position. That's still shown in its minute (rule 6), though it doesn't
+    count as a good reading for `faulty` or an outage.
+11. A stage never falls on silence, an unfinished minute or a late reading.
+12. No judged reading reaches a worse stage than it leaves its gauge in.
+13. Each change of stage is published once, and its `from` is that gauge's previous `to`, however
+    mergers die or change.
+14. Unreadable thresholds never stop the timeline.
+15. The board changes nothing, and never holds a merger up.
 
 ## Other rules
 - The machine's clock is trusted. If it's set forward, the minutes up to its time are published and
@@ -60,9 +65,11 @@ The spec is silent on these. Each has the answer that the program gives today.
   counts as not having promised any minute that's still open.
 - A reading that's up to five minutes ahead is held until its minute. One from before the timeline's
   beginning is a correction.
+- A reading from a little ahead of the clock puts off `faulty` and an outage, since both begin after
+  its minute. So a gauge whose clock is fast can look quiet for up to five minutes after it breaks.
 - A reading that's too far ahead doesn't break a promise. A merger can't tell who wrote a line, so
   if the clock is set back, a recorder's readings that no batch has saved can be too far ahead.
-- Of two readings with the same time, the later line wins.
+- Of two readings with the same time, the later line is the one that its minute shows.
 - A level has at most one decimal place, and is within 10 km of zero.
 - A rate is measured from the gauge's newest published reading, however long ago, to the nearest
   0.1 cm/h. A correction counts as published, and has a rate only if it's the newest. One with the
@@ -97,3 +104,12 @@ The spec is silent on these. Each has the answer that the program gives today.
 - `follow` waits at a line that has a zero byte, as a power cut can leave, until a merger mends it.
   It also waits if the timeline no longer has the last line that it printed. It says so on standard
   error, unless the file is just too short or missing. It exits with 1 if it can't read the file.
+- Thresholds can be changed, but not removed. A file of them that has gone counts as unreadable.
+  Each merger says so once, until they can be read again. The last that were known outlast a
+  takeover, and the board shows those, with a warning.
+- A level is judged by the thresholds that are set when it's judged, whatever its date. A merger
+  reads them before it reads the gauge's file, and again before each batch of minutes.
+- A new timeline keeps the room's thresholds, and begins with no stages.
+- The board counts a batch as published once it's saved in the position. So it's never behind the
+  timeline, and is one batch ahead of it if a merger stopped between the two, until another takes
+  over.
