@@ -10,8 +10,10 @@ import ./position
 import ./recorder
 import ./room { GaugeName, Room }
 import ./show
+import ./stages { Thresholds }
 import ./storage
 import ./tail
+import ./thresholds
 
 // Merges the files of river gauges into one timeline.
 type Command =
@@ -19,6 +21,8 @@ type Command =
   | merge(room: cli.File, MergeOptions)       // publish the timeline, or stand by to take it over
   | show(room: cli.File)                      // print the timeline in local time
   | follow(room: cli.File)                    // print the timeline's lines as they're published
+  // set the levels at which a gauge reaches Siaga 3, 2 and 1
+  | thresholds(room: cli.File, gauge: GaugeName, Thresholds)
 
 data MergeOptions {
   lateness: Lateness = 5m,  // how long after a minute's end to wait for a living gauge
@@ -48,6 +52,7 @@ claim never uses files except [
   storage.LockedRoom.mark_sync,
   storage.LockedRoom.clear_sync_mark,
   recorder.run,
+  thresholds.set,
 ]
 
 claim never uses io.File.unlock except [recorder.run]
@@ -80,10 +85,19 @@ fn run_merger(top: Path, options: MergeOptions) -> u8 {
   0
 }
 
+fn set_thresholds(top: Path, gauge: Str, levels: Thresholds) -> u8 {
+  thresholds.set(Room.at(top), gauge, levels) catch thresholds.NoSuchGauge(_) {
+    return io.report(1, "gauges: the room has no gauge called {gauge}")
+  }
+
+  0
+}
+
 fn run(command: Command) -> u8 {
   match command {
     :record(top, gauge) => record(top.path(), gauge)
     :merge(top, options) => run_merger(top.path(), options)
+    :thresholds(top, gauge, levels) => set_thresholds(top.path(), gauge, levels)
     :show(top) => {
       show.print(Room.at(top.path()).timeline(), zone.local(system.time_zone()))
       0

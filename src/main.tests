@@ -956,3 +956,37 @@ test "follow prints nothing of a new timeline, and says so once" with scenarios 
     expect follower.stderr() == "gauges: waiting, since the timeline is damaged or was replaced\n"
   })
 }
+
+fn set_levels(gauge: Str, levels: Str = "750 850 950") {
+  expect run_command("thresholds room {gauge} {levels}") == CommandResult {}
+}
+
+test "thresholds outlast a power cut" with scenarios {
+  with_tool(() => {
+    send(start_gauge("depok"), reading)
+    set_levels("depok", "-20.5 0 950")
+    power_loss()
+    expect read_file("room/thresholds/depok") == "-20.5 0.0 950.0\n"
+  })
+}
+
+test "thresholds have to be three valid levels that rise" with scenarios {
+  with_tool(() => {
+    write_file("room/gauges/depok.log", "")
+    set_levels("depok")
+    levels = each("750 750 950", "750 850", "1 3 2", "1 2 3 4", "1 2 x", "1 2 3.25", "1 2 1000001")
+    expect run_command("thresholds room depok {levels}").exit_code == 2
+    expect read_file("room/thresholds/depok") == "750.0 850.0 950.0\n"
+  })
+}
+
+test "thresholds for a misspelt gauge or room make nothing" with scenarios {
+  with_tool(() => {
+    write_file("room/gauges/depok.log", "")
+    before = main_host().edit_disk(disk => (disk.files.size, disk.folders.size))
+    (top, gauge) = each(("room", "depk"), ("rom", "depok"))
+    expect run_command("thresholds {top} {gauge} 750 850 950")
+      == CommandResult { exit_code: 1, stderr: "gauges: the room has no gauge called {gauge}\n" }
+    expect main_host().edit_disk(disk => (disk.files.size, disk.folders.size)) == before
+  })
+}

@@ -20,6 +20,8 @@ pub fn Room.folder(self) -> Path { "{@top}/" }
 pub fn Room.gauge_file(self, name: Str) -> Path { "{@top}/gauges/{name}.log" }
 pub fn Room.timeline(self) -> Path { "{@top}/timeline.jsonl" }
 pub fn Room.position(self) -> Path { "{@top}/position" }
+pub fn Room.thresholds_folder(self) -> Path { "{@top}/thresholds" }
+pub fn Room.thresholds_file(self, name: Str) -> Path { "{@top}/thresholds/{name}" }
 
 // This is there from before a sync of the timeline until that's known to have worked.
 pub fn Room.sync_mark(self) -> Path { "{@top}/.syncing" }
