@@ -3,6 +3,7 @@ import bytes { Bytes }
 import ./health { Health, is_same_after, was_faulty, was_out }
 import ./minutes { Minute, end_of, minute_of }
 import ./records { Centimeters, Reading }
+import ./stages { Thresholds }
 import ./timeline { Measurement, Report, Rise, Status }
 
 // What the last look at the gauge's file and its lock found.
@@ -21,6 +22,8 @@ pub type Gauge {
   // The newest reading that has been published, which the next rate is measured from.
   pub readonly baseline: Reading? = none,
   pub health: Health = Health.new(),
+  // The last that could be read.
+  pub thresholds: Thresholds? = none,
 }
   claim every minute, tally in @open { minute_of(tally.latest.at) == minute and tally.count > 0 }
 

@@ -990,3 +990,28 @@ test "thresholds for a misspelt gauge or room make nothing" with scenarios {
     expect main_host().edit_disk(disk => (disk.files.size, disk.folders.size)) == before
   })
 }
+
+fn spoil_thresholds() {
+  path = "room/thresholds/depok"
+  remove_file(path)
+  match each(0..3) {
+    0 => write_file(path, each("", "950 850 750\n", "1 2 x\n", "1 2 3{" ".repeat(5000)}\n"))
+    1 => write_file("{path}/stray", "")
+    else => {}
+  }
+}
+
+test "unreadable thresholds are reported once, and don't stop the timeline" with scenarios {
+  with_tool(() => {
+    start = next_minute()
+    for gauge in ["depok", "karet"] { write_file("room/gauges/{gauge}.log", "") }
+    set_levels("depok")
+    merging = start_command("merge room")
+    wait(2s)
+    spoil_thresholds()
+    wait(1m)
+    expect published(start) == ["0: depok dead, karet dead"]
+    expect merging.stderr().count("can't read depok's thresholds") == 1
+    expect not merging.stderr().contains("karet")
+  })
+}

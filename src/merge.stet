@@ -7,6 +7,7 @@ import ./gauge {
 import ./health { Sign, follows_from, is_same_after, was_out }
 import ./minutes { Minute, end_of, minute_of, start_of }
 import ./records { Record }
+import ./stages { Thresholds }
 import ./timeline { ClosedMinute, Correction, Report }
 
 pub type Lateness = Duration where it >= 0s, "can't be negative"
@@ -62,6 +63,10 @@ pub fn Merge.observe(edit self, index: Size, presence: Presence) {
   }
 
   @gauges[index].presence = presence
+}
+
+pub fn Merge.set_thresholds(edit self, index: Size, thresholds: Thresholds?) {
+  @gauges[index].thresholds = thresholds
 }
 
 // Takes in something that bears only on a gauge's health.

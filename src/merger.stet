@@ -10,6 +10,7 @@ import ./position { Position, Publisher }
 import ./records { Record }
 import ./room { Room }
 import ./storage { LockedRoom }
+import ./thresholds { ThresholdReader }
 import ./timeline { DamagedLine, Entry, ReplacedFile }
 
 pub data AlreadyMerging {}
@@ -26,7 +27,8 @@ pub fn run_once(room: Room, first: Minute, lateness: Lateness) {
 
   var files = storage.lock(room, 0s) else fail AlreadyMerging {}
   var held = position.take_over(edit files, first)
-  run_round(edit held, edit files, lateness)
+  var reader = ThresholdReader.new(room)
+  run_round(edit held, edit files, edit reader, lateness)
 }
 
 // A merger outlasts trouble with the disk. If it exited, a full disk would end each standby in
@@ -47,8 +49,9 @@ fn lead(room: Room, first: Minute, lateness: Lateness) {
   var files = storage.lock(room, 0s) else stand_by(room)
   var held = position.take_over(edit files, first)
   Log.line("gauges: publishing from {start_of(held.position.merge.next)}")
+  var reader = ThresholdReader.new(room)
   loop {
-    run_round(edit held, edit files, lateness)
+    run_round(edit held, edit files, edit reader, lateness)
     if tasks.sleep(poll_interval) is not :woke { return }
   }
 }
@@ -61,7 +64,12 @@ fn stand_by(room: Room) -> LockedRoom {
   }
 }
 
-fn run_round(edit held: Publisher, edit files: LockedRoom, lateness: Lateness) {
+fn run_round(
+  edit held: Publisher,
+  edit files: LockedRoom,
+  edit reader: ThresholdReader,
+  lateness: Lateness,
+) {
   proved require held.owes([])
   claim if succeeds { held.owes([]) }
 
@@ -82,21 +90,29 @@ fn run_round(edit held: Publisher, edit files: LockedRoom, lateness: Lateness) {
   now = round_time()
   for name in files.room.gauge_names() { held.position.merge.enroll(name) }
 
-  var batch = Batch.new()
+  var batch = Batch.new(), has_new_thresholds = false
   for index in 0..held.position.merge.gauges.size {
+    if read_thresholds(edit held.position.merge, edit reader, index) { has_new_thresholds = true }
     read_gauge(edit held.position, files.room, index, edit batch)
   }
 
   loop {
     invariant held.owes(batch.entries)
 
+    // Catching up can take much longer than new thresholds have to take effect.
+    for index in 0..held.position.merge.gauges.size {
+      if read_thresholds(edit held.position.merge, edit reader, index) { has_new_thresholds = true }
+    }
+
     full = batch_bytes(held.position.merge)
     while batch.text.size < full and held.position.merge.close_next(now, lateness) is some(closed) {
       batch.add(:minute(closed))
     }
 
-    if batch.is_empty() { return }
+    // New thresholds are saved even with no entries, in case the next merger can't read them.
+    if batch.is_empty() and not has_new_thresholds { return }
     held.publish(edit files, replace(edit batch, Batch.new()))
+    has_new_thresholds = false
   }
 }
 
@@ -111,6 +127,14 @@ fn round_time() -> Moment {
 // up after a long outage would take quadratic time.
 fn batch_bytes(merge: Merge) -> Int {
   max(min_batch_bytes, 16 * merge.gauges.sum(gauge => gauge.open.size))
+}
+
+// Returns whether they have changed.
+fn read_thresholds(edit merge: Merge, edit reader: ThresholdReader, index: Size) -> Bool {
+  last_known = merge.gauges[index].thresholds
+  current = reader.current(merge.gauges[index].name, last_known)
+  merge.set_thresholds(index, current)
+  current != last_known
 }
 
 // One gauge's broken file mustn't stop the others, so a failure only marks that gauge.

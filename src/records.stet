@@ -45,7 +45,7 @@ fn parse_time(word: Str, now: Moment?) -> Moment {
   moment else fail Problem.bad_time
 }
 
-fn parse_level(word: Str) -> Level {
+pub fn parse_level(word: Str) -> Level {
   centimeters = Centimeters.read(word) else fail Problem.bad_level
   Level.of(centimeters) else fail Problem.bad_level
 }

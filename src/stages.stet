@@ -11,3 +11,9 @@ pub Thresholds is cli.Cli {
 }
 
 pub fn Thresholds.words(self) -> Text { "{@siaga_3} {@siaga_2} {@siaga_1}" }
+
+pub fn Thresholds.parse(text: Str) -> Thresholds? {
+  levels = text.words().map(word => records.parse_level(word)) catch _ { return none }
+  [siaga_3, siaga_2, siaga_1] = levels else return none
+  if siaga_3 < siaga_2 < siaga_1 { Thresholds { siaga_3, siaga_2, siaga_1 } } else { none }
+}
