@@ -9,8 +9,23 @@ import ./timeline { Measurement, Report, Rise, Status }
 // What the last look at the gauge's file and its lock found.
 pub type Presence = alive | dead | unreadable
 
-// The readings of one minute that's still open.
-pub data Tally { count: Int, latest: Reading }
+// The readings of one minute that's still open. `other_peak` is none if the latest is the peak,
+// which keeps a backlog's position small, and is all that an older merger's tally can say.
+pub data Tally { count: Int, latest: Reading, other_peak: Reading? = none }
+
+// The highest reading, and the earliest of equals.
+pub fn Tally.peak(self) -> Reading { @other_peak else @latest }
+
+fn Tally.add(edit self, reading: Reading) {
+  var peak = @peak()
+  if reading.level > peak.level or (reading.level == peak.level and reading.at < peak.at) {
+    peak = reading
+  }
+
+  @count += 1
+  if reading.at >= @latest.at { @latest = reading }
+  @other_peak = if peak == @latest { none } else { peak }
+}
 
 pub type Gauge {
   pub readonly name: Text,
@@ -133,8 +148,7 @@ pub fn Gauge.hold(edit self, reading: Reading) {
   }
 
   edit tally = @open.get_or_insert(minute_of(reading.at), Tally { count: 0, latest: reading })
-  tally.count += 1
-  if reading.at >= tally.latest.at { tally.latest = reading }
+  tally.add(reading)
 }
 
 pub fn Gauge.has_passed(self, minute: Minute) -> Bool {

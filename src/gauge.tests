@@ -20,6 +20,18 @@ test "a minute shows its latest reading, in whatever order they came" {
   expect gauge.close(0, at(60)) == Report { gauge: "depok", status: :ok, readings: 3, latest }
 }
 
+// There are so few times and levels that many readings tie.
+type Few = Int where 0 <= it <= 3
+
+test "a minute's peak is its highest reading, and the earliest of equals" (
+  readings: List<(Few, Few)>,
+) {
+  var gauge = living()
+  for (seconds, level) in readings { gauge.read(seconds, Centimeters.units(level)) }
+  (seconds, level) = readings.min_by(((time, height)) => (-height, time)) else return
+  expect gauge.open[0].peak() == Reading { at: at(seconds), level: Centimeters.units(level) }
+}
+
 test "a rate spans a silence, which has no level" {
   var gauge = living()
   gauge.read(0, 600)
