@@ -1,6 +1,6 @@
 // The entries that are published together, and what the timeline's text has to be for them.
 import ./minutes { minute_of }
-import ./timeline { Entry }
+import ./timeline { Alert, ClosedMinute, Entry }
 
 pub type Batch {
   pub readonly text: Text = "",
@@ -26,6 +26,11 @@ pub fn Batch.add(edit self, entry: Entry) {
 
   @text.add(entry.line())
   @entries = proof_only(@entries + [entry])
+}
+
+pub fn Batch.add_minute(edit self, take closed: ClosedMinute, alerts: [Alert]) {
+  @add(:minute(closed))
+  for alert in alerts { @add(:alert(alert)) }
 }
 
 pub fn Batch.is_empty(self) -> Bool {

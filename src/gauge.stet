@@ -1,10 +1,10 @@
 // What a merger knows about one gauge, and what it says about it when a minute closes.
 import bytes { Bytes }
 import ./health { Health, is_same_after, was_faulty, was_out }
-import ./minutes { Minute, end_of, minute_of }
+import ./minutes { Minute, end_of, minute_of, start_of }
 import ./records { Centimeters, Reading }
-import ./stages { Thresholds }
-import ./timeline { Measurement, Report, Rise, Status }
+import ./stages { Stage, Thresholds }
+import ./timeline { Alert, Measurement, Report, Rise, Status }
 
 // What the last look at the gauge's file and its lock found.
 pub type Presence = alive | dead | unreadable
@@ -39,6 +39,7 @@ pub type Gauge {
   pub health: Health = Health.new(),
   // The last that could be read.
   pub thresholds: Thresholds? = none,
+  pub readonly stage: Stage? = none,
 }
   claim every minute, tally in @open { minute_of(tally.latest.at) == minute and tally.count > 0 }
 
@@ -161,9 +162,9 @@ pub fn Gauge.holds_up(self, minute: Minute) -> Bool {
 }
 
 // Gives up the minute's readings, and says what to publish for it.
-pub fn Gauge.close(edit self, minute: Minute, now: Moment) -> Report {
+pub fn Gauge.close(edit self, minute: Minute, now: Moment) -> (Report, Alert?) {
   proved require every first, _ in @health.outages { first >= minute }
-  claim is_faithful(result, old self, minute, now)
+  claim is_faithful(result.0, old self, minute, now)
   claim is_same_after(@health, old @health, minute)
   claim not @open.has(minute)
   claim every other: Minute {
@@ -173,10 +174,22 @@ pub fn Gauge.close(edit self, minute: Minute, now: Moment) -> Report {
   status = @status(minute, now)
   @health.close(minute)
   tally = @open.swap_remove(minute)
-    else return Report { gauge: @name, status, readings: 0, latest: none }
+    else return (Report { gauge: @name, status, readings: 0, latest: none }, none)
 
   latest = @measure(tally.latest)
-  Report { gauge: @name, status, readings: tally.count, latest }
+  alert = @judge(tally.peak(), may_fall: status is :ok)
+  (Report { gauge: @name, status, readings: tally.count, latest }, alert)
+}
+
+// Returns an alert if the reading changes the stage. Nothing else can change it.
+fn Gauge.judge(edit self, reading: Reading, may_fall: Bool) -> Alert? {
+  thresholds = try @thresholds
+  (from, to) = (@stage, thresholds.judge(reading.level, @stage, may_fall))
+  if from == to { return none }
+
+  @stage = to
+  minute = start_of(minute_of(reading.at))
+  Alert { minute, gauge: @name, from, to, at: reading.at, level_cm: reading.level }
 }
 
 fn Gauge.status(self, minute: Minute, now: Moment) -> Status {

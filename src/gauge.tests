@@ -17,7 +17,7 @@ test "a minute shows its latest reading, in whatever order they came" {
   gauge.read(60, 7)
   gauge.promise(at(60))
   latest = Measurement { at: at(50), level_cm: 4, rise: none }
-  expect gauge.close(0, at(60)) == Report { gauge: "depok", status: :ok, readings: 3, latest }
+  expect gauge.close(0, at(60)).0 == Report { gauge: "depok", status: :ok, readings: 3, latest }
 }
 
 // There are so few times and levels that many readings tie.
@@ -39,9 +39,9 @@ test "a rate spans a silence, which has no level" {
   gauge.read(210, 600.5)
   gauge.promise(at(240))
   _ = gauge.close(0, at(240))
-  expect gauge.close(1, at(240)) is Report { status: :quiet, readings: 0, latest: none, .. }
-  expect gauge.close(2, at(240)).latest?.rise == Rise { cm_per_hour: 45, since: at(0) }
-  expect gauge.close(3, at(240)).latest?.rise == Rise { cm_per_hour: -40, since: at(120) }
+  expect gauge.close(1, at(240)).0 is Report { status: :quiet, readings: 0, latest: none, .. }
+  expect gauge.close(2, at(240)).0.latest?.rise == Rise { cm_per_hour: 45, since: at(0) }
+  expect gauge.close(3, at(240)).0.latest?.rise == Rise { cm_per_hour: -40, since: at(120) }
 }
 
 test "an old reading gets no rate, and doesn't bend the next one" {

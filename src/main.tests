@@ -107,6 +107,10 @@ fn published(start: Moment) -> List<Text> {
     :correction(late) => "late {(late.minute - start) / 1m}: {late.gauge} {late.reading.level_cm}"
     :damaged_line(damaged) => "damaged: {damaged.gauge} {damaged.line}"
     :replaced_file(replaced) => "replaced: {replaced.gauge}"
+    :alert(alert) => {
+      from = if alert.from is some(stage) { "{stage}" } else { "none" }
+      "alert {(alert.minute - start) / 1m}: {alert.gauge} {from} to {alert.to}"
+    }
   })
 }
 
@@ -461,6 +465,7 @@ test "each reading appears once, through any run of takeovers" (actions: Actions
         }
         :correction(late) => found.push(late.minute)
         :damaged_line(_) | :replaced_file(_) => panic("the gauge's file was only added to")
+        :alert(_) => panic("the gauge has no thresholds")
       }
     }
 
@@ -1013,5 +1018,115 @@ test "unreadable thresholds are reported once, and don't stop the timeline" with
     expect published(start) == ["0: depok dead, karet dead"]
     expect merging.stderr().count("can't read depok's thresholds") == 1
     expect not merging.stderr().contains("karet")
+  })
+}
+
+// A living gauge with the thresholds 750, 850 and 950.
+fn start_judged_gauge(name: Str = "depok") -> HostProcess {
+  gauge = start_gauge(name)
+  wait(1s)
+  set_levels(name)
+  gauge
+}
+
+// Each reading's time is counted from `start`.
+fn send_readings(gauge: HostProcess, start: Moment, readings: [(Duration, Centimeters)]) {
+  send(gauge, readings.map(((at, level)) => "reading {start + at} {level}\n").join(""))
+}
+
+fn promise_and_merge(gauge: HostProcess, start: Moment) {
+  send(gauge, "promise now\n")
+  merge_once(start)
+}
+
+fn alerts(start: Moment) -> List<Text> {
+  published(start).filter(entry => entry.starts_with("alert"))
+}
+
+test "a gauge rises at a threshold, and falls only over 10 cm below it" with scenarios {
+  with_tool(() => {
+    (start, depok) = (next_minute(), start_judged_gauge())
+    wait(7m)
+    levels: List<Centimeters> = [749.9, 750, 745, 740, 739.9, 960, 845]
+    for minute, level in levels { send_readings(depok, start, [(1m * minute + 20s, level)]) }
+    promise_and_merge(depok, start)
+    expect alerts(start) == [
+      "alert 0: depok none to 4",
+      "alert 1: depok 4 to 3",
+      "alert 4: depok 3 to 4",
+      "alert 5: depok 4 to 1",
+      "alert 6: depok 1 to 2",
+    ]
+  })
+}
+
+test "a minute is judged by its peak, and still shows its latest reading" with scenarios {
+  with_tool(() => {
+    (start, depok) = (next_minute(), start_judged_gauge())
+    wait(3m)
+    send_readings(depok, start, [(20s, 700), (70s, 855), (90s, 855), (110s, 700), (140s, 700)])
+    promise_and_merge(depok, start)
+    expect published(start) == [
+      "0: depok ok 700.0",
+      "alert 0: depok none to 4",
+      "1: depok ok 700.0",
+      "alert 1: depok 4 to 2",
+      "2: depok ok 700.0",
+      "alert 2: depok 2 to 4",
+    ]
+    expect timeline_entries()[3] is :alert(alert)
+      and alert.level_cm == 855
+      and alert.at == start + 70s
+  })
+}
+
+// The gauge floods, reads low in a minute that it never finishes, and dies. Returns the start.
+fn flood_and_fall_silent() -> Moment {
+  (start, depok) = (next_minute(), start_judged_gauge())
+  send(depok, "reading {start + 20s} 860\npromise {start + 2m}\nreading {start + 140s} 700\n")
+  wait_until(start + 8m + 30s)
+  merge_once(start)
+  depok.signal(:kill)
+  wait_until(start + 8m + 40s)
+  merge_once(start)
+  start
+}
+
+test "a stage doesn't fall on silence or an unfinished minute" with scenarios {
+  with_tool(() => {
+    start = flood_and_fall_silent()
+    expect statuses().join(" ") == "ok quiet overdue dead dead dead dead dead"
+    expect alerts(start) == ["alert 0: depok none to 2"]
+  })
+}
+
+test "new thresholds leave the stage alone until a level is judged" with scenarios {
+  with_tool(() => {
+    (start, depok) = (next_minute(), start_judged_gauge())
+    _ = start_command("merge room")
+    send(depok, "reading {start + 20s} 760\nreading {start + 140s} 760\npromise {start + 3m}\n")
+    wait_until(start + each(65s, 178s))
+    set_levels("depok", "800 900 1000")
+    wait_until(start + 185s)
+    expect published(start) == [
+      "0: depok ok 760.0",
+      "alert 0: depok none to 3",
+      "1: depok quiet",
+      "2: depok ok 760.0",
+      "alert 2: depok 3 to 4",
+    ]
+  })
+}
+
+test "a merger that can't read the thresholds keeps those that the last one knew" with scenarios {
+  with_tool(() => {
+    (start, depok) = (next_minute(), start_judged_gauge())
+    merge_once(start)
+    spoil_thresholds()
+    send(depok, "reading now 860\npromise {start + 1m}\n")
+    wait(1m)
+    merged = run_command("merge room --once")
+    expect merged.exit_code == 0 and merged.stderr.count("can't read depok's thresholds") == 1
+    expect published(start) == ["0: depok ok 860.0", "alert 0: depok none to 2"]
   })
 }

@@ -8,7 +8,7 @@ import ./health { Sign, follows_from, is_same_after, was_out }
 import ./minutes { Minute, end_of, minute_of, start_of }
 import ./records { Record }
 import ./stages { Thresholds }
-import ./timeline { ClosedMinute, Correction, Report }
+import ./timeline { Alert, ClosedMinute, Correction, Report }
 
 pub type Lateness = Duration where it >= 0s, "can't be negative"
 
@@ -182,7 +182,11 @@ fn Merge.can_close(self, now: Moment, lateness: Lateness) -> Bool {
 
 // Closes the next minute, or returns none if it has to stay open. `now` has to be from before the
 // files were read, or a reading that beat the limit could be missed.
-pub fn Merge.close_next(edit self, now: Moment, lateness: Lateness) -> ClosedMinute? {
+pub fn Merge.close_next(
+  edit self,
+  now: Moment,
+  lateness: Lateness,
+) -> (ClosedMinute, List<Alert>)? {
   spec is_over = now.micros() >= end_of(old @next)
   spec is_past_limit = now.micros() >= end_of(old @next) + lateness.micros()
   spec all_have_passed = every gauge in old @gauges {
@@ -192,14 +196,14 @@ pub fn Merge.close_next(edit self, now: Moment, lateness: Lateness) -> ClosedMin
   claim (result is not none) == (is_past_limit or (is_over and all_have_passed))
 
   // Minutes come in order, with no gap and no repeat.
-  claim if result is some(closed) {
+  claim if result is some((closed, _)) {
     minute_of(closed.minute) == old @next and @next == old @next + 1
   } else {
     identical(self, old self)
   }
 
   // Every gauge is reported, and keeps its readings for later minutes.
-  claim if result is some(closed) {
+  claim if result is some((closed, _)) {
     closed.gauges.size == old @gauges.size
       and @gauges.size == old @gauges.size
       and every index in 0..@gauges.size {
@@ -216,19 +220,19 @@ pub fn Merge.close_next(edit self, now: Moment, lateness: Lateness) -> ClosedMin
       and is_same_after(@gauges[index].health, (old @gauges)[index].health, old @next)
   }
 
-  claim if result is some(closed) {
+  claim if result is some((closed, _)) {
     every index, report in closed.gauges {
       @gauges[index].baseline == baseline_after((old @gauges)[index].baseline, report.latest)
     }
   }
 
   // Nobody is told that a gauge is overdue while it still has time.
-  claim if result is some(closed) and closed.gauges.any(report => report.status is :overdue) {
+  claim if result is some((closed, _)) and closed.gauges.any(report => report.status is :overdue) {
     is_past_limit
   }
 
   // Nor that it was quiet, or only faulty, while it was out.
-  claim if result is some(closed) {
+  claim if result is some((closed, _)) {
     every index, report in closed.gauges {
       if was_out((old @gauges)[index].health, old @next) { report.status is not :quiet | :faulty }
     }
@@ -237,8 +241,13 @@ pub fn Merge.close_next(edit self, now: Moment, lateness: Lateness) -> ClosedMin
   if not @can_close(now, lateness) { return none }
 
   minute = @next
-  var reports = List<Report>()
-  for edit gauge in @gauges { reports.push(gauge.close(minute, now)) }
+  var reports = List<Report>(), alerts = List<Alert>()
+  for edit gauge in @gauges {
+    (report, change) = gauge.close(minute, now)
+    reports.push(report)
+    if change is some(alert) { alerts.push(alert) }
+  }
+
   @next += 1
-  ClosedMinute { minute: start_of(minute), gauges: reports }
+  (ClosedMinute { minute: start_of(minute), gauges: reports }, alerts)
 }

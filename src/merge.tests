@@ -15,7 +15,7 @@ fn Merge.receive(edit self, index: Size, record: Record) -> Correction? {
 }
 
 fn Merge.close_at(edit self, seconds: Int) -> Text? {
-  closed = try @close_next(at(seconds), 5m)
+  (closed, _) = try @close_next(at(seconds), 5m)
   closed.gauges.map(report => "{report.gauge} {report.status.name}").join(", ")
 }
 
@@ -80,13 +80,13 @@ test "each reading is published once, in its minute or as a correction" (steps: 
       }
       :promise(which, seconds) => expect merge.receive(which, :promise(at(seconds))) is none
       :look(which, presence) => merge.observe(which, presence)
-      :close(seconds) => if merge.close_next(at(seconds), 2m) is some(minute) {
+      :close(seconds) => if merge.close_next(at(seconds), 2m) is some((minute, _)) {
         closed.push(minute)
       }
     }
   }
 
-  while merge.close_next(at(780), 2m) is some(minute) { closed.push(minute) }
+  while merge.close_next(at(780), 2m) is some((minute, _)) { closed.push(minute) }
   expect closed.size >= 11
   for number, minute in closed {
     expect minute.minute == at(number * 60)
@@ -108,7 +108,7 @@ test "each rate agrees with the levels that the timeline last gave" (steps: List
     published = match step {
       :report(half_minutes, level) =>
         merge.receive(0, :reading(Reading { at: at(30 * half_minutes), level }))?.reading
-      :close => merge.close_next(at(600), 0s)?.gauges[0].latest
+      :close => merge.close_next(at(600), 0s)?.0.gauges[0].latest
     }
 
     current = published else continue

@@ -105,8 +105,9 @@ fn run_round(
     }
 
     full = batch_bytes(held.position.merge)
-    while batch.text.size < full and held.position.merge.close_next(now, lateness) is some(closed) {
-      batch.add(:minute(closed))
+    while batch.text.size < full {
+      (closed, alerts) = held.position.merge.close_next(now, lateness) else break
+      batch.add_minute(closed, alerts)
     }
 
     // New thresholds are saved even with no entries, in case the next merger can't read them.

@@ -5,6 +5,7 @@ import printf
 import streams
 import system
 import zone { Zone }
+import ./stages { Stage }
 import ./timeline { Entry, Measurement, Status }
 
 pub data BadEntry { line_number: Int }
@@ -34,6 +35,14 @@ table label(status: Status) -> Str {
   :unreadable => "UNREADABLE"
 }
 
+table stage_label(stage: Stage?) -> Str {
+  some(1) => "SIAGA 1"
+  some(2) => "SIAGA 2"
+  some(3) => "SIAGA 3"
+  some(4) => "normal"
+  none    => "no stage"
+}
+
 fn describe(entry: Entry, local: Zone) -> Text {
   match entry {
     :minute(closed) => {
@@ -48,6 +57,11 @@ fn describe(entry: Entry, local: Zone) -> Text {
     :damaged_line(damaged) => "DAMAGED: line {damaged.line} of {printable(damaged.gauge)}'s file\n"
     :replaced_file(replaced) =>
       "REPLACED: {printable(replaced.gauge)}'s file is being read from its start\n"
+    :alert(alert) => {
+      judged = Measurement { at: alert.at, level_cm: alert.level_cm, rise: none }
+      change = "ALERT: {stage_label(alert.from)} to {stage_label(alert.to)}"
+      row(clock_time(alert.minute, local), alert.gauge, judged, change)
+    }
   }
 }
 

@@ -1,6 +1,12 @@
 // The Siaga stages, and the levels at which a gauge reaches them.
 import cli
-import ./records { Level }
+import ./records { Centimeters, Level }
+
+// Siaga 4 is normal, and Siaga 1 is the worst. So a stage rises as its number goes down.
+pub type Stage = Int where 1 <= it <= 4
+
+// A gauge has to be more than this far below a threshold to fall, so ripple doesn't make it flap.
+const margin: Centimeters = 10
 
 // A gauge reaches each stage at or above its level.
 pub data Thresholds { siaga_3: Level, siaga_2: Level, siaga_1: Level }
@@ -8,6 +14,20 @@ pub data Thresholds { siaga_3: Level, siaga_2: Level, siaga_1: Level }
 
 pub Thresholds is cli.Cli {
   siaga_3 as "SIAGA3", siaga_2 as "SIAGA2", siaga_1 as "SIAGA1"
+}
+
+// The stage that a level leaves a gauge in.
+pub fn Thresholds.judge(self, level: Level, stage: Stage?, may_fall: Bool) -> Stage {
+  reached = @stage_at(level)
+  current = stage else return reached
+  if reached < current { return reached }
+  if may_fall { max(current, @stage_at(level + margin)) } else { current }
+}
+
+fn Thresholds.stage_at(self, level: Centimeters) -> Stage {
+  if level >= @siaga_1 { return 1 }
+  if level >= @siaga_2 { return 2 }
+  if level >= @siaga_3 { 3 } else { 4 }
 }
 
 pub fn Thresholds.words(self) -> Text { "{@siaga_3} {@siaga_2} {@siaga_1}" }

@@ -1,12 +1,14 @@
 // What's published. The timeline has one line of JSON for each Entry.
 import json { Json }
 import ./records { Centimeters, Level }
+import ./stages { Stage }
 
 pub type Entry =
   | minute(ClosedMinute)
   | correction(Correction)
   | damaged_line(DamagedLine)
   | replaced_file(ReplacedFile)
+  | alert(Alert)
 
 pub Entry is Json { tag = :member("type") }
 
@@ -38,5 +40,9 @@ pub data DamagedLine { gauge: Text, line: Int }
 
 // A gauge's file no longer has what was read from it, and is being read from its start.
 pub data ReplacedFile { gauge: Text }
+
+// A change of stage, and the reading that caused it. `from` is none for a gauge's first stage.
+pub data Alert { minute: Moment, gauge: Text, from: Stage?, to: Stage, at: Moment, level_cm: Level }
+pub Alert is Json { writes_null = true }
 
 pub fn Entry.line(self) -> Text { json.encode(self) + "\n" }

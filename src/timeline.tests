@@ -14,3 +14,14 @@ test "entries are written as the README shows, and silence is null" {
       "\n",
     ].join("")
 }
+
+test "an alert is written as the README shows, and a first stage is from null" {
+  minute = Moment.from_seconds(60)
+  alert = Alert { minute, gauge: "depok", from: none, to: 2, at: minute + 10s, level_cm: 855 }
+  expect Entry.alert(alert).line()
+    == [
+      `{"type":"alert","minute":"1970-01-01T00:01:00.000Z","gauge":"depok","from":null,"to":2,`,
+      `"at":"1970-01-01T00:01:10.000Z","level_cm":855.0}`,
+      "\n",
+    ].join("")
+}
