@@ -4,7 +4,10 @@ import ./health { Health, is_same_after, was_faulty, was_out }
 import ./minutes { Minute, end_of, minute_of, start_of }
 import ./records { Centimeters, Reading }
 import ./stages { Stage, Thresholds }
-import ./timeline { Alert, Measurement, Report, Rise, Status }
+import ./timeline { Alert, Correction, Measurement, Report, Rise, Status }
+
+// How long before the first open minute a correction can be dated, and still be judged.
+const max_judged_age = 1h
 
 // What the last look at the gauge's file and its lock found.
 pub type Presence = alive | dead | unreadable
@@ -179,6 +182,18 @@ pub fn Gauge.close(edit self, minute: Minute, now: Moment) -> (Report, Alert?) {
   latest = @measure(tally.latest)
   alert = @judge(tally.peak(), may_fall: status is :ok)
   (Report { gauge: @name, status, readings: tally.count, latest }, alert)
+}
+
+// Says what to publish for a reading whose minute has closed.
+pub fn Gauge.correct(edit self, reading: Reading, first_open: Minute) -> (Correction, Alert?) {
+  is_superseded = @baseline is some(newest) and newest.at > reading.at
+  is_judged = not is_superseded and start_of(first_open) - reading.at <= max_judged_age
+  alert = if is_judged { @judge(reading, may_fall: false) } else { none }
+  measurement = @measure(reading)
+  (
+    Correction { minute: start_of(minute_of(reading.at)), gauge: @name, reading: measurement },
+    alert,
+  )
 }
 
 // Returns an alert if the reading changes the stage. Nothing else can change it.

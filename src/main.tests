@@ -1130,3 +1130,37 @@ test "a merger that can't read the thresholds keeps those that the last one knew
     expect published(start) == ["0: depok ok 860.0", "alert 0: depok none to 2"]
   })
 }
+
+// Ten minutes are published, and then three readings come late. Returns the start.
+fn correct_three_times() -> Moment {
+  (start, depok) = (next_minute(), start_judged_gauge())
+  wait(10m)
+  send_readings(depok, start, [(2m + 20s, 700)])
+  promise_and_merge(depok, start)
+  send_readings(depok, start, [(1m + 20s, 960), (5m + 20s, 860), (6m + 20s, 700)])
+  merge_once(start)
+  start
+}
+
+test "a correction raises a stage only if it's the newest, and never lowers it" with scenarios {
+  with_tool(() => {
+    start = correct_three_times()
+    expect published(start).last_items(5) == [
+      "9: depok quiet",
+      "late 1: depok 960.0",
+      "late 5: depok 860.0",
+      "alert 5: depok 4 to 2",
+      "late 6: depok 700.0",
+    ]
+  })
+}
+
+test "a correction isn't judged if it's over an hour before the first open minute" with scenarios {
+  with_tool(() => {
+    (start, depok) = (next_minute(), start_judged_gauge())
+    send_readings(depok, start, [(-1h - 1s, 960), (-1h, 760)])
+    merge_once(start)
+    expect published(start)
+      == ["late -61: depok 960.0", "late -60: depok 760.0", "alert -60: depok none to 3"]
+  })
+}

@@ -88,8 +88,13 @@ pub fn Merge.note(edit self, index: Size, sign: Sign) {
 }
 
 // Takes in one line of a gauge's file, which was last changed at the time `written`. Returns a
-// correction if it's a reading that came too late.
-pub fn Merge.accept(edit self, index: Size, record: Record, written: Moment) -> Correction? {
+// correction if it's a reading that came too late, with any alert that it raises.
+pub fn Merge.accept(
+  edit self,
+  index: Size,
+  record: Record,
+  written: Moment,
+) -> (Correction, Alert?)? {
   claim @next == old @next and @gauges.size == old @gauges.size
   claim every other in 0..@gauges.size {
     other == index or identical(@gauges[other], (old @gauges)[other])
@@ -120,7 +125,7 @@ pub fn Merge.accept(edit self, index: Size, record: Record, written: Moment) -> 
 
   // A reading becomes a correction or counts in its own minute, and never both.
   claim (result is not none) == (record is :reading(reading) and minute_of(reading.at) < @next)
-  claim if result is some(late) {
+  claim if result is some((late, _)) {
     record is :reading(reading)
       and late.gauge == @gauges[index].name
       and minute_of(late.minute) == minute_of(reading.at)
@@ -129,10 +134,10 @@ pub fn Merge.accept(edit self, index: Size, record: Record, written: Moment) -> 
       and has_rate_from(late.reading, (old @gauges)[index].baseline)
   }
 
-  claim @gauges[index].baseline == baseline_after((old @gauges)[index].baseline, result?.reading)
+  claim @gauges[index].baseline == baseline_after((old @gauges)[index].baseline, result?.0.reading)
 
   // No rate will be measured from a level that a correction has replaced.
-  claim if result is some(late) {
+  claim if result is some((late, _)) {
     @gauges[index].baseline is some(baseline)
       and (baseline.at > late.reading.at or baseline.level == late.reading.level_cm)
   }
@@ -161,12 +166,7 @@ pub fn Merge.accept(edit self, index: Size, record: Record, written: Moment) -> 
     :restart(_) => {}
     :reading(reading) => {
       gauge.hear(reading.at, written)
-      minute = minute_of(reading.at)
-      if minute < @next {
-        measurement = gauge.measure(reading)
-        return Correction { minute: start_of(minute), gauge: gauge.name, reading: measurement }
-      }
-
+      if minute_of(reading.at) < @next { return gauge.correct(reading, @next) }
       gauge.hold(reading)
     }
   }

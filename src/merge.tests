@@ -1,5 +1,5 @@
 import ./records { Centimeters, Level, Reading }
-import ./timeline { Measurement }
+import ./timeline { Entry, Measurement }
 
 fn at(seconds: Int) -> Moment { Moment.from_seconds(seconds) }
 
@@ -11,7 +11,7 @@ fn two_living_gauges() -> Merge {
 }
 
 fn Merge.receive(edit self, index: Size, record: Record) -> Correction? {
-  @accept(index, record, written: at(600))
+  @accept(index, record, written: at(600))?.0
 }
 
 fn Merge.close_at(edit self, seconds: Int) -> Text? {

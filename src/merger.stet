@@ -185,10 +185,11 @@ fn take_in(edit merge: Merge, index: Size, event: Event, edit batch: Batch) {
       and not is_misdated(record, read_at)
   }
 
-  // If that makes a correction, it goes into the batch once.
+  // If that makes a correction, it goes into the batch once, and then so does its alert.
   claim every Merge.accept(_, _, _, _) returned correction {
     batch.entries == match correction {
-      some(late) => old batch.entries + [Entry.correction(late)]
+      some((late, some(alert))) => old batch.entries + [Entry.correction(late), Entry.alert(alert)]
+      some((late, none)) => old batch.entries + [Entry.correction(late)]
       none => old batch.entries
     }
   }
@@ -227,7 +228,10 @@ fn take_in(edit merge: Merge, index: Size, event: Event, edit batch: Batch) {
         return
       }
 
-      if merge.accept(index, record, written) is some(late) { batch.add(:correction(late)) }
+      if merge.accept(index, record, written) is some((late, change)) {
+        batch.add(:correction(late))
+        if change is some(alert) { batch.add(:alert(alert)) }
+      }
     }
   }
 }
