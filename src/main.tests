@@ -1164,3 +1164,50 @@ test "a correction isn't judged if it's over an hour before the first open minut
       == ["late -61: depok 960.0", "late -60: depok 760.0", "alert -60: depok none to 3"]
   })
 }
+
+test "whatever stops a merger, each change of stage is published once" with scenarios {
+  with_tool(() => {
+    (start, depok) = (next_minute(), start_judged_gauge())
+    wait(1m)
+
+    // The second minute's peak has to come through the position.
+    send_readings(depok, start, [(0s, 760), (61s, 960), (62s, 700)])
+    promise_and_merge(depok, start)
+    send_readings(depok, start, [(30s, 860), (2m, 700)])
+    send(depok, "promise {start + 3m}\n")
+    wait(2m)
+
+    _ = simulate(() => run_command("merge room --once --lateness 1000h"))
+    merge_once(start)
+    power_loss()
+    expect alerts(start).size == 4
+    expect published(start).first_items(8) == [
+      "0: depok ok 760.0",
+      "alert 0: depok none to 3",
+      "late 0: depok 860.0",
+      "alert 0: depok 3 to 2",
+      "1: depok ok 700.0",
+      "alert 1: depok 2 to 1",
+      "2: depok ok 700.0",
+      "alert 2: depok 1 to 4",
+    ]
+  })
+}
+
+test "thresholds that are set at once, as a merger reads them, are never mixed" with scenarios {
+  with_tool(() => {
+    (start, depok) = (next_minute(), start_judged_gauge())
+    send(depok, "reading now 860\npromise {start + 1m}\n")
+    wait(1m)
+    commands = [
+      "thresholds room depok 1 2 900",
+      "thresholds room depok 855 860 865",
+      "merge room --once",
+    ]
+    sim.set_max_delay(100ms)
+    results = simulate(only: [:slow], () => tasks.map(commands, command => run_command(command)))
+    expect results.all(result => result == CommandResult {})
+    expect alerts(start) == ["alert 0: depok none to 2"]
+    expect read_file("room/thresholds/depok") is some("1.0 2.0 900.0\n" | "855.0 860.0 865.0\n")
+  })
+}

@@ -121,3 +121,103 @@ test "each rate agrees with the levels that the timeline last gave" (steps: List
     shown.push(current)
   }
 }
+
+// A slow model of one gauge's stage, which works from all that it has sent and had published.
+type River {
+  thresholds: List<Level> = [],
+  on_time: List<Reading> = [],
+  published: List<Reading> = [],
+  alerts: List<Alert> = [],
+}
+
+fn River.reached_by(self, level: Centimeters) -> Int {
+  4 - @thresholds.count(threshold => level >= threshold)
+}
+
+fn River.judge(edit self, reading: Reading, is_ok: Bool) {
+  if @thresholds.is_empty() { return }
+
+  from = @alerts.last()?.to
+  (current, reached) = (from else 5, @reached_by(reading.level))
+  to = if reached < current {
+    reached
+  } else if is_ok and @reached_by(reading.level + 10) > current {
+    @reached_by(reading.level + 10)
+  } else {
+    return
+  }
+
+  minute = reading.at.round_down(1m)
+  @alerts.push(Alert { minute, gauge: "depok", from, to, at: reading.at, level_cm: reading.level })
+}
+
+fn River.read(edit self, reading: Reading, first_open: Moment) {
+  if reading.at >= first_open { return @on_time.push(reading) }
+
+  if @published.all(other => other.at <= reading.at) and reading.at + 1h >= first_open {
+    @judge(reading, is_ok: false)
+  }
+
+  @published.push(reading)
+}
+
+fn River.close(edit self, closed: ClosedMinute) {
+  own = @on_time.filter(reading => reading.at.round_down(1m) == closed.minute)
+  @published.push(own.sorted_by(reading => reading.at).last() else return)
+  peak = own.sorted_by(reading => (-reading.level, reading.at))[0]
+  @judge(peak, closed.gauges[0].status is :ok)
+}
+
+// Levels are 5 cm apart and times 30 s, so that many tie, or fall just on a limit.
+type Notch = Int where 0 <= it <= 12
+type Near = Int where -3 <= it <= 3
+type QuarterHours = Int where 0 <= it <= 5
+
+type RiverStep =
+  | report(Near, Notch)
+  | report_late(QuarterHours, Near, Notch)
+  | set_thresholds(Notch)
+  | close(is_promised: Bool)
+  | close_for(QuarterHours)
+
+fn level_at(notch: Int) -> Level { Centimeters.units(50 * notch) }
+
+// Gives the steps to a merge and to the model, and has `check` compare them after each.
+fn run_river(steps: [RiverStep], check: fn(Gauge, [Alert], River)) {
+  var merge = two_living_gauges(), alerts = List<Alert>(), river = River {}
+  for step in steps {
+    first_open = start_of(merge.next)
+    match step {
+      :report(near, notch) | :report_late(_, near, notch) => {
+        age = if step is :report_late(quarters, _, _) { 15m * quarters } else { 0s }
+        reading = Reading { at: first_open - age + 30s * near, level: level_at(notch) }
+        if merge.accept(0, :reading(reading), first_open)?.1 is some(alert) { alerts.push(alert) }
+        river.read(reading, first_open)
+      }
+      :set_thresholds(notch) => {
+        river.thresholds = [-4, -1, 0].map(offset => level_at(notch + offset))
+        merge.set_thresholds(
+          0,
+          Thresholds.parse(river.thresholds.map(level => "{level}").join(" ")),
+        )
+      }
+      :close(_) | :close_for(_) => {
+        if step == :close(true) { _ = merge.receive(0, :promise(first_open + 1m)) }
+        count = if step is :close_for(quarters) { 15 * quarters } else { 1 }
+        for _ in 0..count {
+          (closed, raised) = merge.close_next(first_open + 2h, 0s) else panic("the limit is up")
+          alerts.extend(raised)
+          river.close(closed)
+        }
+      }
+    }
+
+    check(merge.gauges[0], alerts, river)
+  }
+}
+
+test "the alerts agree with a model of the stages" (steps: List<RiverStep>) {
+  run_river(steps, (gauge, alerts, river) => {
+    expect alerts == river.alerts and gauge.stage == alerts.last()?.to
+  })
+}
