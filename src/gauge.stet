@@ -2,6 +2,7 @@
 import bytes { Bytes }
 import ./health { Health, is_same_after, was_faulty, was_out }
 import ./minutes { Minute, end_of, minute_of, start_of }
+import ./recent { Recent }
 import ./records { Centimeters, Reading }
 import ./stages { Stage, Thresholds }
 import ./timeline { Alert, Correction, Measurement, Report, Rise, Status }
@@ -43,6 +44,7 @@ pub type Gauge {
   // The last that could be read.
   pub thresholds: Thresholds? = none,
   pub readonly stage: Stage? = none,
+  pub readonly recent: Recent = Recent.new(),
 }
   claim every minute, tally in @open { minute_of(tally.latest.at) == minute and tally.count > 0 }
 
@@ -233,6 +235,7 @@ pub fn Gauge.measure(edit self, reading: Reading) -> Measurement {
   claim has_rate_from(result, old @baseline)
   claim @baseline == baseline_after(old @baseline, result)
 
+  @recent.add(reading)
   var rise: Rise? = none
   if @baseline is some(earlier) {
     if reading.at < earlier.at {
@@ -244,6 +247,12 @@ pub fn Gauge.measure(edit self, reading: Reading) -> Measurement {
 
   @baseline = reading
   Measurement { at: reading.at, level_cm: reading.level, rise }
+}
+
+// The rate to the newest published reading, from the newest that's 15 to 60 minutes older.
+pub fn Gauge.trend(self) -> Centimeters? {
+  newest = try @baseline
+  rise_between(try @recent.trend_start(newest.at), newest).cm_per_hour
 }
 
 fn rise_between(earlier: Reading, later: Reading) -> Rise {

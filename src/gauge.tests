@@ -105,3 +105,25 @@ test "a reading is a sign of life only if its minute had begun when it was writt
   gauge.promise(at(600))
   expect [0, 1].map(minute => gauge.status(minute, at(600)).name) == ["quiet", "dead"]
 }
+
+test "a trend spans 15 to 60 minutes, inclusive" {
+  var gauge = living()
+  (span, trend) = each<(Duration, Int?)>((15m - 1us, none), (15m, 40), (1h, 10), (1h + 1us, none))
+  _ = gauge.measure(Reading { at: at(0), level: 0 })
+  _ = gauge.measure(Reading { at: at(0) + span, level: 1 })
+  expect gauge.trend()?.units == trend
+}
+
+test "a steady rise with ripple never has a falling trend, and few readings are kept" {
+  var gauge = living()
+  for minute in 0..180 {
+    ripple = if minute % 2 == 0 { 10 } else { -10 }
+    _ = gauge.measure(Reading {
+      at: at(60 * minute),
+      level: Centimeters.units(5 * minute + ripple),
+    })
+
+    expect gauge.trend()?.units == if minute < 15 { none } else { some(300 + 8 * ripple) }
+    expect bytes.encode(gauge.recent).size < 600
+  }
+}

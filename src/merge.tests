@@ -168,6 +168,13 @@ fn River.close(edit self, closed: ClosedMinute) {
   @judge(peak, closed.gauges[0].status is :ok)
 }
 
+fn River.trend(self) -> Centimeters? {
+  in_order = @published.sorted_by(reading => reading.at)
+  newest = try in_order.last()
+  earlier = try in_order.last_where(reading => 15m <= newest.at - reading.at <= 60m)
+  (newest.level - earlier.level).mul_div(3600, (newest.at - earlier.at).seconds(), :half_up)
+}
+
 // Levels are 5 cm apart and times 30 s, so that many tie, or fall just on a limit.
 type Notch = Int where 0 <= it <= 12
 type Near = Int where -3 <= it <= 3
@@ -220,4 +227,8 @@ test "the alerts agree with a model of the stages" (steps: List<RiverStep>) {
   run_river(steps, (gauge, alerts, river) => {
     expect alerts == river.alerts and gauge.stage == alerts.last()?.to
   })
+}
+
+test "the trend agrees with a model that forgets no reading" (steps: List<RiverStep>) {
+  run_river(steps, (gauge, _, river) => { expect gauge.trend() == river.trend() })
 }
