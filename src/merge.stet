@@ -12,8 +12,15 @@ import ./timeline { Alert, ClosedMinute, Correction, Report }
 
 pub type Lateness = Duration where it >= 0s, "can't be negative"
 
+// `unknown` is for a position that an older merger saved, until another minute closes.
+pub type LastMinute = none_yet | closed(ClosedMinute) | unknown
+
 // `next` is the first minute that's still open.
-pub type Merge { pub readonly next: Minute, pub readonly gauges: List<Gauge> = [] }
+pub type Merge {
+  pub readonly next: Minute,
+  pub readonly gauges: List<Gauge> = [],
+  pub readonly last_minute: LastMinute = :unknown,
+}
   // No reading is stranded in a minute that has closed.
   claim every gauge in @gauges {
     every minute, _ in gauge.open { minute >= @next }
@@ -30,7 +37,7 @@ pub type Merge { pub readonly next: Minute, pub readonly gauges: List<Gauge> = [
 
 pub Merge is Bytes
 
-pub fn Merge.new(first: Minute) -> Merge { Merge { next: first } }
+pub fn Merge.new(first: Minute) -> Merge { Merge { next: first, last_minute: :none_yet } }
 
 // Adds a gauge, unless it's known already. That can change the other gauges' indexes.
 pub fn Merge.enroll(edit self, name: Str) {
@@ -249,5 +256,7 @@ pub fn Merge.close_next(
   }
 
   @next += 1
-  (ClosedMinute { minute: start_of(minute), gauges: reports }, alerts)
+  closed = ClosedMinute { minute: start_of(minute), gauges: reports }
+  @last_minute = :closed(closed)
+  (closed, alerts)
 }

@@ -1,7 +1,9 @@
 import io
 import system { FakeDisk }
+import ./position_file
 import ./room { Room }
 import ./storage { LockedRoom }
+import ./summary { Summary }
 
 with Fs, Disk, FileInfo, FileControl = FakeDisk.new()
 
@@ -49,6 +51,22 @@ test "a damaged position is refused" (index: u8, is_cut: Bool) {
   if is_cut { saved.truncate(at) } else { saved[at] ^= 1 }
   io.save(files.room.position(), saved)
   expect take_over(edit files, 7) fails Damage.bad_position
+}
+
+test "a summary is refused if it's damaged, and needs none of the rest" {
+  files = room_with_two_batches()
+  whole = io.read(files.room.position())
+  is_cut = each(false, true)
+  are_read = List.filled_by(whole.size, at => {
+    var saved = copy whole
+    if is_cut { saved.truncate(at) } else { saved[at] ^= 1 }
+    io.save(files.room.position(), saved)
+    found = position_file.load_summary(files.room.position()) catch Damage(_) { return false }
+    expect found == Summary { last_minute: :none_yet, gauges: [] }
+    true
+  })
+
+  expect are_read.is_sorted() and are_read.find(true) == 8 + Int(whole.be32(4) else 0)
 }
 
 // It reaches new blocks of the disk, which are the ones that a failed sync loses for good.

@@ -1,9 +1,8 @@
 // The position's file and the timeline, which a merger can reach only through the room's lock.
-import bytes
-import crc
 import file_details
 import io
 import ./position { Damage, Position }
+import ./position_file { decode, encode }
 import ./room { Room }
 
 // Besides the real one, there's a model in takeovers.stet, which says what each call may leave.
@@ -124,18 +123,3 @@ fn LockedRoom.stand_in(self) {
 
   io.copy_file(set_aside, timeline)
 }
-
-fn encode(position: Position) -> List<u8> {
-  var saved = bytes.encode(position)
-  saved.put_be32(crc.crc32(0, saved))
-  saved
-}
-
-fn decode(saved: [u8]) -> Position {
-  checksum = saved.be32(saved.size - 4) else fail Damage.bad_position
-  body = saved[..saved.size - 4]
-  if crc.crc32(0, body) != checksum { fail Damage.bad_position }
-  bytes.try_decode<Position>(body) else fail Damage.bad_position
-}
-
-pub proof fn reads_back(position: Position) { claim decode(encode(position)) == position }
