@@ -2,6 +2,7 @@ import cli
 import io
 import system
 import zone
+import ./board
 import ./life_lock
 import ./merge { Lateness }
 import ./merger
@@ -21,6 +22,7 @@ type Command =
   | merge(room: cli.File, MergeOptions)       // publish the timeline, or stand by to take it over
   | show(room: cli.File)                      // print the timeline in local time
   | follow(room: cli.File)                    // print the timeline's lines as they're published
+  | board(room: cli.File)                     // print how the rivers stand now
   // set the levels at which a gauge reaches Siaga 3, 2 and 1
   | thresholds(room: cli.File, gauge: GaugeName, Thresholds)
 
@@ -102,6 +104,10 @@ fn run(command: Command) -> u8 {
       show.print(Room.at(top.path()).timeline(), zone.local(system.time_zone()))
       0
     }
+    :board(top) => {
+      board.print(Room.at(top.path()), zone.local(system.time_zone()))
+      0
+    }
     :follow(top) => {
       tail.run(Room.at(top.path()).timeline())
       0
@@ -117,6 +123,7 @@ fn main() -> u8 {
       position.Damage(damage) => io.report(1, "gauges: {damage.message}")
       show.BadEntry(bad) =>
         io.report(1, "gauges: line {bad.line_number} of the timeline is damaged")
+      board.NothingPublished(_) => io.report(1, "gauges: no minute has been published")
       zone.UnknownZone(unknown) => io.report(2, "gauges: {unknown}")
     }
   }

@@ -5,6 +5,7 @@ import printf
 import streams
 import system
 import zone { Zone }
+import ./records { Centimeters }
 import ./stages { Stage }
 import ./timeline { Entry, Measurement, Status }
 
@@ -26,7 +27,7 @@ pub fn print(path: Path, local: Zone) {
 }
 
 // Whatever needs an operator's attention is in capitals.
-table label(status: Status) -> Str {
+pub table label(status: Status) -> Str {
   :ok         => "ok"
   :quiet      => "quiet"
   :faulty     => "FAULTY"
@@ -35,7 +36,7 @@ table label(status: Status) -> Str {
   :unreadable => "UNREADABLE"
 }
 
-table stage_label(stage: Stage?) -> Str {
+pub table stage_label(stage: Stage?) -> Str {
   some(1) => "SIAGA 1"
   some(2) => "SIAGA 2"
   some(3) => "SIAGA 3"
@@ -67,15 +68,14 @@ fn describe(entry: Entry, local: Zone) -> Text {
 
 fn row(minute: Str, gauge: Str, measurement: Measurement?, remark: Str) -> Text {
   level = if measurement is some(known) { "{known.level_cm} cm" } else { "no reading" }
-  rate = if measurement?.rise is some(rise) {
-    "{if rise.cm_per_hour > 0 { "+" } else { "" }}{rise.cm_per_hour} cm/h"
-  } else {
-    ""
-  }
-
+  rate = if measurement?.rise is some(rise) { rate_text(rise.cm_per_hour) } else { "" }
   "{minute}  {printable(gauge).pad_end(16)} {level.pad_start(10)} {rate.pad_start(13)}  {remark}\n"
 }
 
-fn clock_time(minute: Moment, local: Zone) -> Text { local.format("%Y-%m-%d %H:%M %Z", minute) }
+pub fn rate_text(cm_per_hour: Centimeters) -> Text {
+  "{if cm_per_hour > 0 { "+" } else { "" }}{cm_per_hour} cm/h"
+}
 
-fn printable(name: Str) -> Text { printf.replace_control_chars(name) }
+pub fn clock_time(minute: Moment, local: Zone) -> Text { local.format("%Y-%m-%d %H:%M %Z", minute) }
+
+pub fn printable(name: Str) -> Text { printf.replace_control_chars(name) }
