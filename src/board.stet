@@ -1,13 +1,16 @@
 // Prints how the rivers stand now.
 import io
+import json
+import streams
+import system
 import zone { Zone }
 import ./position_file
 import ./room { Room }
 import ./show { clock_time, label, printable, rate_text, stage_label }
 import ./summary { Standing }
 import ./thresholds { ThresholdReader }
-import ./timeline { ClosedMinute, Status }
-import ./position
+import ./timeline { ClosedMinute, Entry, Status }
+import ./position { Damage }
 
 pub data NothingPublished {}
 
@@ -19,8 +22,18 @@ pub fn print(room: Room, local: Zone) {
   // It changes nothing, and takes no lock that a merger could wait for.
   claim never uses files except [files.read]
 
-  saved = position_file.load_summary(room.position()) else fail NothingPublished {}
-  :closed(closed) = saved.last_minute else fail NothingPublished {}
+  // The size comes first, so that the position accounts for all of that much.
+  size = io.stat(room.timeline())?.size else 0
+  saved = position_file.load_summary(room.position()) else {
+    if size > 0 { fail Damage.mismatch }
+    fail NothingPublished {}
+  }
+
+  closed = match saved.last_minute {
+    :closed(minute) => minute
+    :none_yet => fail NothingPublished {}
+    :unknown => find_last_minute(room.timeline(), size) else fail NothingPublished {}
+  }
 
   // The thresholds may have been set since a merger last ran.
   var rows = rows_of(closed, saved.gauges), reader = ThresholdReader.new(room)
@@ -32,11 +45,33 @@ pub fn print(room: Room, local: Zone) {
   io.write_stdout(heading(closed.minute, Clock.now(), local) + lines.join(""))
 }
 
+// Searches back from `end`. The last batch may have lines that are unfinished, or lost to a power
+// cut.
+fn find_last_minute(path: Path, end: Size) -> ClosedMinute? {
+  file = io.open(path)
+  var lines = streams.ReverseLineReader.new(end, system.no_limit)
+  loop {
+    has_line = lines.next((at, size) => file.read_exact(at, size)) catch e {
+      match e {
+        io.Error(reason) => fail reason
+        streams.InputShrank(_) => fail file.error(:changed)
+        streams.LineTooLong(_) => panic("lines have no limit")
+      }
+    }
+
+    if not has_line { return none }
+
+    // There may be millions of corrections, which would take too long to decode.
+    if not lines.line().starts_with(`{"type":"minute"`) { continue }
+    entry = json.decode<Entry>(lines.line()) catch _ { continue }
+    if entry is :minute(closed) { return closed }
+  }
+}
+
 // The worst stage comes first, and gauges with none last. Ties stay in the minute's order.
 fn rows_of(closed: ClosedMinute, gauges: [Standing]) -> List<Row> {
   rows = closed.gauges.map(report => {
-    standing =
-      gauges.first_where(gauge => gauge.name == report.gauge) else fail position.Damage.mismatch
+    standing = gauges.first_where(gauge => gauge.name == report.gauge) else fail Damage.mismatch
     Row { standing, status: report.status }
   })
 

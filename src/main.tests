@@ -1331,3 +1331,65 @@ test "wherever a merger stalls, the board answers and isn't behind the timeline"
     expect during == board_lines() or (during == before and entries == 1)
   })
 }
+
+// A room as the program left it before gauges had stages. It has published 09:01 and a correction,
+// and holds a reading for 09:02.
+const stageless_gauge_file = [
+  "reading 2027-03-01T09:01:00.000Z 700.0\n",
+  "reading 2027-03-01T09:02:00.000Z 860.0\n",
+  "promise 2027-03-01T09:02:00.000Z\n",
+  "reading 2027-03-01T09:01:09.000Z 705\n",
+].join("")
+
+const stageless_timeline = [
+  `{"type":"minute","minute":"2027-03-01T09:01:00.000Z","gauges":[{"gauge":"depok","status":"ok",`,
+  `"readings":1,"latest":{"at":"2027-03-01T09:01:00.000Z","level_cm":700.0,"rise":null}}]}`,
+  "\n",
+  `{"type":"correction","minute":"2027-03-01T09:01:00.000Z","gauge":"depok","reading":`,
+  `{"at":"2027-03-01T09:01:09.000Z","level_cm":705.0,`,
+  `"rise":{"cm_per_hour":2000.0,"since":"2027-03-01T09:01:00.000Z"}}}`,
+  "\n",
+].join("")
+
+const stageless_position = [
+  "hGVT+MVV51H/YkVkZXBva4RkD1UtZ5uO0wAEGJRYgDk6MDE6MDAuMDAwWiA3MDAuMApyZWFkaW5nIDIwMjctMDMt",
+  "MDFUMDk6MDI6MDAuMDAwWiA4NjAuMApwcm9taXNlIDIwMjctMDMtMDFUMDk6MDI6MDAuMDAwWgpyZWFkaW5nIDIw",
+  "MjctMDMtMDFUMDk6MDE6MDkuMDAwWiA3MDUKWMh7InR5cGUiOiJjb3JyZWN0aW9uIiwibWludXRlIjoiMjAyNy0w",
+  "My0wMVQwOTowMTowMC4wMDBaIiwiZ2F1Z2UiOiJkZXBvayIsInJlYWRpbmciOnsiYXQiOiIyMDI3LTAzLTAxVDA5",
+  "OjAxOjA5LjAwMFoiLCJsZXZlbF9jbSI6NzA1LjAsInJpc2UiOnsiY21fcGVyX2hvdXIiOjIwMDAuMCwic2luY2Ui",
+  "OiIyMDI3LTAzLTAxVDA5OjAxOjAwLjAwMFoifX19Chi2giyiXtGhB5cX3zC6dReGoJ9Xw3bXYhvewMoBgjYDReSC",
+  "rUJEfB4AEi9FoWgGGZghAUVkZXBva4KtQkR8HkDfJEKhaAYZihuDOIs06S3wAGAeQN8kQqFoBh5A3yRCoWgGwFPx",
+  "4BvewMoBEvNmNw==",
+].join("")
+
+test "a room from before stages has a board, and its open minutes are judged" with scenarios {
+  with_tool(() => {
+    start = next_minute()
+    wait(1m)
+    write_file("room/gauges/depok.log", stageless_gauge_file)
+    write_file("room/timeline.jsonl", stageless_timeline)
+    write_file("room/position", codec.from_base64(stageless_position) else panic("it's base64"))
+    set_levels("depok")
+    row = "depok no stage 705.0 cm at 2027-03-01 09:01 UTC no trend ok {usual_thresholds}"
+    expect board_lines() == ["2027-03-01 09:01 UTC", row]
+    merge_once(start)
+    expect board_lines() == ["2027-03-01 09:01 UTC", row]
+
+    append_directly("reading {start + 70s} 710\n")
+    wait(1m)
+    merge_once(start)
+    expect published(start)[2..] == ["1: depok dead 710.0", "alert 1: depok none to 2"]
+    expect board_lines()[1].starts_with("depok SIAGA 2 710.0 cm at 2027-03-01 09:02 UTC")
+  })
+}
+
+test "an older room may have no minute, which a lost position isn't taken for" with scenarios {
+  with_tool(() => {
+    write_file("room/timeline.jsonl", "{old_timeline}\n")
+    lost = run_command("board room")
+    expect lost.exit_code == 1 and lost.stderr.contains("the timeline doesn't match the position")
+
+    write_file("room/position", codec.from_base64(old_position) else panic("it's base64"))
+    expect run_command("board room") == no_minute
+  })
+}
