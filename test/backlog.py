@@ -18,9 +18,23 @@ times = [
 records = "".join(f"reading {times[n]} {n % 500}\npromise {times[n + 1]}\n" for n in range(MINUTES))
 for gauge in range(GAUGES):
     subprocess.run([PROGRAM, "record", "room", f"gauge{gauge}"], input=records.encode(), check=True)
+    subprocess.run([PROGRAM, "thresholds", "room", f"gauge{gauge}", "200", "300", "400"], check=True)
+
+
+def board():
+    asked = time.monotonic()
+    shown = subprocess.run([PROGRAM, "board", "room"], capture_output=True, text=True)
+    assert time.monotonic() - asked < 1, "the board took over a second"
+    assert shown.returncode == 0 or "no minute" in shown.stderr, shown.stderr
+    return shown.stdout.splitlines()
+
 
 began = time.monotonic()
-subprocess.run([PROGRAM, "merge", "room", "--once", "--from", times[0]], check=True)
+with subprocess.Popen([PROGRAM, "merge", "room", "--once", "--from", times[0]]) as merger:
+    while merger.poll() is None:
+        board()
+        time.sleep(0.2)
+assert merger.returncode == 0 and len(board()) == 1 + GAUGES
 print(f"merged {GAUGES * MINUTES} readings in {time.monotonic() - began:.1f} s")
 
 with open("room/timeline.jsonl") as timeline:
@@ -29,5 +43,10 @@ with open("room/timeline.jsonl") as timeline:
         assert entry["minute"] == times[number] and len(entry["gauges"]) == GAUGES
         for report in entry["gauges"]:
             assert report["status"] == "ok" and report["latest"]["level_cm"] == number % 500
+        if stage := {0: 4, 200: 3, 300: 2, 400: 1}.get(number % 500):
+            for report in entry["gauges"]:
+                alert = json.loads(timeline.readline())
+                assert (alert["gauge"], alert["at"]) == (report["gauge"], times[number])
+                assert alert["to"] == stage
 
 subprocess.run([PROGRAM, "show", "room"], stdout=subprocess.DEVNULL, check=True)

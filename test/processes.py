@@ -192,6 +192,55 @@ def a_follower_outlasts_killed_renewals():
     assert contents("renewed") == contents("renewals/timeline.jsonl")
 
 
+def killed_mergers_raise_the_same_alerts():
+    rng = random.Random(3)
+    gauges = ("depok", "karet", "manggarai")
+
+    def flood(gauge, minute):
+        crest = 250 + 50 * gauges.index(gauge)
+        level = 1000 - 2 * abs(minute - crest) + minute * 7 % 31
+        return (
+            f"reading {at(minute, 10)} {level}\n"
+            f"promise {at(minute)}\n"
+            f"reading {at(minute, 40)} {level - 20}\n"
+        ).encode()
+
+    def open_room(room):
+        recorders = {gauge: start_recorder(room, gauge) for gauge in gauges}
+        for gauge in gauges:
+            assert start("thresholds", room, gauge, "750", "850", "950").wait(30) == 0
+        return recorders
+
+    def finished(room):
+        start_merger(room)
+        wait_until(lambda: sum(e["type"] == "minute" for e in entries(room)) == MINUTES - 1)
+        return entries(room)
+
+    calm, stormy = open_room("calm"), open_room("stormy")
+    for minute in range(MINUTES):
+        for gauge in gauges:
+            calm[gauge].stdin.write(flood(gauge, minute))
+            stormy[gauge].stdin.write(flood(gauge, minute))
+
+        if minute % 2 == 0:
+            seen = contents("stormy/timeline.jsonl")
+            victim = start_merger("stormy")
+            if minute % 50 == 10:  # So that some get to publish, however slow the machine is.
+                wait_until(lambda: contents("stormy/timeline.jsonl") != seen)
+            else:
+                time.sleep(rng.uniform(0, 0.02))
+            victim.kill()
+            victim.communicate()
+
+    published = finished("calm")
+    assert finished("stormy") == published
+    for gauge in gauges:
+        alerts = [e for e in published if e["type"] == "alert" and e["gauge"] == gauge]
+        stages = [alert["to"] for alert in alerts]
+        assert [alert["from"] for alert in alerts] == [None] + stages[:-1]
+        assert (stages[0], min(stages), stages[-1]) == (4, 1, 4)
+
+
 try:
     locks_tell_the_living_from_the_dead()
     a_readers_lock_is_no_sign_of_life()
@@ -199,6 +248,7 @@ try:
     a_recorder_outlasts_whatever_leaves_its_lines_alone()
     killed_mergers_publish_everything_once()
     a_follower_outlasts_killed_renewals()
+    killed_mergers_raise_the_same_alerts()
 finally:
     for child in children:
         child.kill()

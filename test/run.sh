@@ -67,6 +67,25 @@ echo "promise $(at 0)" | "$PROGRAM" record loop depok
 expect_exit 0 timeout 20 "$PROGRAM" record loop depok < loop/gauges/depok.log
 test "$(cut -d ' ' -f 1 loop/gauges/depok.log | tr '\n' ' ')" = "promise restart promise "
 
+# The board is in local time. A pipe in place of some thresholds holds nothing up, and the longest
+# name that a gauge can have is short enough for its thresholds.
+longest=$(printf '%0251d' 0)
+for gauge in depok karet "$longest"; do
+  echo "reading $(at 20) 860" | "$PROGRAM" record flood "$gauge"
+done
+expect_exit 0 "$PROGRAM" thresholds flood karet 750 850 950
+expect_exit 0 "$PROGRAM" thresholds flood "$longest" 900 950 1000
+mkfifo flood/thresholds/depok
+expect_exit 0 timeout 20 "$PROGRAM" merge flood --once --from "$(at 0)"
+expect_text err "can't read depok's thresholds"
+
+cat > expected <<END
+karet             SIAGA 2    860.0 cm at $(jakarta 0)      no trend  DEAD        thresholds 750.0 850.0 950.0
+depok             no stage   860.0 cm at $(jakarta 0)      no trend  DEAD
+END
+expect_exit 0 env TZ=WIB-7 timeout 20 "$PROGRAM" board flood
+sed -n '2p;4p' out | diff expected -
+
 expect_exit 1 "$PROGRAM" show nowhere
 expect_text err 'no such file or folder'
 
