@@ -29,6 +29,9 @@ pub fn Batch.add(edit self, entry: Entry) {
 }
 
 pub fn Batch.add_minute(edit self, take closed: ClosedMinute, alerts: [Alert]) {
+  claim @entries == old @entries + [Entry.minute(closed)] + alerts.map(alert => Entry.alert(alert))
+  claim minutes_in(@entries) == minutes_in(old @entries) + [Int(minute_of(closed.minute))]
+
   @add(:minute(closed))
   for alert in alerts { @add(:alert(alert)) }
 }

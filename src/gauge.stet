@@ -4,7 +4,7 @@ import ./health { Health, is_same_after, was_faulty, was_out }
 import ./minutes { Minute, end_of, minute_of, start_of }
 import ./recent { Recent }
 import ./records { Centimeters, Reading }
-import ./stages { Stage, Thresholds }
+import ./stages { Stage, Thresholds, stage_after }
 import ./timeline { Alert, Correction, Measurement, Report, Rise, Status }
 
 // How long before the first open minute a correction can be dated, and still be judged.
@@ -118,10 +118,55 @@ pub spec fn is_faithful(report: Report, gauge: Gauge, minute: Minute, now: Momen
     and is_fair
 }
 
+pub spec fn peak_in(gauge: Gauge, minute: Minute) -> Reading? { gauge.open.get(minute)?.peak() }
+
+// A peak gives way to a higher reading, or to an earlier one that's as high.
+pub spec fn peak_after(peak: Reading?, reading: Reading) -> Reading {
+  match peak {
+    some(held) if held.level > reading.level => held
+    some(held) if held.level == reading.level and held.at <= reading.at => held
+    else => reading
+  }
+}
+
+pub spec fn Gauge.with_thresholds(self, thresholds: Thresholds?) -> Gauge {
+  Gauge { ..self, thresholds }
+}
+
+pub spec fn has_same_stage(gauge: Gauge, earlier: Gauge) -> Bool {
+  gauge.stage == earlier.stage and gauge.thresholds == earlier.thresholds
+}
+
+// Whether `gauge` has the stage that `judged` gives `earlier`. With none, it has the same one.
+pub spec fn was_judged(gauge: Gauge, earlier: Gauge, judged: Reading?, may_fall: Bool) -> Bool {
+  (some(reading), some(thresholds)) =
+    (judged, earlier.thresholds) else return has_same_stage(gauge, earlier)
+
+  gauge.thresholds == thresholds
+    and gauge.stage is some(stage)
+    and stage == stage_after(thresholds, reading.level, earlier.stage, may_fall)
+}
+
+// The alert that's owed if `judged` has taken the gauge to `stage`.
+pub spec fn alert_for(earlier: Gauge, stage: Stage?, judged: Reading?) -> Alert? {
+  if stage == earlier.stage { return none }
+
+  Reading { at, level } = try judged
+  minute = start_of(minute_of(at))
+  Alert { minute, gauge: earlier.name, from: earlier.stage, to: try stage, at, level_cm: level }
+}
+
+// A correction is judged unless a later reading has been published, or it's over an hour too late.
+pub spec fn if_judged(late: Reading, gauge: Gauge, first_open: Minute) -> Reading? {
+  if gauge.baseline is some(newest) and newest.at > late.at { return none }
+  if late.at.micros() >= end_of(first_open - 61) { late } else { none }
+}
+
 pub fn Gauge.new(name: Str) -> Gauge {
   claim result.name == name and result.open.is_empty()
   claim result.promised is none and result.last_heard is none and result.baseline is none
   claim identical(result.health, Health.new())
+  claim result.stage is none and result.thresholds is none
 
   Gauge { name }
 }
@@ -144,6 +189,7 @@ pub fn Gauge.hear(edit self, at: Moment, written: Moment) {
 pub fn Gauge.hold(edit self, reading: Reading) {
   spec minute = minute_of(reading.at)
   claim count_in(self, minute) == count_in(old self, minute) + 1
+  claim peak_in(self, minute) == peak_after(peak_in(old self, minute), reading)
   claim @open[minute].latest == match (old @open).get(minute) {
     some(held) if held.latest.at > reading.at => held.latest
     else => reading
@@ -171,6 +217,8 @@ pub fn Gauge.close(edit self, minute: Minute, now: Moment) -> (Report, Alert?) {
   proved require every first, _ in @health.outages { first >= minute }
   claim is_faithful(result.0, old self, minute, now)
   claim is_same_after(@health, old @health, minute)
+  claim was_judged(self, old self, peak_in(old self, minute), result.0.status is :ok)
+  claim result.1 == alert_for(old self, @stage, peak_in(old self, minute))
   claim not @open.has(minute)
   claim every other: Minute {
     other == minute or @open.get(other) == (old @open).get(other)
@@ -188,6 +236,9 @@ pub fn Gauge.close(edit self, minute: Minute, now: Moment) -> (Report, Alert?) {
 
 // Says what to publish for a reading whose minute has closed.
 pub fn Gauge.correct(edit self, reading: Reading, first_open: Minute) -> (Correction, Alert?) {
+  claim was_judged(self, old self, if_judged(reading, old self, first_open), false)
+  claim result.1 == alert_for(old self, @stage, reading)
+
   is_superseded = @baseline is some(newest) and newest.at > reading.at
   is_judged = not is_superseded and start_of(first_open) - reading.at <= max_judged_age
   alert = if is_judged { @judge(reading, may_fall: false) } else { none }
@@ -251,6 +302,19 @@ pub fn Gauge.measure(edit self, reading: Reading) -> Measurement {
 
 // The rate to the newest published reading, from the newest that's 15 to 60 minutes older.
 pub fn Gauge.trend(self) -> Centimeters? {
+  claim match @baseline {
+    some(newest) if @recent.trend_start(newest.at) is some(start) => result is some(cm_per_hour)
+      and has_rate_from(
+        Measurement {
+          at: newest.at,
+          level_cm: newest.level,
+          rise: Rise { cm_per_hour, since: start.at },
+        },
+        start,
+      )
+    else => result is none
+  }
+
   newest = try @baseline
   rise_between(try @recent.trend_start(newest.at), newest).cm_per_hour
 }

@@ -2,12 +2,12 @@
 import bytes { Bytes }
 import ./gauge {
   Gauge, Presence, baseline_after, count_in, has_promised_past, has_rate_from, has_said_the_same,
-  is_faithful,
+  is_faithful, alert_for, has_same_stage, if_judged, peak_after, peak_in, was_judged,
 }
 import ./health { Sign, follows_from, is_same_after, was_out }
 import ./minutes { Minute, end_of, minute_of, start_of }
-import ./records { Record }
-import ./stages { Thresholds }
+import ./records { Reading, Record }
+import ./stages { Stage, Thresholds, stage_reached }
 import ./timeline { Alert, ClosedMinute, Correction, Report }
 
 pub type Lateness = Duration where it >= 0s, "can't be negative"
@@ -36,6 +36,12 @@ pub type Merge {
   }
 
 pub Merge is Bytes
+
+// Whether the gauge's stage is at least as bad as any that the reading reaches.
+spec fn is_covered(judged: Reading?, gauge: Gauge) -> Bool {
+  (some(reading), some(thresholds)) = (judged, gauge.thresholds) else return true
+  gauge.stage is some(stage) and stage <= stage_reached(thresholds, reading.level.units)
+}
 
 pub fn Merge.new(first: Minute) -> Merge { Merge { next: first, last_minute: :none_yet } }
 
@@ -66,6 +72,7 @@ pub fn Merge.observe(edit self, index: Size, presence: Presence) {
       and @gauges[each].baseline == (old @gauges)[each].baseline
       and identical(@gauges[each].health, (old @gauges)[each].health)
       and has_said_the_same(@gauges[each], (old @gauges)[each])
+      and has_same_stage(@gauges[each], (old @gauges)[each])
       and (each == index or @gauges[each].presence == (old @gauges)[each].presence)
   }
 
@@ -73,6 +80,16 @@ pub fn Merge.observe(edit self, index: Size, presence: Presence) {
 }
 
 pub fn Merge.set_thresholds(edit self, index: Size, thresholds: Thresholds?) {
+  claim @next == old @next and @gauges.size == old @gauges.size
+
+  // Nothing else changes, not even the stage.
+  claim every each, earlier in old @gauges {
+    identical(
+      @gauges[each],
+      earlier.with_thresholds(if each == index { thresholds } else { earlier.thresholds }),
+    )
+  }
+
   @gauges[index].thresholds = thresholds
 }
 
@@ -90,6 +107,7 @@ pub fn Merge.note(edit self, index: Size, sign: Sign) {
     and @gauges[index].baseline == (old @gauges)[index].baseline
     and @gauges[index].presence == (old @gauges)[index].presence
     and has_said_the_same(@gauges[index], (old @gauges)[index])
+    and has_same_stage(@gauges[index], (old @gauges)[index])
 
   @gauges[index].health.note(sign, @next)
 }
@@ -166,6 +184,28 @@ pub fn Merge.accept(
       }
   }
 
+  claim if result is none and record is :reading(reading) {
+    peak_in(@gauges[index], minute_of(reading.at))
+      == peak_after(peak_in((old @gauges)[index], minute_of(reading.at)), reading)
+  }
+
+  // Only a correction is judged here, and it has an alert exactly if it changes the stage.
+  spec judged = match record {
+    :reading(reading) if minute_of(reading.at) < old @next =>
+      if_judged(reading, (old @gauges)[index], old @next)
+    else => none
+  }
+
+  claim was_judged(@gauges[index], (old @gauges)[index], judged, false)
+  claim result?.1 == alert_for((old @gauges)[index], @gauges[index].stage, judged)
+
+  // A late reading never lowers a stage, or is judged and left worse than the stage.
+  claim if (old @gauges)[index].stage is some(from) {
+    @gauges[index].stage is some(to) and to <= from
+  }
+
+  claim is_covered(judged, @gauges[index])
+
   edit gauge = @gauges[index]
   gauge.health.note(:record(record), @next)
   match record {
@@ -185,6 +225,15 @@ pub fn Merge.accept(
 fn Merge.can_close(self, now: Moment, lateness: Lateness) -> Bool {
   if minute_of(now) <= @next { return false }
   minute_of(now - lateness) > @next or not @gauges.any(gauge => gauge.holds_up(@next))
+}
+
+// The alerts that are owed if a minute has taken the gauges to these stages.
+spec fn alerts_for(earlier: [Gauge], new_stages: [Stage?], minute: Minute) -> [Alert] {
+  index = new_stages.size - 1
+  gauge = earlier.get(index) else return []
+  others = alerts_for(earlier, new_stages[..index], minute)
+  alert = alert_for(gauge, new_stages[index], peak_in(gauge, minute)) else return others
+  others + [alert]
 }
 
 // Closes the next minute, or returns none if it has to stay open. `now` has to be from before the
@@ -245,12 +294,41 @@ pub fn Merge.close_next(
     }
   }
 
+  // Each gauge is judged by its peak. Each change of stage has one alert, in the gauges' order.
+  claim if result is some((closed, alerts)) {
+    alerts == alerts_for(old @gauges, @gauges.map(gauge => gauge.stage), old @next)
+      and every index, earlier in old @gauges {
+        was_judged(
+          @gauges[index],
+          earlier,
+          peak_in(earlier, old @next),
+          closed.gauges[index].status is :ok,
+        ) and is_covered(peak_in(earlier, old @next), @gauges[index])
+      }
+  }
+
+  // Nobody is told that a river has fallen unless its gauge reported, and finished the minute.
+  claim every index, earlier in old @gauges {
+    if earlier.stage is some(from) {
+      @gauges[index].stage is some(to)
+        and (to <= from
+          or (count_in(earlier, old @next) > 0 and has_promised_past(earlier, old @next)))
+    }
+  }
+
+  claim if result is some((closed, _)) { @last_minute == :closed(closed) }
+
   if not @can_close(now, lateness) { return none }
 
   minute = @next
   var reports = List<Report>(), alerts = List<Alert>()
-  for edit gauge in @gauges {
+  spec var new_stages = List<Stage?>()
+  for index, edit gauge in @gauges {
+    invariant alerts == alerts_for(old @gauges, new_stages, minute)
+    invariant new_stages == @gauges[..index].map(each => each.stage)
+
     (report, change) = gauge.close(minute, now)
+    spec new_stages = new_stages + [gauge.stage]
     reports.push(report)
     if change is some(alert) { alerts.push(alert) }
   }

@@ -87,6 +87,11 @@ fn run_round(
       and read_gauge.calls.size == merge.gauges.size
   }
 
+  // A minute goes into the batch with the alerts that it raised.
+  claim before Batch.add_minute(_, closed, alerts) {
+    last Merge.close_next(_, _, _) returned some((closed, alerts))
+  }
+
   now = round_time()
   for name in files.room.gauge_names() { held.position.merge.enroll(name) }
 

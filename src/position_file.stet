@@ -31,7 +31,9 @@ pub fn decode(saved: [u8]) -> Position {
   bytes.try_decode<Position>(encoded) else fail Damage.bad_position
 }
 
-pub proof fn reads_back(position: Position) { claim decode(encode(position)) == position }
+pub proof fn reads_back(position: Position) {
+  claim if encode(position) returns saved { decode(saved) == position }
+}
 
 // This needs no lock, since a merger replaces the file, and never changes one that's open.
 pub fn load_summary(path: Path) -> Summary? {

@@ -39,8 +39,17 @@ fn Recent.count_old_enough(self, newest: Moment) -> Int {
   @readings.partition_point(kept => newest - kept.at >= min_span)
 }
 
+spec fn is_in_span(reading: Reading, newest: Moment) -> Bool {
+  900_000_000 <= newest.micros() - reading.at.micros() <= 3_600_000_000
+}
+
 // The reading that the trend is measured from, given the time of the gauge's newest.
 pub fn Recent.trend_start(self, newest: Moment) -> Reading? {
+  claim if result is some(start) { @readings.has(start) and is_in_span(start, newest) }
+  claim every kept in @readings {
+    if is_in_span(kept, newest) { result is some(start) and kept.at <= start.at }
+  }
+
   found = try @readings.get(@count_old_enough(newest) - 1)
   if newest - found.at <= max_span { found } else { none }
 }

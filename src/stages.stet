@@ -16,8 +16,35 @@ pub Thresholds is cli.Cli {
   siaga_3 as "SIAGA3", siaga_2 as "SIAGA2", siaga_1 as "SIAGA1"
 }
 
+// A level, in millimeters, is one stage worse than normal for each threshold that it's at or above.
+pub spec fn stage_reached(thresholds: Thresholds, millimeters: Int) -> Int {
+  4 - [thresholds.siaga_3, thresholds.siaga_2, thresholds.siaga_1].count(
+    level => millimeters >= level.units
+  )
+}
+
+pub spec fn stage_after(
+  thresholds: Thresholds,
+  level: Level,
+  stage: Stage?,
+  may_fall: Bool,
+) -> Int {
+  (reached, with_margin) =
+    (stage_reached(thresholds, level.units), stage_reached(thresholds, level.units + 100))
+  match stage {
+    some(current) if may_fall and with_margin > current => with_margin
+    some(current) => min(current, reached)
+    none => reached
+  }
+}
+
 // The stage that a level leaves a gauge in.
 pub fn Thresholds.judge(self, level: Level, stage: Stage?, may_fall: Bool) -> Stage {
+  claim result == stage_after(self, level, stage, may_fall)
+
+  // No level is worse than the stage that it leaves, so the same level can't then raise it again.
+  claim result <= stage_reached(self, level.units)
+
   reached = @stage_at(level)
   current = stage else return reached
   if reached < current { return reached }

@@ -10,6 +10,9 @@ pub data NoSuchGauge {}
 const max_file_bytes = 4096
 
 pub fn set(room: Room, gauge: Str, levels: Thresholds) {
+  claim before io.make_folders(_, _) { io.exists returned true }
+  claim before io.save(_, _, is_durable) { is_durable and io.exists returned true }
+
   if not io.exists(room.gauge_file(gauge)) { fail NoSuchGauge {} }
 
   io.make_folders(room.thresholds_folder())
@@ -23,6 +26,7 @@ pub fn ThresholdReader.new(room: Room) -> ThresholdReader { ThresholdReader { ro
 
 pub fn ThresholdReader.current(edit self, gauge: Str, last_known: Thresholds?) -> Thresholds? {
   claim never fails
+  claim result == last_known or any load(_) returned levels { result == levels }
 
   levels = load(@room.thresholds_file(gauge)) catch e {
     were_never_set = e.reason is :missing and last_known is none
