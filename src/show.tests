@@ -19,7 +19,8 @@ test "an alert is shown with its minute, gauge, level and both stages" {
   minute = Moment.epoch()
   first = Alert { minute, gauge: "depok", from: none, to: 4, at: minute + 10s, level_cm: 700 }
   expect describe(:alert(first), Zone.new_utc())
-    == "1970-01-01 00:00 UTC  depok              700.0 cm                ALERT: no stage to normal\n"
+    == "1970-01-01 00:00 UTC  depok              700.0 cm                "
+      + "ALERT: no stage to normal\n"
   expect describe(:alert(Alert { ..first, from: 3, to: 1 }), Zone.new_utc())
     .ends_with("ALERT: SIAGA 3 to SIAGA 1\n")
 }

@@ -18,9 +18,8 @@ pub Thresholds is cli.Cli {
 
 // A level, in millimeters, is one stage worse than normal for each threshold that it's at or above.
 pub spec fn stage_reached(thresholds: Thresholds, millimeters: Int) -> Int {
-  4 - [thresholds.siaga_3, thresholds.siaga_2, thresholds.siaga_1].count(
-    level => millimeters >= level.units
-  )
+  levels = [thresholds.siaga_3, thresholds.siaga_2, thresholds.siaga_1]
+  4 - levels.count(level => millimeters >= level.units)
 }
 
 pub spec fn stage_after(
@@ -42,7 +41,7 @@ pub spec fn stage_after(
 pub fn Thresholds.judge(self, level: Level, stage: Stage?, may_fall: Bool) -> Stage {
   claim result == stage_after(self, level, stage, may_fall)
 
-  // No level is worse than the stage that it leaves, so the same level can't then raise it again.
+  // No level is worse than the stage that it leaves its gauge in.
   claim result <= stage_reached(self, level.units)
 
   reached = @stage_at(level)

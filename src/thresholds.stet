@@ -10,8 +10,12 @@ pub data NoSuchGauge {}
 const max_file_bytes = 4096
 
 pub fn set(room: Room, gauge: Str, levels: Thresholds) {
-  claim before io.make_folders(_, _) { io.exists returned true }
-  claim before io.save(_, _, is_durable) { is_durable and io.exists returned true }
+  // It changes only this gauge's thresholds, and nothing at all if there's no such gauge.
+  claim never uses files except [files.read, io.make_folders, io.save]
+  claim before io.make_folders(_, _) { io.exists(room.gauge_file(gauge)) returned true }
+  claim before io.save(path, _, is_durable) {
+    path == room.thresholds_file(gauge) and is_durable and io.make_folders returned _
+  }
 
   if not io.exists(room.gauge_file(gauge)) { fail NoSuchGauge {} }
 

@@ -8,6 +8,7 @@ import time
 
 PROGRAM = os.environ["PROGRAM"]
 GAUGES = 50
+THRESHOLDS = ("200", "300", "400")
 MINUTES = 24 * 60 * (int(sys.argv[1]) if len(sys.argv) > 1 else 7)
 START = (int(time.time()) // 60 - MINUTES) * 60
 
@@ -18,7 +19,7 @@ times = [
 records = "".join(f"reading {times[n]} {n % 500}\npromise {times[n + 1]}\n" for n in range(MINUTES))
 for gauge in range(GAUGES):
     subprocess.run([PROGRAM, "record", "room", f"gauge{gauge}"], input=records.encode(), check=True)
-    subprocess.run([PROGRAM, "thresholds", "room", f"gauge{gauge}", "200", "300", "400"], check=True)
+    subprocess.run([PROGRAM, "thresholds", "room", f"gauge{gauge}", *THRESHOLDS], check=True)
 
 
 def board():
