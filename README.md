@@ -2,8 +2,9 @@
 
 `gauges` merges the files of independent river gauges into one timeline of levels and rates of
 rise. Each gauge's recorder holds a lock while it lives, and promises that nothing from before a
-stated time is still to come. That's how a merger tells a quiet gauge from a dead one. It runs on
-Linux, with all its processes sharing one folder, the *room*, on a local disk.
+stated time is still to come. That's how a merger tells a quiet gauge from a dead one. It also
+raises Siaga alerts, and shows how the rivers stand now. It runs on Linux, with all its processes
+sharing one folder, the *room*, on a local disk.
 
 Build it with `stet build`, which writes tmp/main, and put that on your PATH as `gauges`.
 
@@ -47,14 +48,28 @@ copies of `gauges merge room` running. One publishes, and another takes over whe
   one within two seconds, until it's stopped. It waits if there's no timeline yet. Use it in place
   of `tail -f`, which can repeat lines after a takeover, and restart it when a new timeline is
   begun.
+- `thresholds ROOM GAUGE 750 850 950` sets the levels at or above which the gauge reaches Siaga 3, 2
+  and 1. Each has to be above the one before, and the gauge has to have a file. They're kept in
+  ROOM/thresholds/GAUGE, and a running merger uses them within two seconds. If it can't read them,
+  it says so and keeps the last that it knew.
+- `board ROOM` prints how the rivers stand now, with or without a merger running.
 
 Only ever add to a gauge's file: moving it can lose readings, and editing it can repeat them. To
 start a new one, stop its recorder, wait until the minute in which you did that is published, and
 then move the file away. To move the whole room, stop its recorders and mergers first.
 
 To upgrade a room, replace all its mergers before its recorders. An older merger takes a `restart`
-for a damaged line, and can't read a newer one's position. The first new merger reads each gauge's
-file again, to find its last good reading, but publishes nothing twice.
+for a damaged line, and can't read a newer one's position, so there's no going back. An older `show`
+stops at an alert. In a room from before `faulty`, the first new merger reads each gauge's file
+again, to find its last good reading, but publishes nothing twice.
+
+A room from before stages carries on, with these limits:
+- Of the readings that an older merger took in for a minute that's still open, only the latest
+  counts for its peak.
+- What an older merger published isn't judged, and no trend is measured from it. So a gauge has no
+  trend until a new merger has published 15 minutes of its readings.
+- Until a new merger has published a minute, the board searches back through the timeline for one.
+  That can take over a second if millions of corrections have followed it.
 
 The exit code is 1 for a failure or a refused line, 2 for a bad command line or time zone, and 3 if
 the gauge already has a recorder or, with `--once`, another merger is publishing.
@@ -79,8 +94,8 @@ in that minute or else `null`. This one is wrapped to fit:
 | `unreadable` | has a file that couldn't be read |
 
 The last three still show a level if one arrived. The other entries are `correction`, for a reading
-whose minute had closed, `damaged_line`, for a line of a gauge's file that isn't a record, and
-`replaced_file`, for a gauge's file that was cut or swapped.
+whose minute had closed, `damaged_line`, for a line of a gauge's file that isn't a record,
+`replaced_file`, for a gauge's file that was cut or swapped, and `alert`, for a change of stage.
 
 A gauge is `faulty` only for minutes after that of its last good reading, and promises don't clear
 it. That's judged when the minute is published. So once a good reading has followed, only the
@@ -100,6 +115,38 @@ it alive before the line is there.
 ROOM/position is what the mergers share. Each batch of entries is saved there, with its offset,
 before it goes into the timeline. So a merger that takes over just writes that batch again in place.
 If the batch's sync may have failed, it cuts the batch off first.
+
+## Stages and alerts
+
+Stages run from Siaga 4 (normal) up to Siaga 1. A gauge has none until a level is judged against its
+thresholds, and new thresholds leave its stage alone until the next is.
+- As a minute is published, each gauge is judged by its *peak*: its highest reading in that minute,
+  and the earliest of equals. If that reaches a worse stage, the gauge rises straight to it,
+  whatever its status. A first stage counts as a rise.
+- A gauge falls only in an `ok` minute, and only as far as the stage that its peak plus 10 cm
+  reaches.
+- A correction can raise a stage, but never lower it. It's judged only if no later-dated reading of
+  that gauge has been published, and it's dated at most an hour before the first open minute begins.
+
+Each change comes straight after the minute or correction that caused it, in the minute's order of
+gauges. It gives the reading that was judged, and its minute. `from` is null for a first stage.
+
+    {"type":"alert","minute":"2027-01-07T03:01:00.000Z","gauge":"manggarai","from":4,"to":2,
+      "at":"2027-01-07T03:01:10.000Z","level_cm":855.0}
+
+## The board
+
+    2027-01-07 10:20 WIB
+    manggarai         SIAGA 2    862.0 cm at 2027-01-07 10:20 WIB    +32.0 cm/h  ok          thresholds 750.0 850.0 950.0
+    depok             no stage   200.0 cm at 2027-01-06 23:41 WIB      no trend  DEAD
+
+The first line is the last published minute, with `STALE` if that ended over ten minutes ago. Each
+gauge in that minute has a row, worst stage first. It has the gauge's newest published reading,
+however old, and its status in that minute. With no minute published, the board exits with 1.
+
+The *trend* is the rate to that reading from the newest published one that's 15 to 60 minutes older.
+Published readings are the minutes' latest readings and the corrections. Of two with the same time,
+the one published later counts. A stage goes by peaks, so it can be worse than the level beside it.
 
 ## How sure it is
 
@@ -125,6 +172,14 @@ If the batch's sync may have failed, it cuts the batch off first.
   nearest 0.1 cm/h, and never has the wrong sign. Every newer level has one, and no other does.
   None is measured from a level that a correction had replaced.
 
+**Proved about stages,** given the records and thresholds that a merger has read:
+- A minute's peak, which corrections are judged, and the stage that each leaves are as stated above.
+- A stage falls only in a minute that its gauge has a reading in, and has promised past. A
+  correction never lowers it, and new thresholds don't change it.
+- No judged reading reaches a worse stage than it leaves its gauge in.
+- Judging a reading gives one alert if the stage changes, from the old stage to the new, and
+  otherwise none. A minute's alerts are in its order of gauges.
+
 **Proved about mergers:**
 - A merger writes the position and the timeline only through a value that owns the room's lock, and
   it never unlocks that. That the lock keeps other mergers out is up to Linux, and needs the room's
@@ -147,6 +202,12 @@ the calls that touch the files, and assumes one merger at a time, and that nobod
 - Finding the gauges' files, reading each of their lines once, and parsing it. So it's only tested
   that a reading gets all the way from its file to the timeline once, and that needs the file to be
   only added to.
+- That each alert gets all the way into the timeline once, and follows on from its gauge's last,
+  however mergers die. It's proved that a batch is saved together with the stages.
+- Setting and reading thresholds. It's proved that setting them saves no other file, and that a
+  failure to read them isn't passed on to the merger.
+- What the board prints, and its speed. It's proved only to read files. A trend's span and rounding
+  are proved, but that the right readings are kept for it is tested, against a model that keeps all.
 - That a merger notices between batches if its room has been swapped for another folder.
 - The recorder. It's proved to report a refusal only after a sync, and to take its exclusive lock
   only after the step that announces a restart. What it writes is only tested, and so is that a
@@ -159,5 +220,6 @@ the calls that touch the files, and assumes one merger at a time, and that nobod
 **Checked at run time:** the position's checksum, the order of its gauges, and that the timeline is
 as long as the position says. A merger stops if any is wrong.
 
-Catching up on 90 days of 50 gauges (6.5 million readings) took 9 seconds and 670 MB of memory.
-As corrections, which they are for a new timeline without `--from`, they took 2.5 GB.
+Catching up on 90 days of 50 gauges (6.5 million readings) took 7 seconds and 820 MB of memory.
+As corrections, which they are for a new timeline without `--from`, they took 2.5 GB. The board took
+3 ms during both and afterward, since it reads only a summary at the start of the position.
