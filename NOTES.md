@@ -3,9 +3,13 @@
 ## Open questions
 The spec is silent on these. Each has the answer that the program gives today.
 
-- **Does a reading count for the peak if a later line has the same time?** It does. So 960 and then
-  700, both for 10:00:20, show as 700 in their minute, but raise Siaga 1. The other answer could
-  miss a flood.
+- **What becomes of a retired gauge's readings for minutes that are still open?** The ticket leaves
+  the gauge out of those minutes, but rule 6 outranks it. So each minute that has one still lists
+  the gauge, even after the `retired` entry, and is judged as usual. The other minutes leave it out.
+- **Is a retired gauge waited for if another writer has locked its file, but added no line?** It is,
+  by rule 3, and so is one whose file can't be read. It's still left out of the minute.
+- **How does `retire` exit for a retired gauge whose file has been moved away?** With 0, since it's
+  already retired, and not with the 1 for a gauge that has no file.
 
 ## Rules that must always hold
 1. Minutes are published in order, with no gaps, and each once, however mergers die or change.
@@ -36,6 +40,10 @@ The spec is silent on these. Each has the answer that the program gives today.
     mergers die or change.
 14. Unreadable thresholds never stop the timeline.
 15. The board changes nothing, and never holds a merger up.
+16. A known gauge is left out of a minute only if it was retired, and the timeline has said so
+    first.
+17. Each retirement is published once, however mergers die or change. Until it is, this has the same
+    limits as rule 6, and so does a file that's edited afterward.
 
 ## Other rules
 - The machine's clock is trusted. If it's set forward, the minutes up to its time are published and
@@ -43,7 +51,16 @@ The spec is silent on these. Each has the answer that the program gives today.
 - Without `--from`, a timeline begins at the minute in which its first merger starts. All earlier
   readings become corrections, in one batch that has to fit in memory.
 - A frozen merger isn't replaced. It holds its lock until it's killed.
-- A gauge is never retired. It's marked dead in every minute, even if its file is gone.
+- Until a gauge is retired, it's marked dead in every minute, even if its file is gone. To retire
+  one whose file is gone, create the file empty first.
+- A retirement is a `retired TIME` line in the gauge's file. A recorder refuses one in its input,
+  and a merger believes one whatever its date. It has its entry even if the gauge is back by then.
+- Any other finished line after that brings the gauge back, even a blank or damaged one. An empty
+  file in the old one's place doesn't. A gauge that's back also keeps its stage, its promise and the
+  reading that its next rate is measured from.
+- A recorder announces a restart in an empty file too, if the position has its gauge as retired, or
+  can't be read.
+- A new timeline publishes again each retirement that's in the gauges' files.
 - A gauge is known from when its file appears. To have it marked dead before its recorder has ever
   run, create the file empty.
 - A gauge whose file can't be read is waited for as if it were alive. A link that leads out of
@@ -69,22 +86,25 @@ The spec is silent on these. Each has the answer that the program gives today.
   its minute. So a gauge whose clock is fast can look quiet for up to five minutes after it breaks.
 - A reading that's too far ahead doesn't break a promise. A merger can't tell who wrote a line, so
   if the clock is set back, a recorder's readings that no batch has saved can be too far ahead.
-- Of two readings with the same time, the later line is the one that its minute shows.
+- Of two readings with the same time, the later line is the one that its minute shows. Both count
+  for the peak, so 960 and then 700 show as 700, but raise Siaga 1.
 - A level has at most one decimal place, and is within 10 km of zero.
 - A rate is measured from the gauge's newest published reading, however long ago, to the nearest
   0.1 cm/h. A correction counts as published, and has a rate only if it's the newest. One with the
   same time as the newest has no rate, but the next is measured from it.
 - A rate needn't span any least time. Readings a second and 1 cm apart, on either side of a minute's
   end, give 3,600 cm/h.
-- A line counts only once it has its newline. A recorder that finds half a line in its file marks it
-  `(torn)`, and it's published as a damaged line. So its gauge is faulty until its next reading.
+- A line counts only once it has its newline. A recorder or a retirement that finds half a line in
+  the file marks it `(torn)`, and it's published as a damaged line. So its gauge is faulty until its
+  next reading.
 - A recorder exits if it can't write, or if its file was moved or changed, so its gauge shows as
   dead.
 - After a failed sync of a gauge's file, a power cut can zero up to 4 KB that the next recorder
   added. The timeline gets a `damaged_line`, or a `replaced_file` and the file's earlier readings
   again as corrections.
 - A reader's shared lock on a gauge's file is no sign of life. But while anyone has the file locked,
-  a recorder can't start, and says that the gauge already has one.
+  a recorder can't start, and says that the gauge already has one. A reader's fcntl lock doesn't
+  stop a retirement, but anyone's flock makes it fail with 1.
 - When a gauge's file is cut, moved or swapped, the readings that go with it can be lost, unless a
   merger had read them before its last batch. The timeline gets a `replaced_file` entry once there's
   a file again, but not if no batch had taken in any of the old one.
