@@ -45,6 +45,8 @@ pub type Gauge {
   pub thresholds: Thresholds? = none,
   pub readonly stage: Stage? = none,
   pub readonly recent: Recent = Recent.new(),
+  // Whether the last line that was read is a retirement. All else is kept, in case it comes back.
+  pub is_retired: Bool = false,
 }
   claim every minute, tally in @open { minute_of(tally.latest.at) == minute and tally.count > 0 }
 
@@ -211,6 +213,9 @@ pub fn Gauge.has_passed(self, minute: Minute) -> Bool {
 pub fn Gauge.holds_up(self, minute: Minute) -> Bool {
   @presence is not :dead and not @has_passed(minute)
 }
+
+// A retired gauge is still listed in a minute that it has a reading in, or that would be lost.
+pub fn Gauge.is_listed(self, minute: Minute) -> Bool { not @is_retired or @open.has(minute) }
 
 // Gives up the minute's readings, and says what to publish for it.
 pub fn Gauge.close(edit self, minute: Minute, now: Moment) -> (Report, Alert?) {

@@ -71,7 +71,7 @@ pub fn Health.note(edit self, sign: Sign, first_open: Minute) {
 
   match sign {
     :record(:reading(reading)) => (@last_reading, @is_damaged) = (reading.at, false)
-    :record(:promise(_)) => {}
+    :record(:promise(_) | :retired(_)) => {}
     :record(:restart(at)) => @restart(at, first_open)
     :damaged_line => @is_damaged = true
     :new_file => (@last_reading, @is_damaged) = (none, false)

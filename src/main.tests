@@ -107,6 +107,7 @@ fn published(start: Moment) -> List<Text> {
     :correction(late) => "late {(late.minute - start) / 1m}: {late.gauge} {late.reading.level_cm}"
     :damaged_line(damaged) => "damaged: {damaged.gauge} {damaged.line}"
     :replaced_file(replaced) => "replaced: {replaced.gauge}"
+    :retired(retired) => "retired: {retired.gauge}"
     :alert(alert) => {
       from = if alert.from is some(stage) { "{stage}" } else { "none" }
       "alert {(alert.minute - start) / 1m}: {alert.gauge} {from} to {alert.to}"
@@ -466,6 +467,7 @@ test "each reading appears once, through any run of takeovers" (actions: Actions
         :correction(late) => found.push(late.minute)
         :damaged_line(_) | :replaced_file(_) => panic("the gauge's file was only added to")
         :alert(_) => panic("the gauge has no thresholds")
+        :retired(_) => panic("the gauge wasn't retired")
       }
     }
 
@@ -1391,5 +1393,47 @@ test "an older room may have no minute, which a lost position isn't taken for" w
 
     write_file("room/position", codec.from_base64(old_position) else panic("it's base64"))
     expect run_command("board room") == no_minute
+  })
+}
+
+test "a gauge is left out from its file's retirement until any other line" with scenarios {
+  with_tool(() => {
+    start = next_minute()
+    append_directly("retired {start}\n")
+    wait(1m)
+    merge_once(start)
+
+    // A second retirement in a row is no news, and half a line doesn't count yet.
+    line = each("promise {start}", "junk", "")
+    append_directly("retired {start}\n{line}")
+    wait(1m)
+    merge_once(start)
+    expect published(start) == ["retired: depok", "0: ", "1: "]
+
+    append_directly("\n")
+    wait(1m)
+    merge_once(start)
+    marks: List<Text> = if line == "junk" { ["damaged: depok 3"] } else { [] }
+    expect published(start)[3..] == marks + ["2: depok dead"]
+  })
+}
+
+test "a retired gauge's open readings are still published, and judged" with scenarios {
+  with_tool(() => {
+    start = next_minute()
+    append_directly("reading {start + 1m} 960\nreading {start - 1m} 700\n")
+    set_levels("depok")
+    append_directly("retired {start}\n")
+    wait(3m)
+    merge_once(start)
+    expect published(start) == [
+      "late -1: depok 700.0",
+      "alert -1: depok none to 4",
+      "retired: depok",
+      "0: ",
+      "1: depok dead 960.0",
+      "alert 1: depok 4 to 1",
+      "2: ",
+    ]
   })
 }

@@ -93,6 +93,10 @@ pub fn Merge.set_thresholds(edit self, index: Size, thresholds: Thresholds?) {
   @gauges[index].thresholds = thresholds
 }
 
+pub fn Merge.set_retired(edit self, index: Size, is_retired: Bool) {
+  @gauges[index].is_retired = is_retired
+}
+
 // Takes in something that bears only on a gauge's health.
 pub fn Merge.note(edit self, index: Size, sign: Sign) {
   claim @next == old @next and @gauges.size == old @gauges.size
@@ -210,7 +214,7 @@ pub fn Merge.accept(
   gauge.health.note(:record(record), @next)
   match record {
     :promise(at) => gauge.promise(at)
-    :restart(_) => {}
+    :restart(_) | :retired(_) => {}
     :reading(reading) => {
       gauge.hear(reading.at, written)
       if minute_of(reading.at) < @next { return gauge.correct(reading, @next) }
@@ -327,9 +331,10 @@ pub fn Merge.close_next(
     invariant alerts == alerts_for(old @gauges, new_stages, minute)
     invariant new_stages == @gauges[..index].map(each => each.stage)
 
+    is_listed = gauge.is_listed(minute)
     (report, change) = gauge.close(minute, now)
     spec new_stages = new_stages + [gauge.stage]
-    reports.push(report)
+    if is_listed { reports.push(report) }
     if change is some(alert) { alerts.push(alert) }
   }
 

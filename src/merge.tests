@@ -232,3 +232,12 @@ test "the alerts agree with a model of the stages" (steps: List<RiverStep>) {
 test "the trend agrees with a model that forgets no reading" (steps: List<RiverStep>) {
   run_river(steps, (gauge, _, river) => { expect gauge.trend() == river.trend() })
 }
+
+test "a retired gauge that may be alive is waited for, but still left out" {
+  var merge = two_living_gauges()
+  _ = merge.receive(0, :promise(at(600)))
+  merge.set_retired(1, true)
+  merge.observe(1, each(:alive, :unreadable))
+  expect merge.close_at(359) is none
+  expect merge.close_at(360) == "depok quiet"
+}

@@ -11,7 +11,7 @@ import ./records { Record }
 import ./room { Room }
 import ./storage { LockedRoom }
 import ./thresholds { ThresholdReader }
-import ./timeline { DamagedLine, Entry, ReplacedFile }
+import ./timeline { DamagedLine, Entry, ReplacedFile, Retirement }
 
 pub data AlreadyMerging {}
 
@@ -226,11 +226,20 @@ fn take_in(edit merge: Merge, index: Size, event: Event, edit batch: Batch) {
       merge.note(index, sign)
     }
     :line(number, text, written, read_at) => {
+      was_retired = merge.gauges[index].is_retired
+      merge.set_retired(index, false)
       if text.trim().is_empty() { return }
       record = records.parse(text).checked_at(read_at) catch _ {
         merge.note(index, :damaged_line)
         batch.add(:damaged_line(DamagedLine { gauge: merge.gauges[index].name, line: number }))
         return
+      }
+
+      if record is :retired(_) {
+        merge.set_retired(index, true)
+        if not was_retired {
+          batch.add(:retired(Retirement { gauge: merge.gauges[index].name }))
+        }
       }
 
       if merge.accept(index, record, written) is some((late, change)) {

@@ -3,6 +3,7 @@
 //     reading 2027-01-07T10:00:20+07:00 612.5
 //     promise 2027-01-07T10:01:00+07:00
 //     restart 2027-01-07T10:08:30+07:00
+//     retired 2027-01-07T10:09:00+07:00
 //     refused reading now 612.55
 import time
 
@@ -14,8 +15,9 @@ pub type Level = Centimeters where -1_000_000 <= it <= 1_000_000
 pub data Reading { at: Moment, level: Level }
 
 // A promise says that no reading from before its time is still to come. A restart says that a new
-// writer began at its time.
-pub type Record = reading(Reading) | promise(Moment) | restart(Moment)
+// writer began at its time. A retirement lasts until the next line, and its time is only for
+// people.
+pub type Record = reading(Reading) | promise(Moment) | restart(Moment) | retired(Moment)
 
 const max_lead = 5m
 
@@ -28,7 +30,7 @@ pub table Problem | message: LogLine {
 }
 
 // The word `now` stands for the time `now`. It's refused if that's none, as it is in a file.
-// Only a file can have a restart, since a recorder announces its own.
+// Only a file can have a restart or a retirement, since neither is a sensor's to announce.
 pub fn parse(line: [u8], now: Moment? = none) -> Record {
   text = line.utf8() else fail Problem.unknown_form
   match text.words().list() {
@@ -36,6 +38,7 @@ pub fn parse(line: [u8], now: Moment? = none) -> Record {
       :reading(Reading { at: parse_time(at, now), level: parse_level(level) })
     ["promise", at] => :promise(parse_time(at, now))
     ["restart", at] if now is none => :restart(parse_time(at, now))
+    ["retired", at] if now is none => :retired(parse_time(at, now))
     else => fail Problem.unknown_form
   }
 }
@@ -61,6 +64,7 @@ pub fn Record.line(self) -> Text {
     :reading(reading) => "reading {time.format(reading.at)} {reading.level}\n"
     :promise(at) => "promise {time.format(at)}\n"
     :restart(at) => "restart {time.format(at)}\n"
+    :retired(at) => "retired {time.format(at)}\n"
   }
 }
 

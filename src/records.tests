@@ -37,3 +37,9 @@ test "only a file may have a restart" {
   expect line == "restart 1970-01-01T00:00:00.000Z\n" and parse(line) == :restart(Moment.epoch())
   expect parse(line, Moment.epoch()) fails Problem.unknown_form
 }
+
+test "only a file may have a retirement" {
+  line = Record.retired(Moment.epoch()).line()
+  expect line == "retired 1970-01-01T00:00:00.000Z\n" and parse(line) == :retired(Moment.epoch())
+  expect parse(line, Moment.epoch()) fails Problem.unknown_form
+}

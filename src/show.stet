@@ -58,6 +58,7 @@ fn describe(entry: Entry, local: Zone) -> Text {
     :damaged_line(damaged) => "DAMAGED: line {damaged.line} of {printable(damaged.gauge)}'s file\n"
     :replaced_file(replaced) =>
       "REPLACED: {printable(replaced.gauge)}'s file is being read from its start\n"
+    :retired(retired) => "RETIRED: {printable(retired.gauge)} has been taken out of service\n"
     :alert(alert) => {
       judged = Measurement { at: alert.at, level_cm: alert.level_cm, rise: none }
       change = "ALERT: {stage_label(alert.from)} to {stage_label(alert.to)}"

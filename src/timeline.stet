@@ -9,6 +9,7 @@ pub type Entry =
   | damaged_line(DamagedLine)
   | replaced_file(ReplacedFile)
   | alert(Alert)
+  | retired(Retirement)
 
 pub Entry is Json { tag = :member("type") }
 
@@ -44,5 +45,8 @@ pub data ReplacedFile { gauge: Text }
 // A change of stage, and the reading that caused it. `from` is none for a gauge's first stage.
 pub data Alert { minute: Moment, gauge: Text, from: Stage?, to: Stage, at: Moment, level_cm: Level }
 pub Alert is Json { writes_null = true }
+
+// A gauge has been taken out of service. Its coming back has no entry.
+pub data Retirement { gauge: Text }
 
 pub fn Entry.line(self) -> Text { json.encode(self) + "\n" }

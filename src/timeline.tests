@@ -25,3 +25,8 @@ test "an alert is written as the README shows, and a first stage is from null" {
       "\n",
     ].join("")
 }
+
+test "a retirement is written as the README shows" {
+  expect Entry.retired(Retirement { gauge: "karet" }).line()
+    == `{"type":"retired","gauge":"karet"}` + "\n"
+}
