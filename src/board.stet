@@ -4,6 +4,7 @@ import json
 import streams
 import system
 import zone { Zone }
+import ./backward
 import ./position_file
 import ./room { Room }
 import ./show { clock_time, label, printable, rate_text, stage_label }
@@ -50,22 +51,14 @@ pub fn print(room: Room, local: Zone) {
 fn find_last_minute(path: Path, end: Size) -> ClosedMinute? {
   file = io.open(path)
   var lines = streams.ReverseLineReader.new(end, system.no_limit)
-  loop {
-    has_line = lines.next((at, size) => file.read_exact(at, size)) catch e {
-      match e {
-        io.Error(reason) => fail reason
-        streams.InputShrank(_) => fail file.error(:changed)
-        streams.LineTooLong(_) => panic("lines have no limit")
-      }
-    }
-
-    if not has_line { return none }
-
+  while backward.next_line(file, edit lines) {
     // There may be millions of corrections, which would take too long to decode.
     if not lines.line().starts_with(`{"type":"minute"`) { continue }
     entry = json.decode<Entry>(lines.line()) catch _ { continue }
     if entry is :minute(closed) { return closed }
   }
+
+  none
 }
 
 // The worst stage comes first, and gauges with none last. Ties stay in the minute's order.

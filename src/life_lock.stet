@@ -24,6 +24,14 @@ pub fn hold(path: Path, prepare: fn() fails io.Error) -> io.File {
   file
 }
 
+// Fails with `busy` if the file has a living writer. Otherwise it can't get one until the result is
+// dropped. The lock is shared, so a merger doesn't take it for a sign of life.
+pub fn keep_writers_out(path: Path) -> io.File {
+  file = io.open(path)
+  backoff.retry_any_failure(() => set_lock(file, :shared))
+  file
+}
+
 pub fn is_held(file: io.File) -> Bool {
   claim never uses files except [Disk.is_locked, Disk.lock]
 

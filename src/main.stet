@@ -9,7 +9,8 @@ import ./merger
 import ./minutes { minute_of }
 import ./position
 import ./recorder
-import ./room { GaugeName, Room }
+import ./retirement
+import ./room { GaugeName, NoSuchGauge, Room }
 import ./show
 import ./stages { Thresholds }
 import ./storage
@@ -23,6 +24,7 @@ type Command =
   | show(room: cli.File)                      // print the timeline in local time
   | follow(room: cli.File)                    // print the timeline's lines as they're published
   | board(room: cli.File)                     // print how the rivers stand now
+  | retire(room: cli.File, gauge: GaugeName)  // take a gauge that's out of service off the list
   // set the levels at which a gauge reaches Siaga 3, 2 and 1
   | thresholds(room: cli.File, gauge: GaugeName, Thresholds)
 
@@ -54,10 +56,11 @@ claim never uses files except [
   storage.LockedRoom.mark_sync,
   storage.LockedRoom.clear_sync_mark,
   recorder.run,
+  retirement.retire,
   thresholds.set,
 ]
 
-claim never uses io.File.unlock except [recorder.run]
+claim never uses io.File.unlock except [recorder.run, retirement.retire]
 
 // The position and the timeline are written only by the code that takeovers.stet proves.
 claim before storage.LockedRoom.save_position(_, _) inside position.Position.commit { true }
@@ -88,18 +91,30 @@ fn run_merger(top: Path, options: MergeOptions) -> u8 {
 }
 
 fn set_thresholds(top: Path, gauge: Str, levels: Thresholds) -> u8 {
-  thresholds.set(Room.at(top), gauge, levels) catch thresholds.NoSuchGauge(_) {
-    return io.report(1, "gauges: the room has no gauge called {gauge}")
+  thresholds.set(Room.at(top), gauge, levels) catch NoSuchGauge(_) { return report_unknown(gauge) }
+  0
+}
+
+fn retire(top: Path, gauge: Str) -> u8 {
+  retirement.retire(Room.at(top), gauge) catch e {
+    return match e {
+      NoSuchGauge(_) => report_unknown(gauge)
+      recorder.AlreadyRecording(_) => io.report(3, "gauges: {gauge} has a living writer")
+      io.Error(reason) => fail reason
+    }
   }
 
   0
 }
+
+fn report_unknown(gauge: Str) -> u8 { io.report(1, "gauges: the room has no gauge called {gauge}") }
 
 fn run(command: Command) -> u8 {
   match command {
     :record(top, gauge) => record(top.path(), gauge)
     :merge(top, options) => run_merger(top.path(), options)
     :thresholds(top, gauge, levels) => set_thresholds(top.path(), gauge, levels)
+    :retire(top, gauge) => retire(top.path(), gauge)
     :show(top) => {
       show.print(Room.at(top.path()).timeline(), zone.local(system.time_zone()))
       0

@@ -1437,3 +1437,166 @@ test "a retired gauge's open readings are still published, and judged" with scen
     ]
   })
 }
+
+// The room for the tests of retirement. `depok` is its one living gauge, and has been told of
+// `minutes_sent` minutes.
+type ControlRoom { start: Moment, depok: HostProcess?, minutes_sent: Int = 0 }
+
+// `karet` has reported on the first minute and died, and two minutes are published.
+fn ControlRoom.new(has_depok: Bool = true) -> ControlRoom {
+  start = next_minute()
+  var room = ControlRoom { start, depok: if has_depok { start_gauge("depok") } else { none } }
+  room.pass_to(1m)
+  input = "reading {start + 20s} 400\npromise {start + 1m}\n"
+  expect run_command("record room karet", input) == CommandResult {}
+  room.merge_at(2m + 30s)
+  room
+}
+
+// Meanwhile `depok` reads 200 in each minute, and promises past it as it ends.
+fn ControlRoom.pass_to(edit self, elapsed: Duration) {
+  while 1m * (@minutes_sent + 1) <= elapsed {
+    minute = @start + 1m * @minutes_sent
+    wait_until(minute + 1m)
+    if @depok is some(depok) {
+      depok.type_text("reading {minute + 20s} 200\npromise {minute + 1m}\n")
+    }
+
+    @minutes_sent += 1
+  }
+
+  wait_until(@start + elapsed)
+}
+
+fn ControlRoom.merge_at(edit self, elapsed: Duration) {
+  @pass_to(elapsed)
+  merge_once(@start)
+}
+
+fn ControlRoom.retire_at(edit self, elapsed: Duration, gauge: Str = "karet") {
+  @pass_to(elapsed)
+  expect run_command("retire room {gauge}") == CommandResult {}
+}
+
+// What has been published since the first two minutes.
+fn ControlRoom.news(self) -> List<Text> { copy published(@start)[2..] }
+
+fn board_gauges() -> List<Text> { board_lines()[1..].map(line => copy line.cut(' ').0) }
+
+test "a retired gauge leaves the minutes and the board, after one entry" with scenarios {
+  with_tool(() => {
+    var room = ControlRoom()
+    expect published(room.start)
+      == ["0: depok ok 200.0, karet ok 400.0", "1: depok ok 200.0, karet dead"]
+    earlier = read_file("room/timeline.jsonl") else ""
+    room.retire_at(2m + 40s)
+    expect board_lines()[2].starts_with("karet") and board_lines()[2].ends_with("DEAD")
+
+    room.merge_at(4m + 30s)
+    expect room.news() == ["retired: karet", "2: depok ok 200.0", "3: depok ok 200.0"]
+    expect read_file("room/timeline.jsonl") is some(text) and text.starts_with(earlier)
+    expect board_gauges() == ["depok"]
+    expect run_command("show room").stdout.lines().filter(line => line.contains("RETIRED"))
+      == ["RETIRED: karet has been taken out of service"]
+  })
+}
+
+test "a living gauge or a misspelt one can't be retired" with scenarios {
+  with_tool(() => {
+    var room = ControlRoom()
+    before = main_host().edit_disk(disk => (copy disk.files, disk.folders.size))
+    expect run_command("retire room depok")
+      == CommandResult { exit_code: 3, stderr: "gauges: depok has a living writer\n" }
+    expect run_command("retire room karett")
+      == CommandResult { exit_code: 1, stderr: "gauges: the room has no gauge called karett\n" }
+    expect run_command("retire rom karet").exit_code == 1
+    expect main_host().edit_disk(disk => (copy disk.files, disk.folders.size)) == before
+
+    room.merge_at(3m + 30s)
+    expect room.news() == ["2: depok ok 200.0, karet dead"]
+  })
+}
+
+test "retiring a gauge again changes nothing" with scenarios {
+  with_tool(() => {
+    var room = ControlRoom()
+    room.retire_at(2m + 40s)
+    file = (read_file("room/gauges/karet.log") else "") + each("", "half a li")
+    write_file("room/gauges/karet.log", file)
+    room.retire_at(2m + 50s)
+    room.merge_at(3m + 30s)
+    room.retire_at(3m + 40s)
+    room.merge_at(4m + 30s)
+    expect room.news() == ["retired: karet", "2: depok ok 200.0", "3: depok ok 200.0"]
+    expect read_file("room/gauges/karet.log") == file
+  })
+}
+
+test "a gauge is back when its recorder starts, and can be retired again" with scenarios {
+  with_tool(() => {
+    var room = ControlRoom()
+    room.retire_at(2m + 40s)
+    room.merge_at(4m + 30s)
+    room.pass_to(4m + 40s)
+    karet = start_gauge("karet")
+    room.pass_to(5m)
+    send(karet, "reading {room.start + 4m + 50s} 410\npromise {room.start + 5m}\n")
+    room.merge_at(5m + 30s)
+    expect room.news()[3..] == ["4: depok ok 200.0, karet ok 410.0"]
+    expect timeline_entries().last() is some(:minute(closed))
+      and closed.gauges[1].latest?.rise?.cm_per_hour == 133.3
+
+    karet.signal(:kill)
+    room.retire_at(5m + 40s)
+    room.merge_at(6m + 30s)
+    expect room.news()[4..] == ["retired: karet", "5: depok ok 200.0"]
+  })
+}
+
+test "a misspelt gauge with an empty file can be retired" with scenarios {
+  with_tool(() => {
+    write_file("room/gauges/kraet.log", "")
+    var room = ControlRoom()
+    expect published(room.start).all(minute => minute.ends_with("kraet dead"))
+    room.retire_at(2m + 40s, "kraet")
+    room.merge_at(3m + 30s)
+    expect room.news() == ["retired: kraet", "2: depok ok 200.0, karet dead"]
+  })
+}
+
+test "once a room's only gauge is retired, its minutes and its board are empty" with scenarios {
+  with_tool(() => {
+    var room = ControlRoom(has_depok: false)
+    room.retire_at(2m + 40s)
+    room.merge_at(3m + 30s)
+    expect room.news() == ["retired: karet", "2: "]
+    expect board_lines() == ["2027-03-01 09:03 UTC"]
+  })
+}
+
+test "a gauge that's back has its thresholds and its stage" with scenarios {
+  with_tool(() => {
+    start = next_minute()
+    record_reading(start, 860)
+    set_levels("depok")
+    expect run_command("retire room depok") == CommandResult {}
+    wait(2m)
+    merge_once(start)
+    record_reading(start + 2m, 960)
+    wait(1m)
+    merge_once(start)
+    expect alerts(start) == ["alert 0: depok none to 2", "alert 2: depok 2 to 1"]
+  })
+}
+
+test "half of a level doesn't become a reading when its gauge is retired" with scenarios {
+  with_tool(() => {
+    start = next_minute()
+    append_directly("reading {start} 61")
+    expect run_command("retire room depok") == CommandResult {}
+    power_loss()
+    wait(1m)
+    merge_once(start)
+    expect published(start) == ["damaged: depok 1", "retired: depok", "0: "]
+  })
+}

@@ -16,8 +16,7 @@ pub fn run(path: Path) -> Int {
   // This comes first, so that if the input is the gauge's own file, it ends before what's added.
   var input = io.stdin()
 
-  // A merger may have read any byte that's in the file, so none is ever removed.
-  var log = io.open_appender(path, wait: lock_wait, append_only: true) catch e { give_up(e) }
+  var log = open_log(path) catch e { give_up(e) }
   _lock = life_lock.hold(path, () => announce_restart(edit log)) catch e { give_up(e) }
 
   // Until its first write, an Appender takes a mere `touch` of the file for an edit, and fails.
@@ -58,6 +57,11 @@ pub fn run(path: Path) -> Int {
   refused
 }
 
+// A merger may have read any byte that's in the file, so none is ever removed.
+pub fn open_log(path: Path) -> io.Appender {
+  io.open_appender(path, wait: lock_wait, append_only: true)
+}
+
 // The lines that go into the file together, and why any of them were refused.
 type Addition { lines: List<u8> = [], problems: List<(Int, Problem)> = [] }
 
@@ -75,7 +79,7 @@ fn Addition.save(self, edit log: io.Appender) {
   for (line_number, problem) in @problems { report(line_number, problem) }
 }
 
-fn give_up(failure: io.Error) -> never {
+pub fn give_up(failure: io.Error) -> never {
   if failure.reason is :busy { fail AlreadyRecording {} }
   fail failure
 }
@@ -88,7 +92,8 @@ fn announce_restart(edit log: io.Appender) {
 
 // An earlier recorder may have died after writing the 61 of 612.5. A plain newline would turn that
 // into a reading, so the line is ended in a way that no record can be.
-fn spoil_torn_line(edit log: io.Appender) {
+pub fn spoil_torn_line(edit log: io.Appender) {
+  if log.size == 0 { return }
   last = log.file.read_exact(log.size - 1, 1) else fail log.file.error(:changed)
   if last[0] != '\n' { log.add(" (torn)\n") }
 }

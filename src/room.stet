@@ -6,6 +6,8 @@ pub type GaugeName = Text
   where not it.is_empty() and not it.starts_with(".") and not it.contains("/"),
     "can't be empty, begin with a dot or have a slash"
 
+pub data NoSuchGauge {}
+
 pub type Room { top: Path }
 
 pub fn Room.at(top: Path) -> Room { Room { top } }

@@ -1,10 +1,8 @@
 // The files that hold the gauges' thresholds. Each gauge has its own, which is replaced whole, so
 // nobody needs a lock to set or read them.
 import io
-import ./room { Room }
+import ./room { NoSuchGauge, Room }
 import ./stages { Thresholds }
-
-pub data NoSuchGauge {}
 
 // This is far more than three levels take. A stray file mustn't use up a merger's memory.
 const max_file_bytes = 4096

@@ -1,0 +1,45 @@
+// Retires a gauge, by adding a line to its file. That puts the retirement in order with the gauge's
+// other lines, and a merger takes it in once, as it does them.
+import io
+import streams
+import system
+import ./backward
+import ./life_lock
+import ./recorder { AlreadyRecording }
+import ./records { Record }
+import ./room { NoSuchGauge, Room }
+
+pub fn retire(room: Room, gauge: Str) {
+  path = room.gauge_file(gauge)
+  if not io.exists(path) { fail NoSuchGauge {} }
+
+  // This keeps out recorders and other retirements, and the second lock any other writer.
+  var log = recorder.open_log(path) catch e {
+    if e.reason is :busy and life_lock.is_held(io.open(path)) { fail AlreadyRecording {} }
+    fail e
+  }
+
+  _lock = life_lock.keep_writers_out(path) catch e { recorder.give_up(e) }
+
+  if not (last_line(log.file, log.size) is some(line) and is_retirement(line)) {
+    recorder.spoil_torn_line(edit log)
+    log.add(Record.retired(Clock.now()).line())
+  }
+
+  // A line that's there already may be from a run that was killed before its sync.
+  log.sync()
+}
+
+fn is_retirement(line: [u8]) -> Bool {
+  (records.parse(line) is :retired(_)) catch _ { false }
+}
+
+// A line counts only once it has its newline.
+fn last_line(file: io.File, end: Size) -> List<u8>? {
+  var lines = streams.ReverseLineReader.new(end, system.no_limit)
+  while backward.next_line(file, edit lines) {
+    if lines.line_with_ending().ends_with("\n") { return copy lines.line_with_ending() }
+  }
+
+  none
+}
