@@ -77,7 +77,7 @@ fn heading(minute: Moment, now: Moment, local: Zone) -> Text {
 }
 
 fn Row.line(self, local: Zone) -> Text {
-  Standing { name, stage, newest, trend, thresholds: levels } = @standing
+  Standing { name, stage, newest, trend, thresholds: levels, is_retired: _ } = @standing
   reading = newest.map(known => "{known.level} cm at {clock_time(known.at, local)}")
   columns = [
     printable(name).pad_end(16),

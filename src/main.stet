@@ -69,7 +69,7 @@ claim before storage.LockedRoom.renew(_, _, _) inside position.Position.commit {
 claim before storage.LockedRoom.clear_sync_mark(_) inside position.Position.commit { true }
 
 fn record(top: Path, gauge: Str) -> u8 {
-  refused = recorder.run(Room.create(top).gauge_file(gauge)) catch recorder.AlreadyRecording(_) {
+  refused = recorder.run(Room.create(top), gauge) catch recorder.AlreadyRecording(_) {
     return io.report(3, "gauges: {gauge} already has a recorder")
   }
 
@@ -101,6 +101,7 @@ fn retire(top: Path, gauge: Str) -> u8 {
       NoSuchGauge(_) => report_unknown(gauge)
       recorder.AlreadyRecording(_) => io.report(3, "gauges: {gauge} has a living writer")
       io.Error(reason) => fail reason
+      position.Damage(damage) => fail damage
     }
   }
 

@@ -1600,3 +1600,68 @@ test "half of a level doesn't become a reading when its gauge is retired" with s
     expect published(start) == ["damaged: depok 1", "retired: depok", "0: "]
   })
 }
+
+test "a retirement outlasts killed mergers, and its file being moved away" with scenarios {
+  with_tool(() => {
+    var room = ControlRoom()
+    follower = start_command("follow room")
+    mergers = List.filled_by(3, _ => start_command("merge room"))
+    room.retire_at(2m + 40s)
+    wait(each(0s, 2s))
+    kill_leader(mergers)
+    wait(2s)
+    expect room.news() == ["retired: karet"]
+
+    remove_file("room/gauges/karet.log")
+    kill_leader(mergers)
+    room.pass_to(5m + 30s)
+    expect room.news()
+      == ["retired: karet", "2: depok ok 200.0", "3: depok ok 200.0", "4: depok ok 200.0"]
+    expect read_file("room/timeline.jsonl") == follower.stdout()
+  })
+}
+
+fn kill_leader(mergers: [HostProcess]) {
+  leader = mergers.first_where(merger => {
+    merger.exit_code() is none and merger.stderr().contains("publishing from")
+  }) else panic("one is publishing")
+
+  leader.signal(:kill)
+}
+
+// The retirement of `karet` is published, and then its file is moved away.
+fn room_without_karet() -> ControlRoom {
+  var room = ControlRoom()
+  room.retire_at(2m + 40s)
+  room.merge_at(2m + 50s)
+  remove_file("room/gauges/karet.log")
+  room
+}
+
+test "a gauge with no file or an empty one is still retired" with scenarios {
+  with_tool(() => {
+    var room = room_without_karet()
+    file: Text? = each(none, "")
+    if file is some(text) { write_file("room/gauges/karet.log", text) }
+    room.retire_at(3m + 10s)
+    expect read_file("room/gauges/karet.log") == file
+
+    room.merge_at(3m + 30s)
+    expect room.news().filter(entry => entry != "replaced: karet")
+      == ["retired: karet", "2: depok ok 200.0"]
+  })
+}
+
+test "a recorder brings a gauge back in a new file, even if it records nothing" with scenarios {
+  with_tool(() => {
+    var room = room_without_karet()
+    position = read_file_bytes("room/position") else panic("a merger saved it")
+    if each(false, true) { write_file("room/position", "damaged") }
+    expect run_command("record room karet") == CommandResult {}
+    write_file("room/position", position)
+    room.pass_to(3m + 10s)
+    power_loss()
+    room.merge_at(3m + 30s)
+    expect room.news() == ["retired: karet", "replaced: karet", "2: depok ok 200.0, karet dead"]
+  })
+}

@@ -44,6 +44,12 @@ pub fn load_summary(path: Path) -> Summary? {
   bytes.try_decode<Summary>(unseal(sealed)) else fail Damage.bad_position
 }
 
+// This is all that says so, once a retired gauge's file has been moved away.
+pub fn has_retired(path: Path, gauge: Str) -> Bool {
+  summary = load_summary(path) else return false
+  summary.gauges.any(standing => standing.name == gauge and standing.is_retired)
+}
+
 fn summary_end(saved: [u8]) -> Int? {
   if saved.starts_with(mark) { header_size + Int(try saved.be32(mark.size)) } else { none }
 }

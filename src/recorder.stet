@@ -1,7 +1,9 @@
 // Copies one gauge's records from standard input to its file, and holds the file's lock meanwhile.
 import io
 import ./life_lock
+import ./position_file
 import ./records { Problem, Record }
+import ./room { Room }
 
 pub data AlreadyRecording {}
 
@@ -9,15 +11,16 @@ pub data AlreadyRecording {}
 const lock_wait = 2s
 
 // Returns how many lines were refused. The system releases the lock however the process ends.
-pub fn run(path: Path) -> Int {
+pub fn run(room: Room, gauge: Str) -> Int {
   // A merger that found the gauge alive before its restart was in the file could call it quiet.
   claim before life_lock.set_lock(_, mode) { mode is not :exclusive or announce_restart returned _ }
 
   // This comes first, so that if the input is the gauge's own file, it ends before what's added.
   var input = io.stdin()
 
+  path = room.gauge_file(gauge)
   var log = open_log(path) catch e { give_up(e) }
-  _lock = life_lock.hold(path, () => announce_restart(edit log)) catch e { give_up(e) }
+  _lock = life_lock.hold(path, () => announce_restart(edit log, room, gauge)) catch e { give_up(e) }
 
   // Until its first write, an Appender takes a mere `touch` of the file for an edit, and fails.
   log.add("")
@@ -84,8 +87,13 @@ pub fn give_up(failure: io.Error) -> never {
   fail failure
 }
 
-fn announce_restart(edit log: io.Appender) {
-  if log.size == 0 { return }
+// It takes a line to bring a retired gauge back, even in a new file. One too many does no harm.
+fn announce_restart(edit log: io.Appender, room: Room, gauge: Str) {
+  if log.size == 0 {
+    may_be_retired = position_file.has_retired(room.position(), gauge) catch _ { true }
+    if not may_be_retired { return }
+  }
+
   spoil_torn_line(edit log)
   log.add(Record.restart(Clock.now()).line())
 }

@@ -5,13 +5,17 @@ import streams
 import system
 import ./backward
 import ./life_lock
+import ./position_file
 import ./recorder { AlreadyRecording }
 import ./records { Record }
 import ./room { NoSuchGauge, Room }
 
 pub fn retire(room: Room, gauge: Str) {
   path = room.gauge_file(gauge)
-  if not io.exists(path) { fail NoSuchGauge {} }
+  if not io.exists(path) {
+    if position_file.has_retired(room.position(), gauge) { return }
+    fail NoSuchGauge {}
+  }
 
   // This keeps out recorders and other retirements, and the second lock any other writer.
   var log = recorder.open_log(path) catch e {
@@ -21,7 +25,12 @@ pub fn retire(room: Room, gauge: Str) {
 
   _lock = life_lock.keep_writers_out(path) catch e { recorder.give_up(e) }
 
-  if not (last_line(log.file, log.size) is some(line) and is_retirement(line)) {
+  is_retired = match last_line(log.file, log.size) {
+    some(line) => is_retirement(line)
+    none => position_file.has_retired(room.position(), gauge)
+  }
+
+  if not is_retired {
     recorder.spoil_torn_line(edit log)
     log.add(Record.retired(Clock.now()).line())
   }

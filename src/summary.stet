@@ -1,4 +1,5 @@
-// What the board needs of a position. It stays small, however long a backlog the position holds.
+// What commands other than the merger need of a position. It stays small, however long a backlog
+// the position holds.
 import bytes { Bytes }
 import ./gauge { Gauge }
 import ./merge { LastMinute, Merge }
@@ -14,6 +15,7 @@ pub data Standing {
   newest: Reading?,
   trend: Centimeters?,  // for each hour
   thresholds: Thresholds?,
+  is_retired: Bool = false,
 }
 
 pub fn Summary.of(merge: Merge) -> Summary {
@@ -27,5 +29,6 @@ fn standing_of(gauge: Gauge) -> Standing {
     newest: gauge.baseline,
     trend: gauge.trend(),
     thresholds: gauge.thresholds,
+    is_retired: gauge.is_retired,
   }
 }
