@@ -1665,3 +1665,28 @@ test "a recorder brings a gauge back in a new file, even if it records nothing" 
     expect room.news() == ["retired: karet", "replaced: karet", "2: depok ok 200.0, karet dead"]
   })
 }
+
+test "a gauge that's retired during a catch-up is left out of the rest of it" with scenarios {
+  with_tool(() => {
+    // The long name makes this several batches.
+    (start, minutes, gauge) = (next_minute(), 50_000, "k".repeat(250))
+    write_file("room/gauges/{gauge}.log", "")
+    (_, size) = sim.pause_at_file_operation(
+      90,
+      5s,
+      () => merge_once(start - 1m * minutes),
+      _ => {
+        expect run_command("retire room {gauge}") == CommandResult {}
+        read_file("room/timeline.jsonl")?.size else 0
+      },
+    )
+    expect size is some(published_size) and published_size > 0
+
+    lines = (read_file("room/timeline.jsonl") else "").lines()
+    expect lines.size == minutes + 1
+    expect lines.find_where(line => line.contains("retired")) is some(at)
+      and at < minutes
+      and lines[..at].all(line => line.contains(gauge))
+      and lines[at + 1..].all(line => not line.contains(gauge))
+  })
+}

@@ -76,15 +76,13 @@ fn run_round(
   // A round doesn't end while there's a minute that could close.
   claim if succeeds { last Merge.close_next(_, _, _) returned none }
 
-  // Each gauge is read in its turn.
-  claim before read_gauge(_, _, index, _) { index == read_gauge.calls.size }
-
   // The time comes first, so that whatever was written by then is read before a limit is applied.
   claim before round_time() { not read_gauge called }
   claim before Merge.close_next(merge, time, limit) {
     limit == lateness
       and (any round_time() returned began { time == began })
-      and read_gauge.calls.size == merge.gauges.size
+      and read_gauges called
+      and read_gauge.calls.size == read_gauges.calls.size * merge.gauges.size
   }
 
   // A minute goes into the batch with the alerts that it raised.
@@ -95,31 +93,58 @@ fn run_round(
   now = round_time()
   for name in files.room.gauge_names() { held.position.merge.enroll(name) }
 
-  var batch = Batch.new(), has_new_thresholds = false
-  for index in 0..held.position.merge.gauges.size {
-    if read_thresholds(edit held.position.merge, edit reader, index) { has_new_thresholds = true }
-    read_gauge(edit held.position, files.room, index, edit batch)
-  }
-
+  var batch = Batch.new()
+  var has_new_thresholds = read_gauges(edit held.position, files.room, edit reader, edit batch)
   loop {
     invariant held.owes(batch.entries)
 
-    // Catching up can take much longer than new thresholds have to take effect.
-    for index in 0..held.position.merge.gauges.size {
-      if read_thresholds(edit held.position.merge, edit reader, index) { has_new_thresholds = true }
+    // Reading a backlog, or publishing it, can take much longer than new thresholds or a retirement
+    // have to take effect.
+    if read_gauges(edit held.position, files.room, edit reader, edit batch) {
+      has_new_thresholds = true
     }
 
-    full = batch_bytes(held.position.merge)
-    while batch.text.size < full {
-      (closed, alerts) = held.position.merge.close_next(now, lateness) else break
-      batch.add_minute(closed, alerts)
+    // However much the gauges add meanwhile, each batch brings the round nearer to its end.
+    full = batch.text.size + batch_bytes(held.position.merge)
+    var is_last = false
+    while not is_last and batch.text.size < full {
+      match held.position.merge.close_next(now, lateness) {
+        some((closed, alerts)) => batch.add_minute(closed, alerts)
+        none => is_last = true
+      }
     }
 
     // New thresholds are saved even with no entries, in case the next merger can't read them.
-    if batch.is_empty() and not has_new_thresholds { return }
-    held.publish(edit files, replace(edit batch, Batch.new()))
+    if has_new_thresholds or not batch.is_empty() {
+      held.publish(edit files, replace(edit batch, Batch.new()))
+    }
+
+    if is_last { return }
     has_new_thresholds = false
   }
+}
+
+// Returns whether any thresholds have changed.
+fn read_gauges(
+  edit held: Position,
+  room: Room,
+  edit reader: ThresholdReader,
+  edit batch: Batch,
+) -> Bool {
+  claim held.merge.next == old held.merge.next
+  claim minutes_in(batch.entries) == minutes_in(old batch.entries)
+
+  // Each gauge is read in its turn.
+  claim before read_gauge(_, _, index, _) { index == read_gauge.calls.size }
+  claim read_gauge.calls.size == held.merge.gauges.size
+
+  var has_new_thresholds = false
+  for index in 0..held.merge.gauges.size {
+    if read_thresholds(edit held.merge, edit reader, index) { has_new_thresholds = true }
+    read_gauge(edit held, room, index, edit batch)
+  }
+
+  has_new_thresholds
 }
 
 // The time that a round closes minutes by. Its claims tell this from the times that lines are read.
