@@ -101,7 +101,8 @@ The spec is silent on these. Each has the answer that the program gives today.
   dead.
 - After a failed sync of a gauge's file, a power cut can zero up to 4 KB that the next recorder
   added. The timeline gets a `damaged_line`, or a `replaced_file` and the file's earlier readings
-  again as corrections.
+  again as corrections. It can also undo a retirement whose own sync failed, even if `retire` was
+  run again, and the gauge is then listed until it's retired once more.
 - A reader's shared lock on a gauge's file is no sign of life. But while anyone has the file locked,
   a recorder can't start, and says that the gauge already has one. A reader's fcntl lock doesn't
   stop a retirement, but anyone's flock makes it fail with 1.

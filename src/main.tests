@@ -1690,3 +1690,139 @@ test "a gauge that's retired during a catch-up is left out of the rest of it" wi
       and lines[at + 1..].all(line => not line.contains(gauge))
   })
 }
+
+test "whatever stops a merger, each retirement is published once" with scenarios {
+  with_tool(() => {
+    start = prepare_backlog()
+    for command in ["retire", "record", "retire"] {
+      expect run_command("{command} room depok") == CommandResult {}
+    }
+
+    wait(1m)
+    _ = simulate(() => run_command("merge room --once --lateness 1000h"))
+    merge_once(start)
+    power_loss()
+    entries = published(start)
+    expect entries.first_items(7) == [
+      "0: depok dead 1.0", "late 0: depok 3.0", "retired: depok", "retired: depok",
+      "1: depok dead 2.0", "2: depok dead 4.0", "3: ",
+    ]
+    for index in 7..entries.size { expect entries[index] == "{index - 3}: " }
+  })
+}
+
+test "whatever stops a retirement, running it again makes one" with scenarios {
+  with_tool(() => {
+    start = next_minute()
+    record_reading(start, 5)
+
+    // No run can tell that an earlier one's sync failed. So with a failing disk, it's the run after
+    // the next power cut that lasts.
+    is_disk_sound = each(false, true)
+    first = if is_disk_sound {
+      simulate(only: [:crash], () => run_command("retire room depok"))
+    } else {
+      simulate(() => run_command("retire room depok"))
+    }
+
+    if first.exit_code != 0 {
+      if not is_disk_sound { power_loss() }
+      expect run_command("retire room depok") == CommandResult {}
+    }
+
+    power_loss()
+    wait_until(max(start + 2m, Clock.now()))  // A fault may have moved the clock.
+    merge_once(start)
+
+    // Half of the first run's line may be left, and is marked like any other.
+    entries = published(start).filter(entry => entry != "damaged: depok 2")
+    expect entries.first_items(3) == ["retired: depok", "0: depok dead 5.0", "1: "]
+  })
+}
+
+test "retirements at once make one, and a merger takes none for a sign of life" with scenarios {
+  with_tool(() => {
+    start = next_minute()
+    write_file("room/gauges/depok.log", "promise {start + 1h}\n")
+    wait(1m)
+    commands = ["retire room depok", "retire room depok", "merge room --once --from {start}"]
+    sim.set_max_delay(100ms)
+    results = simulate(only: [:slow], () => tasks.map(commands, command => run_command(command)))
+    expect results.all(result => result == CommandResult {})
+    merge_once(start)
+    entries = published(start)
+    expect entries == ["retired: depok", "0: "] or entries == ["0: depok dead", "retired: depok"]
+  })
+}
+
+test "a gauge whose recorder starts as it's being retired ends up listed" with scenarios {
+  with_tool(() => {
+    start = next_minute()
+    write_file("room/gauges/depok.log", "")
+    operation = each(1..=50)
+    (retired, depok) = sim.pause_at_file_operation(
+      operation,
+      1s,
+      () => run_command("retire room depok"),
+      _ => start_gauge("depok"),
+    )
+    if operation == 50 { expect depok is none }  // So no operation was left out.
+    recorder = depok else return
+
+    wait_until(start + 6m + 1s)
+    merge_once(start)
+    expect recorder.exit_code() is none and retired.exit_code is 0 | 3
+    retirements: List<Text> = if retired.exit_code == 0 { ["retired: depok"] } else { [] }
+    expect published(start) == retirements + ["0: depok overdue"]
+  })
+}
+
+type Duty = retire | record_nothing | report | add_promise | move_file | cut_power | merge
+type Duties = List<Duty> where it.size <= 12
+
+test "who is listed, and each retirement, agree with a model" (duties: Duties) with scenarios {
+  with_tool(() => {
+    start = next_minute()
+    write_file("room/gauges/depok.log", "")
+    merge_once(start)
+    var expected = List<Text>(), minute = 0, is_retired = false, has_reading = false
+    for duty in duties + [:merge] {
+      match duty {
+        :retire => {
+          has_file = read_file("room/gauges/depok.log") is not none
+          code = run_command("retire room depok").exit_code
+          expect code == if has_file or is_retired { 0 } else { 1 }
+          if has_file and not is_retired {
+            expected.push("retired: depok")
+            is_retired = true
+          }
+        }
+        :record_nothing => expect run_command("record room depok") == CommandResult {}
+        :report => {
+          record_reading(Clock.now(), 5)
+          has_reading = true
+        }
+        :add_promise => append_directly("promise {Clock.now()}\n")
+        :move_file => {
+          wait(1m)
+          merge_once(start)
+          remove_file("room/gauges/depok.log")
+        }
+        :cut_power => power_loss()
+        :merge => {
+          wait(1m)
+          merge_once(start)
+        }
+      }
+
+      if duty is :record_nothing | :report | :add_promise { is_retired = false }
+      if duty is :move_file | :merge {
+        report = if has_reading { "depok dead 5.0" } else if is_retired { "" } else { "depok dead" }
+        expected.push("{minute}: {report}")
+        (minute, has_reading) = (minute + 1, false)
+      }
+    }
+
+    expect published(start).filter(entry => entry != "replaced: depok") == expected
+  })
+}

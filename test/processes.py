@@ -241,6 +241,50 @@ def killed_mergers_raise_the_same_alerts():
         assert (stages[0], min(stages), stages[-1]) == (4, 1, 4)
 
 
+def only_a_writers_lock_refuses_a_retirement():
+    os.makedirs("refusals/gauges")
+    with open("refusals/gauges/karet.log", "a+") as karet:
+        fcntl.lockf(karet, fcntl.LOCK_EX)
+        assert start("retire", "refusals", "karet").wait(30) == 3
+        fcntl.lockf(karet, fcntl.LOCK_SH)
+        fcntl.flock(karet, fcntl.LOCK_SH)
+        assert start("retire", "refusals", "karet").wait(30) == 1
+        assert os.path.getsize(karet.name) == 0
+
+        fcntl.flock(karet, fcntl.LOCK_UN)
+        retirements = [start("retire", "refusals", "karet") for _ in range(3)]
+        assert [retirement.wait(30) for retirement in retirements] == [0] * 3
+    assert contents("refusals/gauges/karet.log").count(b"\n") == 1
+
+
+def killed_mergers_publish_each_retirement_once():
+    rng = random.Random(4)
+    with open("retired", "wb") as followed:
+        start("follow", "retirements", stdout=followed)
+    depok = start_recorder("retirements", "depok")
+    mergers = [start_merger("retirements") for _ in range(3)]
+
+    def kill_one():
+        mergers.pop(rng.randrange(3)).kill()
+        mergers.append(start_merger("retirements"))
+
+    for _ in range(50):
+        for command in ("record", "retire", "retire"):
+            subprocess.run([PROGRAM, command, "retirements", "karet"], input=b"", check=True)
+            kill_one()
+
+    wait_until(lambda: len(entries("retirements")) >= 50)
+    os.rename("retirements/gauges/karet.log", "karet.log")
+    for _ in range(10):
+        kill_one()
+    depok.stdin.write(f"promise {at(3)}\n".encode())
+    wait_until(lambda: len(entries("retirements")) >= 53)
+    published = entries("retirements")
+    assert published[:50] == [{"type": "retired", "gauge": "karet"}] * 50
+    assert [[r["gauge"] for r in entry["gauges"]] for entry in published[50:]] == [["depok"]] * 3
+    wait_until(lambda: contents("retired") == contents("retirements/timeline.jsonl"))
+
+
 try:
     locks_tell_the_living_from_the_dead()
     a_readers_lock_is_no_sign_of_life()
@@ -249,6 +293,8 @@ try:
     killed_mergers_publish_everything_once()
     a_follower_outlasts_killed_renewals()
     killed_mergers_raise_the_same_alerts()
+    only_a_writers_lock_refuses_a_retirement()
+    killed_mergers_publish_each_retirement_once()
 finally:
     for child in children:
         child.kill()
