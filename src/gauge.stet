@@ -56,15 +56,20 @@ pub spec fn has_promised_past(gauge: Gauge, minute: Int) -> Bool {
   gauge.promised is some(promised) and promised.micros() >= end_of(minute)
 }
 
-// Whether it's the same gauge, with the same promise and the same last sign of life.
+// Whether it's the same gauge, with the same promise and last sign of life, and retired or not.
 pub spec fn has_said_the_same(gauge: Gauge, earlier: Gauge) -> Bool {
   gauge.name == earlier.name
     and gauge.promised == earlier.promised
     and gauge.last_heard == earlier.last_heard
+    and gauge.is_retired == earlier.is_retired
 }
 
 pub spec fn count_in(gauge: Gauge, minute: Minute) -> Int {
   if gauge.open.get(minute) is some(tally) { tally.count } else { 0 }
+}
+
+pub spec fn is_left_out(gauge: Gauge, minute: Minute) -> Bool {
+  gauge.is_retired and count_in(gauge, minute) == 0
 }
 
 // Whether a measurement has the right rate: the change in level for each hour since the baseline,
@@ -135,6 +140,8 @@ pub spec fn Gauge.with_thresholds(self, thresholds: Thresholds?) -> Gauge {
   Gauge { ..self, thresholds }
 }
 
+pub spec fn Gauge.with_retired(self, is_retired: Bool) -> Gauge { Gauge { ..self, is_retired } }
+
 pub spec fn has_same_stage(gauge: Gauge, earlier: Gauge) -> Bool {
   gauge.stage == earlier.stage and gauge.thresholds == earlier.thresholds
 }
@@ -168,7 +175,7 @@ pub fn Gauge.new(name: Str) -> Gauge {
   claim result.name == name and result.open.is_empty()
   claim result.promised is none and result.last_heard is none and result.baseline is none
   claim identical(result.health, Health.new())
-  claim result.stage is none and result.thresholds is none
+  claim result.stage is none and result.thresholds is none and not result.is_retired
 
   Gauge { name }
 }

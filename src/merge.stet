@@ -2,7 +2,7 @@
 import bytes { Bytes }
 import ./gauge {
   Gauge, Presence, baseline_after, count_in, has_promised_past, has_rate_from, has_said_the_same,
-  is_faithful, alert_for, has_same_stage, if_judged, peak_after, peak_in, was_judged,
+  is_faithful, is_left_out, alert_for, has_same_stage, if_judged, peak_after, peak_in, was_judged,
 }
 import ./health { Sign, follows_from, is_same_after, was_out }
 import ./minutes { Minute, end_of, minute_of, start_of }
@@ -94,6 +94,16 @@ pub fn Merge.set_thresholds(edit self, index: Size, thresholds: Thresholds?) {
 }
 
 pub fn Merge.set_retired(edit self, index: Size, is_retired: Bool) {
+  claim @next == old @next and @gauges.size == old @gauges.size
+
+  // Nothing else changes, so a gauge that comes back has its thresholds, stage and readings.
+  claim every each, earlier in old @gauges {
+    identical(
+      @gauges[each],
+      earlier.with_retired(if each == index { is_retired } else { earlier.is_retired }),
+    )
+  }
+
   @gauges[index].is_retired = is_retired
 }
 
@@ -131,13 +141,14 @@ pub fn Merge.accept(
 
   claim @gauges[index].name == (old @gauges)[index].name
   claim @gauges[index].presence == (old @gauges)[index].presence
+  claim @gauges[index].is_retired == (old @gauges)[index].is_retired
   claim follows_from(@gauges[index].health, (old @gauges)[index].health, :record(record), @next)
 
   // The promise that's in force is the gauge's latest, until a reading breaks it.
   claim @gauges[index].promised == match (record, (old @gauges)[index].promised) {
     (:promise(at), _) => some(at)
     (:reading(reading), some(promised)) if promised <= reading.at => some(promised)
-    (:restart(_), promised) => promised
+    (:restart(_) | :retired(_), promised) => promised
     else => none
   }
 
@@ -240,6 +251,17 @@ spec fn alerts_for(earlier: [Gauge], new_stages: [Stage?], minute: Minute) -> [A
   others + [alert]
 }
 
+// How many of these gauges a minute lists.
+spec fn count_listed(gauges: [Gauge], minute: Minute) -> Int {
+  gauges.count(gauge => not is_left_out(gauge, minute))
+}
+
+// The report that's in a gauge's place, or none if the gauge has no place.
+spec fn report_on(reports: [Report], gauges: [Gauge], index: Int, minute: Minute) -> Report? {
+  if is_left_out(try gauges.get(index), minute) { return none }
+  reports.get(count_listed(gauges[..index], minute))
+}
+
 // Closes the next minute, or returns none if it has to stay open. `now` has to be from before the
 // files were read, or a reading that beat the limit could be missed.
 pub fn Merge.close_next(
@@ -262,16 +284,29 @@ pub fn Merge.close_next(
     identical(self, old self)
   }
 
-  // Every gauge is reported, and keeps its readings for later minutes.
+  // Every gauge is reported unless it's left out, and keeps its readings for later minutes.
   claim if result is some((closed, _)) {
-    closed.gauges.size == old @gauges.size
+    closed.gauges.size == count_listed(old @gauges, old @next)
       and @gauges.size == old @gauges.size
-      and every index in 0..@gauges.size {
-        is_faithful(closed.gauges[index], (old @gauges)[index], old @next, now)
+      and every index, earlier in old @gauges {
+        (is_left_out(earlier, old @next)
+            or (report_on(closed.gauges, old @gauges, index, old @next) is some(report)
+              and is_faithful(report, earlier, old @next, now)))
           and every later: Minute {
             later < @next or @gauges[index].open.get(later) == (old @gauges)[index].open.get(later)
           }
       }
+  }
+
+  // No gauge vanishes unless it's retired, and no reading vanishes with it.
+  claim if result is some((closed, _)) {
+    every gauge in old @gauges {
+      if not gauge.is_retired or gauge.open.has(old @next) {
+        any report in closed.gauges {
+          report.gauge == gauge.name and report.readings == count_in(gauge, old @next)
+        }
+      }
+    }
   }
 
   claim every index in 0..@gauges.size {
@@ -281,8 +316,9 @@ pub fn Merge.close_next(
   }
 
   claim if result is some((closed, _)) {
-    every index, report in closed.gauges {
-      @gauges[index].baseline == baseline_after((old @gauges)[index].baseline, report.latest)
+    every index, earlier in old @gauges {
+      shown = report_on(closed.gauges, old @gauges, index, old @next)?.latest
+      @gauges[index].baseline == baseline_after(earlier.baseline, shown)
     }
   }
 
@@ -293,8 +329,9 @@ pub fn Merge.close_next(
 
   // Nor that it was quiet, or only faulty, while it was out.
   claim if result is some((closed, _)) {
-    every index, report in closed.gauges {
-      if was_out((old @gauges)[index].health, old @next) { report.status is not :quiet | :faulty }
+    every index, earlier in old @gauges {
+      status = report_on(closed.gauges, old @gauges, index, old @next)?.status
+      if was_out(earlier.health, old @next) { status is not some(:quiet | :faulty) }
     }
   }
 
@@ -306,7 +343,7 @@ pub fn Merge.close_next(
           @gauges[index],
           earlier,
           peak_in(earlier, old @next),
-          closed.gauges[index].status is :ok,
+          report_on(closed.gauges, old @gauges, index, old @next)?.status is some(:ok),
         ) and is_covered(peak_in(earlier, old @next), @gauges[index])
       }
   }

@@ -215,12 +215,32 @@ fn take_in(edit merge: Merge, index: Size, event: Event, edit batch: Batch) {
       and not is_misdated(record, read_at)
   }
 
-  // If that makes a correction, it goes into the batch once, and then so does its alert.
+  // If that makes a correction, it goes into the batch once, and then so does its alert. So does
+  // a retirement, unless the gauge was retired already.
   claim every Merge.accept(_, _, _, _) returned correction {
     batch.entries == match correction {
       some((late, some(alert))) => old batch.entries + [Entry.correction(late), Entry.alert(alert)]
       some((late, none)) => old batch.entries + [Entry.correction(late)]
+      none if merge.gauges[index].is_retired and not (old merge.gauges)[index].is_retired =>
+        old batch.entries + [Entry.retired(Retirement { gauge: merge.gauges[index].name })]
       none => old batch.entries
+    }
+  }
+
+  // A gauge is retired just while the last line that was read says so.
+  claim every each, earlier in old merge.gauges {
+    merge.gauges[each].is_retired
+      == if each == index and event is :line(_, _, _, _) {
+        any Merge.accept(_, _, record, _) returned _ { record is :retired(_) }
+      } else {
+        earlier.is_retired
+      }
+  }
+
+  // It never becomes so without its entry.
+  claim every each, earlier in old merge.gauges {
+    if merge.gauges[each].is_retired and not earlier.is_retired {
+      batch.entries == old batch.entries + [Entry.retired(Retirement { gauge: earlier.name })]
     }
   }
 

@@ -11,6 +11,31 @@ import ./records { Record }
 import ./room { NoSuchGauge, Room }
 
 pub fn retire(room: Room, gauge: Str) {
+  // It only adds to this gauge's file, and only if that was there and no writer had it locked.
+  claim never uses files except [
+    files.read,
+    io.open_appender,
+    io.Appender.add,
+    io.Appender.sync,
+    life_lock.is_held,
+    life_lock.keep_writers_out,
+  ]
+
+  claim before io.open_appender(opened, _, _, is_append_only) {
+    opened == room.gauge_file(gauge) and is_append_only and io.exists(opened) returned true
+  }
+
+  claim before io.Appender.add(_, _) {
+    life_lock.keep_writers_out(room.gauge_file(gauge)) returned _
+  }
+
+  // A merger never finds the gauge alive because of it.
+  claim before Disk.lock(_, _, _, mode) { mode is not :exclusive }
+
+  claim if succeeds {
+    io.Appender.sync returned _ or position_file.has_retired returned true
+  }
+
   path = room.gauge_file(gauge)
   if not io.exists(path) {
     if position_file.has_retired(room.position(), gauge) { return }
