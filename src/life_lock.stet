@@ -27,6 +27,9 @@ pub fn hold(path: Path, prepare: fn() fails io.Error) -> io.File {
 // Fails with `busy` if the file has a living writer. Otherwise it can't get one until the result is
 // dropped. The lock is shared, so a merger doesn't take it for a sign of life.
 pub fn keep_writers_out(path: Path) -> io.File {
+  claim never uses files except [files.read, Disk.lock]
+  claim if succeeds { Disk.lock(mode: :shared) returned :done }
+
   file = io.open(path)
   backoff.retry_any_failure(() => set_lock(file, :shared))
   file

@@ -198,6 +198,7 @@ spec fn is_misdated(record: Record, read_at: Moment) -> Bool {
 // Adds to the batch what has to be published about the event right away, if anything.
 fn take_in(edit merge: Merge, index: Size, event: Event, edit batch: Batch) {
   claim merge.next == old merge.next
+  claim (old batch.entries).is_prefix_of(batch.entries)
   claim minutes_in(batch.entries) == minutes_in(old batch.entries)
 
   // A line's record is accepted once, as it's written, unless it's misdated. Nothing else is.
