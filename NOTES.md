@@ -42,8 +42,8 @@ The spec is silent on these. Each has the answer that the program gives today.
 15. The board changes nothing, and never holds a merger up.
 16. A known gauge is left out of a minute only if it was retired, and the timeline has said so
     first.
-17. Each retirement is published once, however mergers die or change. Until it is, this has the same
-    limits as rule 6, and so does a file that's edited afterward.
+17. Each retirement is published once, however mergers die or change. This has the same limits as
+    rule 6, except that the file may be moved away once the entry is published.
 
 ## Other rules
 - The machine's clock is trusted. If it's set forward, the minutes up to its time are published and
@@ -129,7 +129,7 @@ The spec is silent on these. Each has the answer that the program gives today.
   Each merger says so once, until they can be read again. The last that were known outlast a
   takeover, and the board shows those, with a warning.
 - A level is judged by the thresholds that are set when it's judged, whatever its date. A merger
-  reads them before it reads the gauge's file, and again before each batch of minutes.
+  reads them, and then the gauge's file, before each batch of minutes.
 - A new timeline keeps the room's thresholds, and begins with no stages.
 - The board counts a batch as published once it's saved in the position. So it's never behind the
   timeline, and is one batch ahead of it if a merger stopped between the two, until another takes

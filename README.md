@@ -53,6 +53,8 @@ copies of `gauges merge room` running. One publishes, and another takes over whe
   ROOM/thresholds/GAUGE, and a running merger uses them within two seconds. If it can't read them,
   it says so and keeps the last that it knew.
 - `board ROOM` prints how the rivers stand now, with or without a merger running.
+- `retire ROOM GAUGE` takes a gauge that has no living writer off the list, with or without a merger
+  running. See "Retiring a gauge".
 
 Only ever add to a gauge's file: moving it can lose readings, and editing it can repeat them. To
 start a new one, stop its recorder, wait until the minute in which you did that is published, and
@@ -71,13 +73,23 @@ A room from before stages carries on, with these limits:
 - Until a new merger has published a minute, the board searches back through the timeline for one.
   That can take over a second if millions of corrections have followed it.
 
-The exit code is 1 for a failure or a refused line, 2 for a bad command line or time zone, and 3 if
-the gauge already has a recorder or, with `--once`, another merger is publishing.
+A room from before `retire` carries on, with these limits:
+- Replace every merger, standbys too, before retiring anything. An older one publishes a retirement
+  as a damaged line, and no later merger heeds it. To mend that, run `gauges record` for the gauge
+  with no input, and retire it again.
+- Once a new merger has run, an older merger or `board` calls the position damaged, even if nothing
+  is retired. An older `show` stops at a `retired` entry.
+- If a retired gauge's file was moved away, an older recorder brings it back only with its first
+  line.
+
+The exit code is 1 for a failure, a refused line or a gauge with no file, 2 for a bad command line
+or time zone, and 3 if the gauge has a living writer or, with `--once`, another merger is
+publishing.
 
 ## The timeline
 
-ROOM/timeline.jsonl has a line for each entry. A minute lists every gauge, with its latest reading
-in that minute or else `null`. This one is wrapped to fit:
+ROOM/timeline.jsonl has a line for each entry. A minute lists every gauge that isn't retired, with
+its latest reading in that minute or else `null`. This one is wrapped to fit:
 
     {"type":"minute","minute":"2027-01-07T03:02:00.000Z","gauges":[
       {"gauge":"depok","status":"ok","readings":1,"latest":{"at":"2027-01-07T03:02:20.000Z",
@@ -95,7 +107,8 @@ in that minute or else `null`. This one is wrapped to fit:
 
 The last three still show a level if one arrived. The other entries are `correction`, for a reading
 whose minute had closed, `damaged_line`, for a line of a gauge's file that isn't a record,
-`replaced_file`, for a gauge's file that was cut or swapped, and `alert`, for a change of stage.
+`replaced_file`, for a gauge's file that was cut or swapped, `alert`, for a change of stage, and
+`retired`, for a gauge that was taken off the list.
 
 A gauge is `faulty` only for minutes after that of its last good reading, and promises don't clear
 it. That's judged when the minute is published. So once a good reading has followed, only the
@@ -115,6 +128,20 @@ it alive before the line is there.
 ROOM/position is what the mergers share. Each batch of entries is saved there, with its offset,
 before it goes into the timeline. So a merger that takes over just writes that batch again in place.
 If the batch's sync may have failed, it cuts the batch off first.
+
+## Retiring a gauge
+
+`retire` appends `retired TIME` to the gauge's file, unless it's retired already. A running merger
+heeds that within two seconds, and publishes one entry:
+
+    {"type":"retired","gauge":"karet"}
+
+The minutes after that entry leave the gauge out, and so the board does too. The exception is a
+minute that the gauge has a reading in, which still lists it so that the reading isn't lost. Once
+the entry is published, the gauge's file can be moved away.
+
+The gauge is back when a recorder starts for it, or another writer adds a line to its file. It's
+then listed as usual, with the thresholds and the stage that it had. That has no entry of its own.
 
 ## Stages and alerts
 
@@ -155,8 +182,12 @@ the one published later counts. A stage goes by peaks, so it can be worse than t
   when the lateness limit is up. No gauge is called overdue before that limit. The merger reads the
   clock, then looks at every known gauge, and only then closes all the minutes that it can.
 - The promise in force is the gauge's latest, until a reading breaks it.
-- A closed minute reports every known gauge once. Its level is the latest that was held for that
-  minute, and there's none if no reading was.
+- A closed minute reports every known gauge once, but for just those that are retired and have no
+  reading in it. Its level is the latest that was held for that minute, and there's none if no
+  reading was.
+- A line that's read retires its gauge if it's a retirement, and otherwise brings it back. If the
+  gauge wasn't retired before, that adds one `retired` entry to the batch. Closing a minute doesn't
+  change who is retired, and retiring leaves a gauge's thresholds and stage alone.
 - A gauge is taken to be alive only if its file was found locked by a writer, not a reader.
 - A gauge is called quiet only if it promised past the minute, and is alive when that's published or
   has a reading from a later one. That reading can't be dated after the clock, or after the minute
@@ -204,6 +235,11 @@ the calls that touch the files, and assumes one merger at a time, and that nobod
   only added to.
 - That each alert gets all the way into the timeline once, and follows on from its gauge's last,
   however mergers die. It's proved that a batch is saved together with the stages.
+- That each retirement gets all the way into the timeline once, ahead of the minutes that leave its
+  gauge out, however mergers die. It's proved that a batch is saved together with who is retired.
+- `retire`, and that a recorder brings a gauge back. It's proved that `retire` only adds to that
+  gauge's file, only after finding it there and getting a shared lock, which a living writer would
+  prevent, and that it never takes the lock that shows life. What it adds, and when, is tested.
 - Setting and reading thresholds. It's proved that setting them saves no other file, and that a
   failure to read them isn't passed on to the merger.
 - What the board prints, and its speed. It's proved only to read files. A trend's span and rounding
