@@ -105,7 +105,7 @@ The spec is silent on these. Each has the answer that the program gives today.
   run again, and the gauge is then listed until it's retired once more.
 - A reader's shared lock on a gauge's file is no sign of life. But while anyone has the file locked,
   a recorder can't start, and says that the gauge already has one. A reader's fcntl lock doesn't
-  stop a retirement, but anyone's flock makes it fail with 1.
+  stop a retirement, but it waits for anyone's flock, unless the gauge has a living writer.
 - When a gauge's file is cut, moved or swapped, the readings that go with it can be lost, unless a
   merger had read them before its last batch. The timeline gets a `replaced_file` entry once there's
   a file again, but not if no batch had taken in any of the old one.

@@ -1755,6 +1755,25 @@ test "retirements at once make one, and a merger takes none for a sign of life" 
   })
 }
 
+test "a retirement waits for another, wherever that stalls" with scenarios {
+  with_tool(() => {
+    write_file("room/gauges/depok.log", "")
+    operation = each(1..=50)
+    (first, started) = sim.pause_at_file_operation(
+      operation,
+      5s,
+      () => run_command("retire room depok"),
+      _ => start_command("retire room depok"),
+    )
+    if operation == 50 { expect started is none }  // So no operation was left out.
+    second = started else return
+
+    wait(1s)
+    expect first == CommandResult {} and second.exit_code() == 0
+    expect read_file("room/gauges/depok.log")?.lines().size == 1
+  })
+}
+
 test "a gauge whose recorder starts as it's being retired ends up listed" with scenarios {
   with_tool(() => {
     start = next_minute()

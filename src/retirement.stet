@@ -43,11 +43,7 @@ pub fn retire(room: Room, gauge: Str) {
   }
 
   // This keeps out recorders and other retirements, and the second lock any other writer.
-  var log = recorder.open_log(path) catch e {
-    if e.reason is :busy and life_lock.is_held(io.open(path)) { fail AlreadyRecording {} }
-    fail e
-  }
-
+  var log = wait_for_turn(path)
   _lock = life_lock.keep_writers_out(path) catch e { recorder.give_up(e) }
 
   is_retired = match last_line(log.file, log.size) {
@@ -62,6 +58,16 @@ pub fn retire(room: Room, gauge: Str) {
 
   // A line that's there already may be from a run that was killed before its sync.
   log.sync()
+}
+
+// Whoever has the turn may only be another retirement on a slow disk.
+fn wait_for_turn(path: Path) -> io.Appender {
+  loop {
+    return recorder.open_log(path) catch io.Error { reason: :busy, .. } {
+      if life_lock.is_held(io.open(path)) { fail AlreadyRecording {} }
+      continue
+    }
+  }
 }
 
 fn is_retirement(line: [u8]) -> Bool {

@@ -248,11 +248,11 @@ def only_a_writers_lock_refuses_a_retirement():
         assert start("retire", "refusals", "karet").wait(30) == 3
         fcntl.lockf(karet, fcntl.LOCK_SH)
         fcntl.flock(karet, fcntl.LOCK_SH)
-        assert start("retire", "refusals", "karet").wait(30) == 1
+        retirements = [start("retire", "refusals", "karet") for _ in range(3)]
+        time.sleep(2.5)
         assert os.path.getsize(karet.name) == 0
 
         fcntl.flock(karet, fcntl.LOCK_UN)
-        retirements = [start("retire", "refusals", "karet") for _ in range(3)]
         assert [retirement.wait(30) for retirement in retirements] == [0] * 3
     assert contents("refusals/gauges/karet.log").count(b"\n") == 1
 
