@@ -182,19 +182,19 @@ the one published later counts. A stage goes by peaks, so it can be worse than t
   when the lateness limit is up. No gauge is called overdue before that limit. The merger reads the
   clock, then looks at every known gauge, and only then closes all the minutes that it can.
 - The promise in force is the gauge's latest, until a reading breaks it.
-- A closed minute reports every known gauge once, but for just those that are retired and have no
-  reading in it. Its level is the latest that was held for that minute, and there's none if no
-  reading was.
-- A line that's read retires its gauge if it's a retirement, and otherwise brings it back. If the
-  gauge wasn't retired before, that adds one `retired` entry to the batch. Closing a minute doesn't
-  change who is retired, and retiring leaves a gauge's thresholds and stage alone.
+- A closed minute lists every known gauge once, except that it leaves out a retired gauge that has
+  no reading in it. A gauge's level is its latest reading in that minute. With no reading, it has
+  no level.
+- A `retired` line retires its gauge, and makes one `retired` entry unless the gauge was retired
+  already. Any other line brings the gauge back. Closing a minute doesn't change who is retired.
 - A gauge is taken to be alive only if its file was found locked by a writer, not a reader.
-- A gauge is called quiet only if it promised past the minute, and is alive when that's published or
-  has a reading from a later one. That reading can't be dated after the clock, or after the minute
-  in which its file had last changed when it was read.
-- Such a minute is called dead exactly if it's in the outage of a restart that has been read, and
-  otherwise faulty exactly if it's after the last good reading, and a damaged line has followed
-  that. Nothing takes an open minute out of an outage.
+- A gauge is called quiet only if it promised past the minute, and either is still alive or has a
+  reading from a later minute. A reading that's dated in the future doesn't count. A later reading
+  isn't always enough, though: a gauge that has since died can be called dead for minutes in which
+  it was only quiet.
+- A gauge that would be quiet is called dead if the minute is in an outage. Otherwise it's called
+  faulty if the minute is after its last good reading, and a damaged line has followed that reading.
+  Nothing takes an open minute out of an outage.
 - Each line that's read, unless it's blank, is either taken as a record or marked as damaged, once.
   A reading that's more than five minutes ahead is damaged, and a damaged line gives no level.
 - A reading becomes a correction if its minute is closed, and otherwise counts in that minute.
@@ -215,8 +215,8 @@ the one published later counts. A stage goes by peaks, so it can be worse than t
 - A merger writes the position and the timeline only through a value that owns the room's lock, and
   it never unlocks that. That the lock keeps other mergers out is up to Linux, and needs the room's
   folder to stay in place during a batch.
-- Each batch has just the minutes that have closed since the last, and a saved position reads
-  back the same.
+- The minutes in each batch are just those that have closed since the last batch. A merger reads
+  back the same position that was saved, including the stages and who is retired.
 - On a model of the disk, after any number of kills, failed calls and power cuts, the published
   minutes are in order, with no gap or repeat. After each takeover or batch that works, the timeline
   is every saved batch once, and is safe from a power cut. In between, only the last batch can be
@@ -230,16 +230,18 @@ the calls that touch the files, and assumes one merger at a time, and that nobod
 - That the real files behave as that model does. Simulations kill a merger, cut the power and fail
   the disk at its file operations, kill it after a failed sync and again as the next one recovers,
   and race mergers with each other and with a recorder. test/processes.py kills 600 real mergers.
-- Finding the gauges' files, reading each of their lines once, and parsing it. So it's only tested
-  that a reading gets all the way from its file to the timeline once, and that needs the file to be
-  only added to.
-- That each alert gets all the way into the timeline once, and follows on from its gauge's last,
-  however mergers die. It's proved that a batch is saved together with the stages.
-- That each retirement gets all the way into the timeline once, ahead of the minutes that leave its
-  gauge out, however mergers die. It's proved that a batch is saved together with who is retired.
-- `retire`, and that a recorder brings a gauge back. It's proved that `retire` only adds to that
-  gauge's file, only after finding it there and getting a shared lock, which a living writer would
-  prevent, and that it never takes the lock that shows life. What it adds, and when, is tested.
+- Finding the gauges' files, reading each of their lines once, and parsing it. That needs each file
+  to be only added to.
+- That each reading, correction, damaged line, alert and retirement gets all the way into the
+  timeline once, however mergers die. Making their entries is proved, but keeping them until their
+  batch is saved isn't. Nor is it proved that an alert follows on from its gauge's last, or that a
+  `retired` entry comes before the minutes that leave its gauge out.
+- What `retire` writes, its exit code, and that it keeps writers out until it's done. It's proved to
+  change nothing but the end of that gauge's file, only after finding the file there with no living
+  writer, and never to make the gauge look alive.
+- That a recorder brings a retired gauge back, with the thresholds and the stage that it had.
+- That the position's summary agrees with the rest of it. The board, `retire` and the recorder go by
+  that summary.
 - Setting and reading thresholds. It's proved that setting them saves no other file, and that a
   failure to read them isn't passed on to the merger.
 - What the board prints, and its speed. It's proved only to read files. A trend's span and rounding
