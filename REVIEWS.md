@@ -68,3 +68,64 @@ I saw each of these. All but the last two are in README.md or NOTES.md.
   it is. `retire` exits with 1.
 - While a merger was turning 90 days of 50 gauges into corrections, a `retired` entry took up to 5
   seconds to appear, and not two. I saw no minute list the gauge after the two seconds.
+
+## 2027-01-07, of b1bf7c5
+
+The code is the same as above, so I left `retire` alone and didn't try those bugs again. These found
+nothing wrong in the built program:
+- 400 random rooms of 25 merges each, against a model in Python. They had ties, late readings,
+  restarts, damaged lines and changes of thresholds. All 159,156 minutes, 13,067 alerts and every
+  board's rows matched.
+- 1,720 takeovers, each with a failure or a kill at one system call, syncs included. After the next
+  merge, no entry was lost or repeated.
+- Upgrading a room with open minutes from each of four older versions.
+- Odd levels, thresholds, options and time zones, names that aren't UTF-8, closed or full output,
+  input from a terminal or a socket, a recorder fed its own file, and a room reached through a link.
+- A million readings in reverse order (7 seconds at most) or with one time, and 5,000 gauges.
+
+I didn't try power cuts or changes of the machine's clock.
+
+### Bugs
+
+**1. A gauge that was dead is published as `quiet`, if it comes back in a new or empty file.**
+- Input: a merger runs throughout, with the default limit. `karet` reads 400 during 10:00, and its
+  recorder ends. Once 10:00 is published, move karet.log out of the room, as README.md says to. At
+  10:04:02, start its recorder, and send `reading now 410` and `promise now`. `depok` is alive, and
+  keeps 10:01 to 10:03 open by not promising them until 10:04:05.
+- Right answer: `karet` is `dead` in 10:01 to 10:03, since it had no writer. Rule 7 says that a dead
+  gauge isn't passed off as a quiet one, even if it's back before its minutes are published. A gauge
+  that did the same in that run, but kept its file, was `dead`. README.md and an earlier ticket define
+  an outage only for a file that isn't empty, but neither warns that a recorder's can look quiet.
+- What it did: published all three as `quiet`, and the board said so too. So it did for a gauge whose
+  file was created empty, which NOTES.md gives as the way to have it marked dead until its recorder
+  runs. With no merger running meanwhile, a later `merge --once` calls that gauge `quiet` as well.
+
+**2. A new gauge that starts during a catch-up is neither listed nor waited for.**
+- Input: a week's backlog of 50 gauges, which read and promised every minute. Run `merge --from` the
+  start of the week. As soon as the timeline isn't empty, start a recorder for a new gauge, `pluit`.
+  Send it a reading of 990 from two minutes ago and no promise, and leave it alive.
+- Right answer: the minutes that are published from then on list `pluit`, since a gauge is known from
+  when its file appears (NOTES.md, and rule 16). The last five wait for it (rule 3). That's what the
+  program does if the recorder starts just before the merge.
+- What it did: with nine tenths of the backlog still to come, it left `pluit` out of every minute,
+  closed the last five at once, and made the 990 a correction, in each of three runs. The reading
+  isn't lost, and a catch-up takes only seconds, so this one is minor.
+
+### For the owner to decide
+
+I saw each of these. The first six follow from README.md or NOTES.md.
+- **A gauge whose clock is hours behind looks fine in a flood.** One that wrote UTC with `+07:00` sent
+  three readings of 990 cm, and `promise now`. They became corrections for seven hours ago, with no
+  alert. The minutes were `quiet`, and the board had `normal`, 400 cm and `quiet`. A clock that's as
+  far ahead is `FAULTY`.
+- **`--from` takes a time in the future.** With Jakarta's time and a Z, it exited with 0. A current
+  990 cm became a `LATE CORRECTION` with no alert, and there was no board. Running it again with the
+  right time changed nothing, since the timeline existed by then.
+- A sensor's error value is believed. One reading of -9999 was `ok`, and took Siaga 1 to normal.
+- Moving the timeline away while three mergers ran, as logrotate would, ended all three at the next
+  batch. They left an empty timeline, for which `show` prints nothing and exits with 0.
+- After a new, shorter timeline is begun, a running `follow` prints nothing more, and doesn't say why.
+- Renaming depok.log to depok-2026.log in the same folder makes a new gauge, and publishes its
+  readings again as corrections.
+- ROOM/gauges, the timeline and the position can't be links to somewhere outside the room. The
+  merger refuses them, but its message tells the operator to edit package.stet.
