@@ -1845,3 +1845,61 @@ test "who is listed, and each retirement, agree with a model" (duties: Duties) w
     expect published(start).filter(entry => entry != "replaced: depok") == expected
   })
 }
+
+test "a gauge whose clock is hours behind is faulty until its next good reading" with scenarios {
+  with_tool(() => {
+    (start, karet) = (next_minute(), start_judged_gauge("karet"))
+    wait_until(start + 3m + 5s)
+    for minute, reading_sent in [(20s, 400), (80s - 7h, 990), (140s - 7h, 990)] {
+      (at, level) = reading_sent
+      send(karet, "reading {start + at} {level}\npromise {start + 1m * (minute + 1)}\n")
+    }
+
+    wait_until(start + 3m + 30s)
+    merge_once(start)
+    expect karet.stderr() == ""
+    expect published(start) == [
+      "late -419: karet 990.0",
+      "late -418: karet 990.0",
+      "0: karet ok 400.0",
+      "alert 0: karet none to 4",
+      "1: karet faulty",
+      "2: karet faulty",
+    ]
+    expect board_lines()[1].contains("FAULTY")
+
+    send(karet, "reading {start + 3m + 40s} 410\npromise {start + 5m}\n")
+    wait_until(start + 5m + 30s)
+    merge_once(start)
+    expect published(start)[6..] == ["3: karet ok 410.0", "4: karet quiet"]
+  })
+}
+
+test "a reading is backdated if it's over an hour before a promise, even a broken one"
+    with scenarios {
+  with_tool(() => {
+    start = next_minute()
+    (on_limit, past_limit, well_within) = (-59m, -59m - 1s, -30m)
+    senders: List<(Text, List<Duration>)> = [
+      ("a", [on_limit]),
+      ("b", [past_limit]),
+      ("c", [past_limit, well_within]),
+      ("d", [well_within, past_limit]),
+    ]
+    for (name, times) in senders {
+      gauge = start_gauge(name)
+      send(gauge, "reading {start + 20s} 400\npromise {start + 1m}\n")
+      for at in times { send(gauge, "reading {start + at} 400\n") }
+      send(gauge, "promise {start + 3m}\n")
+    }
+
+    wait_until(start + 3m + 30s)
+    merge_once(start)
+    expect published(start)[..6].all(entry => entry.starts_with("late"))
+    expect published(start)[6..] == [
+      "0: a ok 400.0, b ok 400.0, c ok 400.0, d ok 400.0",
+      "1: a quiet, b faulty, c quiet, d faulty",
+      "2: a quiet, b faulty, c quiet, d faulty",
+    ]
+  })
+}
