@@ -783,15 +783,26 @@ test "an older room carries on, and the lines that it had read still count" with
 }
 
 // A slow model of what a gauge's file says of a minute, if it's alive and has promised past it.
-type Logged = good_reading(Moment) | damaged | restart(Moment)
+type Logged = reading(Moment) | promise(Moment) | damaged | restart(Moment)
+
+fn is_backdated(line: Logged, above: [Logged]) -> Bool {
+  line is :reading(at)
+    and above.last_where(other => other is :promise(_)) is some(:promise(promised))
+    and at + 1h < promised
+}
 
 fn is_after_last_reading(file: [Logged], minute: Moment) -> Bool {
-  some(:good_reading(at)) = file.last_where(line => line is :good_reading(_)) else return true
+  some(:reading(at)) = file.last_where(line => line is :reading(_)) else return true
   at < minute
 }
 
-fn expected_status(file: [Logged], minute: Moment) -> Str {
-  if file.any(line => line is :good_reading(at) and at.round_down(1m) == minute) { return "ok" }
+fn expected_status(written: [Logged], minute: Moment) -> Str {
+  if written.any(line => line is :reading(at) and at.round_down(1m) == minute) { return "ok" }
+
+  var file = List<Logged>()
+  for index, line in written {
+    file.push(if is_backdated(line, written[..index]) { :damaged } else { line })
+  }
 
   for index, line in file {
     if line is :restart(at) and minute + 1m <= at and is_after_last_reading(file[..index], minute) {
@@ -799,7 +810,7 @@ fn expected_status(file: [Logged], minute: Moment) -> Str {
     }
   }
 
-  since_reading = file[(file.find_last_where(line => line is :good_reading(_)) else 0)..]
+  since_reading = file[(file.find_last_where(line => line is :reading(_)) else 0)..]
   if since_reading.has(:damaged) and is_after_last_reading(file, minute) {
     "faulty"
   } else {
@@ -808,13 +819,34 @@ fn expected_status(file: [Logged], minute: Moment) -> Str {
 }
 
 fn judged_now(line: Logged) -> Logged {
-  if line is :good_reading(at) and at > Clock.now() + 5m { :damaged } else { line }
+  if line is :reading(at) and at > Clock.now() + 5m { :damaged } else { line }
 }
 
 // How many minutes ahead of the machine's clock a reading is dated.
 type Lead = Int where -3 <= it <= 8
-type Incident = report(Lead) | send_junk | promise_far | pass_time | restart | merge
+
+// Some of these are just over an hour before the last promise, and some just under.
+type Lag = Int where 58 <= it <= 66
+
+type Incident =
+  | report(Lead)
+  | report_behind(Lag)
+  | send_junk
+  | promise_far
+  | pass_time
+  | restart
+  | merge
+
 type Incidents = List<Incident> where it.size <= 12
+
+fn Incident.lead(self) -> Duration {
+  match self {
+    :report(minutes) => 1m * minutes
+    :report_behind(minutes) => -1m * minutes
+    else => panic("it isn't a reading")
+  }
+}
+
 type Writer = recorder | other_program
 
 fn Writer.write(self, lock_holder: HostProcess, lines: Str) {
@@ -832,9 +864,9 @@ test "a living gauge's statuses agree with a model of its file" (
     var file = List<Logged>(), expected = List<Text>()
     for incident in incidents + [:pass_time, :merge] {
       match incident {
-        :report(lead) => {
-          at = Clock.now() + 1m * lead
-          line = Logged.good_reading(at)
+        :report(_) | :report_behind(_) => {
+          at = Clock.now() + incident.lead()
+          line = Logged.reading(at)
           file.push(if writer is :recorder { judged_now(line) } else { line })
           writer.write(depok, "reading {at} 5\n")
         }
@@ -842,7 +874,10 @@ test "a living gauge's statuses agree with a model of its file" (
           file.push(:damaged)
           writer.write(depok, "junk\n")
         }
-        :promise_far => writer.write(depok, "promise {start + 24h}\n")
+        :promise_far => {
+          file.push(:promise(start + 24h))
+          writer.write(depok, "promise {start + 24h}\n")
+        }
         :pass_time => wait(2m)
         :restart => {
           if read_file("room/gauges/depok.log") != "" { file.push(:restart(Clock.now())) }
@@ -851,6 +886,7 @@ test "a living gauge's statuses agree with a model of its file" (
           wait(1s)
         }
         :merge => {
+          file.push(:promise(Clock.now()))
           writer.write(depok, "promise {Clock.now()}\n")
           merge_once(start)
           file = file.map(judged_now)
