@@ -29,7 +29,7 @@ The spec is silent on these. Each has the answer that the program gives today.
 8. Every line that a recorder refuses is marked in the timeline once, and never gives a level. This
    has the same limits as rule 6.
 9. A gauge isn't called quiet after the minute of its last good reading, while its file has a
-   damaged line after that reading.
+   damaged line or a backdated reading after that one.
 10. A reading never gives a level if it's more than five minutes ahead of the machine's clock when
     it's recorded, or when a merger reads it. The one exception is a reading that an older version
     had taken into a room's position. That's still shown in its minute (rule 6), though it doesn't
@@ -76,7 +76,10 @@ The spec is silent on these. Each has the answer that the program gives today.
   So a misdated reading can still count if the file changes after that date, and before a merger
   has read it.
 - A gauge's last good reading is the last in its file, even if an earlier line has a later time.
-  Once a file is replaced, its readings and damaged lines no longer count for that.
+  Once a file is replaced, its lines no longer count for that, and its promises make no reading
+  backdated.
+- A current reading is backdated too, if the promise above it reaches over an hour past it. Its own
+  minute can still be `ok`.
 - A gauge's latest promise replaces the one before, even if it's earlier. A reading that breaks a
   promise is still used, and the gauge is waited for until it promises again. Until then, it
   counts as not having promised any minute that's still open.

@@ -100,7 +100,7 @@ its latest reading in that minute or else `null`. This one is wrapped to fit:
 |-|-|
 | `ok` | reported, and promised that there's no more for this minute |
 | `quiet` | promised that there's nothing for this minute |
-| `faulty` | would be quiet, but its file has a damaged line after its last good reading |
+| `faulty` | would be quiet, but its file has a damaged line or a backdated reading after its last good one |
 | `overdue` | is alive, but hadn't promised by the lateness limit |
 | `dead` | has no writer holding its lock, or was in an outage |
 | `unreadable` | has a file that couldn't be read |
@@ -117,6 +117,12 @@ it. That's judged when the minute is published. So once a good reading has follo
 A recorder refuses a reading that's dated more than five minutes ahead of the machine's clock. From
 any other writer, that's a damaged line only if it's still so far ahead when a merger reads it. If
 no merger runs until later, it's believed. A promise may reach any distance ahead.
+
+A reading is *backdated* if it's dated more than an hour before the last promise above it in its
+file, even a broken one. For `faulty` and outages, it counts as a damaged line, and not as a good
+reading. It has no `damaged_line` entry, and is published and judged like any other. So a gauge
+whose clock is hours behind is `faulty` if it sends `promise now`. A clock that's less far behind
+isn't marked, and a true reading that's sent so late is.
 
 A recorder that starts on a file that isn't empty appends `restart TIME`. Its *outage* is the
 minutes after that of the file's last good reading, if it has one, up to the last that had ended by
@@ -193,8 +199,8 @@ the one published later counts. A stage goes by peaks, so it can be worse than t
   isn't always enough, though: a gauge that has since died can be called dead for minutes in which
   it was only quiet.
 - A gauge that would be quiet is called dead if the minute is in an outage. Otherwise it's called
-  faulty if the minute is after its last good reading, and a damaged line has followed that reading.
-  Nothing takes an open minute out of an outage.
+  faulty if the minute is after its last good reading, and a damaged line or a backdated reading
+  has followed that one. Nothing takes an open minute out of an outage.
 - Each line that's read, unless it's blank, is either taken as a record or marked as damaged, once.
   A reading that's more than five minutes ahead is damaged, and a damaged line gives no level.
 - A reading becomes a correction if its minute is closed, and otherwise counts in that minute.

@@ -4,14 +4,19 @@ import ./minutes { Minute, end_of, minute_of }
 import ./records { Record }
 import ./timeline { Status }
 
+// A reading that's dated further than this before the promise above it is backdated.
+const max_lag = 1h
+
 // What a merger comes across as it reads a gauge's file.
 pub type Sign = record(Record) | damaged_line | new_file
 
 pub type Health {
   // The time of the last good reading in the file, which needn't be the newest.
   pub readonly last_reading: Moment? = none,
-  // Whether the file has a damaged line after that.
+  // Whether the file has a damaged line or a backdated reading after that.
   pub readonly is_damaged: Bool = false,
+  // The last promise in the file, even if it has been broken.
+  pub readonly last_promise: Moment? = none,
   // The last minute of each outage, by its first minute that's still open. They may overlap.
   pub readonly outages: Map<Minute, Minute> = Map(),
 }
@@ -31,6 +36,12 @@ pub spec fn was_out(health: Health, minute: Int) -> Bool {
   any first, last in health.outages { first <= minute <= last }
 }
 
+spec fn is_backdated(health: Health, sign: Sign) -> Bool {
+  sign is :record(:reading(reading))
+    and health.last_promise is some(promised)
+    and reading.at.micros() + 3_600_000_000 < promised.micros()
+}
+
 // Whether `health` is what `earlier` becomes with one more sign. A restart adds the minutes that
 // are after the last reading's and had ended by then, and nothing takes an open minute out of an
 // outage.
@@ -42,7 +53,14 @@ pub spec fn follows_from(health: Health, earlier: Health, sign: Sign, first_open
     minute < first_open or was_out(health, minute) == (was_out(earlier, minute) or is_added)
   }
 
-  has_right_outages and match sign {
+  has_right_promise = health.last_promise == match sign {
+    :record(:promise(at)) => some(at)
+    :new_file => none
+    else => earlier.last_promise
+  }
+
+  counts_as = if is_backdated(earlier, sign) { Sign.damaged_line } else { sign }
+  has_right_outages and has_right_promise and match counts_as {
     :record(:reading(reading)) => health.last_reading == reading.at and not health.is_damaged
     :record(_) =>
       health.last_reading == earlier.last_reading and health.is_damaged == earlier.is_damaged
@@ -55,6 +73,7 @@ pub spec fn follows_from(health: Health, earlier: Health, sign: Sign, first_open
 pub spec fn is_same_after(health: Health, earlier: Health, closed: Minute) -> Bool {
   health.last_reading == earlier.last_reading
     and health.is_damaged == earlier.is_damaged
+    and health.last_promise == earlier.last_promise
     and every minute: Minute {
       minute <= closed or was_out(health, minute) == was_out(earlier, minute)
     }
@@ -62,6 +81,7 @@ pub spec fn is_same_after(health: Health, earlier: Health, closed: Minute) -> Bo
 
 pub fn Health.new() -> Health {
   claim result.last_reading is none and not result.is_damaged and result.outages.is_empty()
+  claim result.last_promise is none
 
   Health {}
 }
@@ -70,12 +90,18 @@ pub fn Health.note(edit self, sign: Sign, first_open: Minute) {
   claim follows_from(self, old self, sign, first_open)
 
   match sign {
-    :record(:reading(reading)) => (@last_reading, @is_damaged) = (reading.at, false)
-    :record(:promise(_) | :retired(_)) => {}
+    :record(:reading(reading)) => @note_reading(reading.at)
+    :record(:promise(at)) => @last_promise = at
+    :record(:retired(_)) => {}
     :record(:restart(at)) => @restart(at, first_open)
     :damaged_line => @is_damaged = true
-    :new_file => (@last_reading, @is_damaged) = (none, false)
+    :new_file => (@last_reading, @is_damaged, @last_promise) = (none, false, none)
   }
+}
+
+fn Health.note_reading(edit self, at: Moment) {
+  @is_damaged = @last_promise is some(promised) and promised - at > max_lag
+  if not @is_damaged { @last_reading = at }
 }
 
 fn Health.restart(edit self, at: Moment, first_open: Minute) {

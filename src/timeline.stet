@@ -22,7 +22,7 @@ pub Report is Json { writes_null = true }
 pub type Status =
   | ok          // It reported, and promised that there's no more.
   | quiet       // It promised that there's nothing to report.
-  | faulty      // It would be quiet, but has had a damaged line since its last reading.
+  | faulty      // It would be quiet, but a damaged or backdated line follows its last good reading.
   | overdue     // It's alive, but hadn't promised by the lateness limit.
   | dead        // Nobody holds its lock, or the minute is in the outage before a restart.
   | unreadable  // Its file couldn't be read by the lateness limit.
