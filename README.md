@@ -62,8 +62,9 @@ then move the file away. To move the whole room, stop its recorders and mergers 
 
 To upgrade a room, replace all its mergers before its recorders. An older merger takes a `restart`
 for a damaged line, and can't read a newer one's position, so there's no going back. An older `show`
-stops at an alert. In a room from before `faulty`, the first new merger reads each gauge's file
-again, to find its last good reading, but publishes nothing twice.
+stops at an alert. In a room from before `faulty` or backdated readings, the first new merger reads
+each gauge's file again, to find its last good reading and promise, but publishes nothing twice.
+From then on, an older merger calls the position damaged, so replace the standbys too.
 
 A room from before stages carries on, with these limits:
 - Of the readings that an older merger took in for a minute that's still open, only the latest

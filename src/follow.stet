@@ -12,24 +12,24 @@ pub type Cursor {
   read_to: Size = 0,
   lines_read: Int = 0,
   last_bytes: List<u8> = [],
-  // The default is for a cursor that was saved before gauges had a Health.
-  needs_recap: Bool = true,
+  // Whether the gauge's Health has all that it needs of those lines. An older merger's doesn't.
+  is_health_current: Bool = false,
 }
 
-pub Cursor is Bytes
+pub Cursor is Bytes { removed = ["needs_recap"] }
 
 const remembered_bytes = 128
 
 // `written` is when the file was last changed, so the line is no newer than that.
 // `read_at` is the clock's time as it's read.
 // `replaced` means that the file no longer has what was read, and the lines begin again at 1.
-// `recap` repeats a line that has been taken in, but not into the gauge's Health.
+// `recap` repeats a line that an older merger took in, for the sake of the gauge's Health.
 pub type Event =
   | line(number: Int, text: [u8], written: Moment, read_at: Moment)
   | replaced
-  | recap(text: [u8], read_at: Moment)
+  | recap(is_first: Bool, text: [u8], read_at: Moment)
 
-pub fn Cursor.new() -> Cursor { Cursor { needs_recap: false } }
+pub fn Cursor.new() -> Cursor { Cursor { is_health_current: true } }
 
 // Passes on each new line once it's finished. If this fails, the next call goes on from there.
 pub fn Cursor.follow(edit self, path: Path, handle: fn(Event)) -> Presence {
@@ -59,7 +59,7 @@ pub fn Cursor.follow(edit self, path: Path, handle: fn(Event)) -> Presence {
     handle(:replaced)
   }
 
-  if @needs_recap { @recap(file, handle) }
+  if not @is_health_current { @recap(file, handle) }
   if size > @read_to {
     file.sync()
     @read_lines(file, size, handle)
@@ -74,9 +74,13 @@ fn Cursor.recognizes(self, file: io.File) -> Bool {
 
 fn Cursor.recap(edit self, file: io.File, handle: fn(Event)) {
   read_at = Clock.now()
-  var lines = file.reader(max_bytes: @read_to)
-  while lines.read_until('\n') is some(line) { handle(:recap(line, read_at)) }
-  @needs_recap = false
+  var lines = file.reader(max_bytes: @read_to), is_first = true
+  while lines.read_until('\n') is some(line) {
+    handle(:recap(is_first, line, read_at))
+    is_first = false
+  }
+
+  @is_health_current = true
 }
 
 fn Cursor.read_lines(edit self, file: io.File, size: Size, handle: fn(Event)) {

@@ -9,7 +9,7 @@ fn Cursor.after(edit self, contents: Str) -> Text {
   _ = @follow("depok.log", event => match event {
     :line(number, text, _, _) => seen.add("{number}:{text.utf8_lossy()}")
     :replaced => seen.add("replaced ")
-    :recap(_, _) => seen.add("recap ")
+    :recap(_, _, _) => seen.add("recap ")
   })
 
   seen

@@ -1939,3 +1939,43 @@ test "a reading is backdated if it's over an hour before a promise, even a broke
     ]
   })
 }
+
+// The position that the program saved at 09:01, before readings could be backdated, for these
+// files. Its one batch has `depok`'s correction, and `karet`'s reading as too far ahead.
+const unmarked_files: List<(Text, Text)> = [
+  ("depok", "promise 2027-03-01T09:01:00Z\nreading 2027-03-01T02:01:00Z 990\n"),
+  ("karet", "reading 2027-03-01T09:07:00Z 5\n"),
+  ("pluit", "promise 2027-03-01T09:01:00Z\n"),
+]
+
+const unmarked_position = [
+  "R1JJTwAAAEqCMXksosAxUqMGdxLcHt8wPj9Amuuy4IKtQkR8HgAPkmObaAYZrCZFZGVwb2sA4ODg4EVrYXJldADg",
+  "4ODgRXBsdWl0AODgF95ZS4RlU/jFVedR/2ZFZGVwb2uEZA9VLWebjtMAAhg+WD5wcm9taXNlIDIwMjctMDMtMDFU",
+  "MDk6MDE6MDBaCnJlYWRpbmcgMjAyNy0wMy0wMVQwMjowMTowMFogOTkwCkVrYXJldIRkD1UtZ5uO0wABGB9YH3Jl",
+  "YWRpbmcgMjAyNy0wMy0wMVQwOTowNzowMFogNQpFcGx1aXSEZA9VLWebjtMAARgdWB1wcm9taXNlIDIwMjctMDMt",
+  "MDFUMDk6MDE6MDBaCljEeyJ0eXBlIjoiY29ycmVjdGlvbiIsIm1pbnV0ZSI6IjIwMjctMDMtMDFUMDI6MDE6MDAu",
+  "MDAwWiIsImdhdWdlIjoiZGVwb2siLCJyZWFkaW5nIjp7ImF0IjoiMjAyNy0wMy0wMVQwMjowMTowMC4wMDBaIiwi",
+  "bGV2ZWxfY20iOjk5MC4wLCJyaXNlIjpudWxsfX0KeyJ0eXBlIjoiZGFtYWdlZF9saW5lIiwiZ2F1Z2UiOiJrYXJl",
+  "dCIsImxpbmUiOjF9CgCDMXksol7RwDFSowsLBHcSlxffMD4/unUXhqCf67JXw3bXgTufoQKtQkR8HgAPkmObaAYZ",
+  "rCbgYEVkZXBvawCCrUJEfB4AD5Jjm2gGGawmgziLNOkt8ABgHgAPkmObaAYeAA+SY5toBuDA+J7ggTufYOBgRWth",
+  "cmV0AOCDOIs06S3wAWDg4ODA+J7ggTufYOBgRXBsdWl0AOCDOIs06S3wAGDg4ODA+J4eAIubQaFoBhvdwMoBKXg9",
+  "Qg==",
+].join("")
+
+test "an older room's lines count for backdating, and a faulty gauge stays so" with scenarios {
+  with_tool(() => {
+    start = next_minute()
+    for (name, _) in unmarked_files { _ = start_gauge(name) }
+    wait_until(start + 8m)
+    write_file("room/position", codec.from_base64(unmarked_position) else panic("it's base64"))
+    for (name, lines) in unmarked_files {
+      backdated = if name == "pluit" { "reading {start - 7h} 980\n" } else { "" }
+      write_file("room/gauges/{name}.log", "{lines}{backdated}promise {start + 8m}\n")
+    }
+
+    merge_once(start)
+    expect published(start)
+      == ["late -420: depok 990.0", "damaged: karet 1", "late -420: pluit 980.0"]
+        + List.filled_by(8, minute => "{minute}: depok faulty, karet faulty, pluit faulty")
+  })
+}

@@ -180,9 +180,10 @@ fn read_gauge(edit held: Position, room: Room, index: Size, edit batch: Batch) {
     or any Cursor.follow(_, _, _) returned found { held.merge.gauges[index].presence == found }
 
   name = copy held.merge.gauges[index].name
+  was_damaged = held.merge.gauges[index].health.is_damaged
   edit cursor = held.cursors.get_or_insert(name, Cursor.new())
   presence = cursor.follow(room.gauge_file(name), event => {
-    take_in(edit held.merge, index, event, edit batch)
+    take_in(edit held.merge, index, event, was_damaged, edit batch)
   }) catch e {
     if held.merge.gauges[index].presence is not :unreadable { Log.line("gauges: {e}") }
     :unreadable
@@ -196,7 +197,8 @@ spec fn is_misdated(record: Record, read_at: Moment) -> Bool {
 }
 
 // Adds to the batch what has to be published about the event right away, if anything.
-fn take_in(edit merge: Merge, index: Size, event: Event, edit batch: Batch) {
+// `was_damaged` is from the gauge's health before this look at its file.
+fn take_in(edit merge: Merge, index: Size, event: Event, was_damaged: Bool, edit batch: Batch) {
   claim merge.next == old merge.next
   claim (old batch.entries).is_prefix_of(batch.entries)
   claim minutes_in(batch.entries) == minutes_in(old batch.entries)
@@ -266,10 +268,13 @@ fn take_in(edit merge: Merge, index: Size, event: Event, edit batch: Batch) {
       merge.note(index, :new_file)
       batch.add(:replaced_file(ReplacedFile { gauge: merge.gauges[index].name }))
     }
-    :recap(text, read_at) => {
+    // Damage that an older merger found stands. It may be a reading that was too far ahead then,
+    // and would pass for a good one now.
+    :recap(is_first, text, read_at) => {
+      if is_first and not was_damaged { merge.note(index, :new_file) }
       if text.trim().is_empty() { return }
       sign = Sign.record(records.parse(text).checked_at(read_at)) catch _ { :damaged_line }
-      merge.note(index, sign)
+      if not was_damaged or sign is not :record(:reading(_)) { merge.note(index, sign) }
     }
     :line(number, text, written, read_at) => {
       was_retired = merge.gauges[index].is_retired
