@@ -1979,3 +1979,45 @@ test "an older room's lines count for backdating, and a faulty gauge stays so" w
         + List.filled_by(8, minute => "{minute}: depok faulty, karet faulty, pluit faulty")
   })
 }
+
+test "an outage is dead, though the gauge comes back in a new or empty file" with scenarios {
+  with_tool(() => {
+    (start, depok) = (next_minute(), start_gauge("depok"))
+    write_file("room/gauges/pluit.log", "")
+    _ = start_command("merge room")
+    wait_until(start + 20s)
+    expect run_command("record room karet", input: "reading now 400\n") == CommandResult {}
+    wait_until(start + 1m)
+    send(depok, "promise {start + 1m}\n")
+    wait(2s)
+    expect published(start) == ["0: depok quiet, karet dead 400.0, pluit dead"]
+    remove_file("room/gauges/karet.log")
+
+    wait_until(start + 4m + 2s)
+    for name in ["karet", "pluit"] { send(start_gauge(name), "reading now 410\npromise now\n") }
+    wait_until(start + 4m + 10s)
+    send(depok, "promise now\n")
+    wait(2s)
+    expect published(start)[1..]
+      == ["replaced: karet"] + [1, 2, 3].map(n => "{n}: depok quiet, karet dead, pluit dead")
+  })
+}
+
+test "a recorder has restarted in an empty file, but not in a new gauge's first" with scenarios {
+  with_tool(() => {
+    start = next_minute()
+    write_file("room/gauges/pluit.log", "")
+    wait_until(start + 3m + 10s)
+    gauges = [start_gauge("baru"), start_gauge("pluit")]
+    wait_until(start + 5m + 10s)
+    for gauge in gauges { send(gauge, "promise now\n") }
+    wait_until(start + 5m + 30s)
+    merge_once(start + 1m)
+    expect published(start) == [
+      "1: baru quiet, pluit dead",
+      "2: baru quiet, pluit dead",
+      "3: baru quiet, pluit quiet",
+      "4: baru quiet, pluit quiet",
+    ]
+  })
+}
