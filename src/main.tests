@@ -2021,3 +2021,38 @@ test "a recorder has restarted in an empty file, but not in a new gauge's first"
     ]
   })
 }
+
+// What's left of a gauge's file while it has no recorder.
+type Remains = whole | emptied | nothing
+type Shift = change_recorder(Remains, is_power_cut: Bool) | report | pass_time | merge
+type Shifts = List<Shift> where it.size <= 10
+
+test "no minute without a recorder is quiet, whatever becomes of the file" (shifts: Shifts)
+    with scenarios {
+  with_tool(() => {
+    (start, path) = (next_minute(), "room/gauges/depok.log")
+    var depok = start_gauge("depok"), first_attended = 0, unattended = List<Int>()
+    wait(1m)
+    promise_and_merge(depok, start)
+    for shift in shifts + [:pass_time, :merge] {
+      match shift {
+        :change_recorder(remains, is_power_cut) => {
+          if is_power_cut { power_loss() } else { depok.signal(:kill) }
+          if remains is not :whole { remove_file(path) }
+          if remains is :emptied { write_file(path, "") }
+          unattended.push((next_minute() - start) / 1m)
+          first_attended = (next_minute() - start) / 1m
+          depok = start_gauge("depok")
+          wait(1s)
+        }
+        :report => send(depok, "reading now 5\n")
+        :pass_time => wait(2m)
+        :merge => promise_and_merge(depok, start)
+      }
+    }
+
+    found = statuses()
+    expect unattended.all(minute => found[minute] == "dead")
+    expect found[first_attended..].all(status => status is "ok" | "quiet")
+  })
+}
