@@ -10,6 +10,8 @@ The spec is silent on these. Each has the answer that the program gives today.
   by rule 3, and so is one whose file can't be read. It's still left out of the minute.
 - **How does `retire` exit for a retired gauge whose file has been moved away?** With 0, since it's
   already retired, and not with the 1 for a gauge that has no file.
+- **Has a recorder restarted if its gauge's file has gone, and the position has the gauge, but no
+  minute has listed it yet?** It has, by rule 7. The gauge is known, and this isn't its first file.
 
 ## Rules that must always hold
 1. Minutes are published in order, with no gaps, and each once, however mergers die or change.
@@ -24,8 +26,8 @@ The spec is silent on these. Each has the answer that the program gives today.
    correction. This needs the gauge's file to be only added to. One that's cut, moved, swapped or
    damaged by the disk can lose readings or repeat them.
 7. A dead gauge isn't passed off as a quiet one, even if it's back before its minutes are published:
-   it's never called quiet for a minute in an outage. A writer other than the recorder has to
-   announce its restart for that.
+   a known gauge is never called quiet for a minute in an outage, even if its recorder comes back in
+   a new or empty file. A writer other than the recorder has to announce its restart for that.
 8. Every line that a recorder refuses is marked in the timeline once, and never gives a level. This
    has the same limits as rule 6.
 9. A gauge isn't called quiet after the minute of its last good reading, while its file has a
@@ -58,8 +60,8 @@ The spec is silent on these. Each has the answer that the program gives today.
 - Any other finished line after that brings the gauge back, even a blank or damaged one. An empty
   file in the old one's place doesn't. A gauge that's back also keeps its stage, its promise and the
   reading that its next rate is measured from.
-- A recorder announces a restart in an empty file too, if the position has its gauge as retired, or
-  can't be read.
+- A recorder that makes its gauge's file has also restarted if the position can't be read. It knows
+  nothing of the minutes of an earlier timeline.
 - A new timeline publishes again each retirement that's in the gauges' files.
 - A gauge is known from when its file appears. To have it marked dead before its recorder has ever
   run, create the file empty.

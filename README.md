@@ -64,7 +64,8 @@ To upgrade a room, replace all its mergers before its recorders. An older merger
 for a damaged line, and can't read a newer one's position, so there's no going back. An older `show`
 stops at an alert. In a room from before `faulty` or backdated readings, the first new merger reads
 each gauge's file again, to find its last good reading and promise, but publishes nothing twice.
-From then on, an older merger calls the position damaged, so replace the standbys too.
+From then on, an older merger calls the position damaged, so replace the standbys too. An older
+recorder has no outage in a new or empty file, unless its gauge was retired.
 
 A room from before stages carries on, with these limits:
 - Of the readings that an older merger took in for a minute that's still open, only the latest
@@ -125,12 +126,16 @@ reading. It has no `damaged_line` entry, and is published and judged like any ot
 whose clock is hours behind is `faulty` if it sends `promise now`. A clock that's less far behind
 isn't marked, and a true reading that's sent so late is.
 
-A recorder that starts on a file that isn't empty appends `restart TIME`. Its *outage* is the
-minutes after that of the file's last good reading, if it has one, up to the last that had ended by
-then. Any of those that would be `quiet` or `faulty` is `dead`. Another writer can announce its
-restart by appending the same line, with the full time, and without this its outage can look quiet.
-It should do that under a shared lock, and only then make the lock exclusive, or a merger could find
-it alive before the line is there.
+A recorder has restarted if its gauge's file is there, even empty, or if a published minute has ever
+listed its gauge. It then appends `restart TIME`. Its *outage* is the minutes after that of the
+file's last good reading, up to the last that had ended by then. With no such reading, as in a new
+or empty file, it's every open minute that had ended. Any of those that would be `quiet` or `faulty`
+is `dead`. A recorder that makes a new gauge's first file has no outage, so the open minutes from
+before it started can be `quiet`.
+
+Another writer can announce its restart by appending the same line, with the full time, and without
+this its outage can look quiet. It should do that under a shared lock, and only then make the lock
+exclusive, or a merger could find it alive before the line is there.
 
 ROOM/position is what the mergers share. Each batch of entries is saved there, with its offset,
 before it goes into the timeline. So a merger that takes over just writes that batch again in place.

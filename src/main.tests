@@ -880,7 +880,7 @@ test "a living gauge's statuses agree with a model of its file" (
         }
         :pass_time => wait(2m)
         :restart => {
-          if read_file("room/gauges/depok.log") != "" { file.push(:restart(Clock.now())) }
+          file.push(:restart(Clock.now()))
           depok.signal(:kill)
           depok = start_gauge("depok")
           wait(1s)
@@ -907,6 +907,12 @@ test "an outage isn't quiet, at whatever point of the restart a merger looks" wi
   with_tool(() => {
     start = next_minute()
     write_file("room/gauges/depok.log", "promise {start + 1h}\n")
+    was_moved = each(false, true)
+    if was_moved {
+      merge_once(start - 1m)
+      remove_file("room/gauges/depok.log")
+    }
+
     wait(2m)
     operation = each(1..=50)
     (_, merged) = sim.pause_at_file_operation(
@@ -917,7 +923,7 @@ test "an outage isn't quiet, at whatever point of the restart a merger looks" wi
     )
     if operation == 50 { expect merged is none }  // So no operation was left out.
     merge_once(start)
-    expect statuses() == ["dead", "dead"]
+    expect statuses() == List.filled(if was_moved { 3 } else { 2 }, "dead")
   })
 }
 
@@ -2054,5 +2060,23 @@ test "no minute without a recorder is quiet, whatever becomes of the file" (shif
     found = statuses()
     expect unattended.all(minute => found[minute] == "dead")
     expect found[first_attended..].all(status => status is "ok" | "quiet")
+  })
+}
+
+test "a new gauge hasn't restarted, at whatever point of its start a merger lists it"
+    with scenarios {
+  with_tool(() => {
+    start = next_minute()
+    wait(1m)
+    operation = each(1..=50)
+    (_, merged) = sim.pause_at_file_operation(
+      operation,
+      5s,
+      () => send(start_gauge("depok"), promise),
+      _ => merge_once(start),
+    )
+    if operation == 50 { expect merged is none }  // So no operation was left out.
+    wait(1s)
+    expect read_file("room/gauges/depok.log") == promise
   })
 }

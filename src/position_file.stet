@@ -44,6 +44,12 @@ pub fn load_summary(path: Path) -> Summary? {
   bytes.try_decode<Summary>(unseal(sealed)) else fail Damage.bad_position
 }
 
+// A position never forgets a gauge, so it has each one that a minute has ever listed.
+pub fn has_gauge(path: Path, gauge: Str) -> Bool {
+  summary = load_summary(path) else return false
+  summary.gauges.any(standing => standing.name == gauge)
+}
+
 // This is all that says so, once a retired gauge's file has been moved away.
 pub fn has_retired(path: Path, gauge: Str) -> Bool {
   summary = load_summary(path) else return false

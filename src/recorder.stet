@@ -18,9 +18,12 @@ pub fn run(room: Room, gauge: Str) -> Int {
   // This comes first, so that if the input is the gauge's own file, it ends before what's added.
   var input = io.stdin()
 
+  // This has to be asked before the file is made, since a merger may then find it at once.
+  is_back = is_known(room, gauge)
+
   path = room.gauge_file(gauge)
   var log = open_log(path) catch e { give_up(e) }
-  _lock = life_lock.hold(path, () => announce_restart(edit log, room, gauge)) catch e { give_up(e) }
+  _lock = life_lock.hold(path, () => announce_restart(edit log, is_back)) catch e { give_up(e) }
 
   // Until its first write, an Appender takes a mere `touch` of the file for an edit, and fails.
   log.add("")
@@ -87,12 +90,15 @@ pub fn give_up(failure: io.Error) -> never {
   fail failure
 }
 
-// It takes a line to bring a retired gauge back, even in a new file. One too many does no harm.
-fn announce_restart(edit log: io.Appender, room: Room, gauge: Str) {
-  if log.size == 0 {
-    may_be_retired = position_file.has_retired(room.position(), gauge) catch _ { true }
-    if not may_be_retired { return }
-  }
+// If the position can't be read, a needless outage does less harm than a missing one.
+fn is_known(room: Room, gauge: Str) -> Bool {
+  if io.exists(room.gauge_file(gauge)) { return true }
+  position_file.has_gauge(room.position(), gauge) catch _ { true }
+}
+
+// The line gives the gauge its outage, and brings it back if it was retired.
+fn announce_restart(edit log: io.Appender, is_back: Bool) {
+  if not is_back and log.size == 0 { return }
 
   spoil_torn_line(edit log)
   log.add(Record.restart(Clock.now()).line())
