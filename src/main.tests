@@ -2080,3 +2080,60 @@ test "a new gauge hasn't restarted, at whatever point of its start a merger list
     expect read_file("room/gauges/depok.log") == promise
   })
 }
+
+// `depok` reads 990 in the first minute, and promises past it as it ends. Before that, `karet`'s
+// file has been merged, and `meanwhile` has run. Returns the start, and `depok`.
+fn flood_beside_karet(is_retired: Bool, meanwhile: fn()) -> (Moment, HostProcess) {
+  (start, depok) = (next_minute(), start_judged_gauge())
+  write_file("room/gauges/karet.log", if is_retired { "retired {start}\n" } else { "" })
+  merge_once(start)
+  meanwhile()
+  wait_until(start + 1m)
+  send(depok, "reading {start + 20s} 990\npromise {start + 1m}\n")
+  (start, depok)
+}
+
+test "a gauge whose file can't be read is waited for, unless it's retired" with scenarios {
+  with_tool(() => {
+    (path, is_retired) = ("room/gauges/karet.log", each(false, true))
+    (start, _) = flood_beside_karet(is_retired, () => if each(false, true) {
+      main_host().edit_disk(disk => disk.denied.push(path))
+    } else {
+      remove_file(path)
+      write_file("{path}/stray", "")
+    })
+
+    wait_until(start + 1m + 10s)
+    expect run_command("merge room --once").exit_code == 0
+    alert = "alert 0: depok none to 1"
+    if is_retired {
+      expect published(start) == ["retired: karet", "0: depok ok 990.0", alert]
+    } else {
+      expect published(start).is_empty()
+      wait_until(start + 6m + 10s)
+      expect run_command("merge room --once").exit_code == 0
+      expect published(start) == ["0: depok ok 990.0, karet unreadable", alert]
+    }
+  })
+}
+
+test "a retired gauge that holds a minute to the limit is overdue, and still retired"
+    with scenarios {
+  with_tool(() => {
+    lock_holder = start_gauge("karet")
+    (start, depok) = flood_beside_karet(is_retired: true, () => {})
+    wait_until(start + 1m + 10s)
+    merge_once(start)
+    expect published(start) == ["retired: karet"]
+
+    wait_until(start + 6m + 10s)
+    merge_once(start)
+    expect published(start)[1..] == ["0: depok ok 990.0, karet overdue", "alert 0: depok none to 1"]
+    expect board_lines()[2] == "karet no stage no reading no trend OVERDUE"
+
+    lock_holder.signal(:kill)
+    send(depok, "promise {start + 6m}\n")
+    merge_once(start)
+    expect published(start)[3..] == List.filled_by(5, index => "{index + 1}: depok quiet")
+  })
+}

@@ -285,6 +285,20 @@ def killed_mergers_publish_each_retirement_once():
     wait_until(lambda: contents("retired") == contents("retirements/timeline.jsonl"))
 
 
+def a_link_to_a_retired_gauges_archive_holds_nothing_up():
+    depok = start_recorder("archive", "depok")
+    for command in ("record", "retire"):
+        subprocess.run([PROGRAM, command, "archive", "karet"], input=b"", check=True)
+    start_merger("archive")
+    wait_until(lambda: entries("archive"))
+
+    os.rename("archive/gauges/karet.log", "archived.log")
+    os.symlink("../../archived.log", "archive/gauges/karet.log")
+    depok.stdin.write(f"promise {at(1)}\n".encode())
+    wait_until(lambda: len(entries("archive")) == 2)
+    assert [report["gauge"] for report in entries("archive")[1]["gauges"]] == ["depok"]
+
+
 try:
     locks_tell_the_living_from_the_dead()
     a_readers_lock_is_no_sign_of_life()
@@ -295,6 +309,7 @@ try:
     killed_mergers_raise_the_same_alerts()
     only_a_writers_lock_refuses_a_retirement()
     killed_mergers_publish_each_retirement_once()
+    a_link_to_a_retired_gauges_archive_holds_nothing_up()
 finally:
     for child in children:
         child.kill()
