@@ -56,6 +56,14 @@ pub spec fn has_promised_past(gauge: Gauge, minute: Int) -> Bool {
   gauge.promised is some(promised) and promised.micros() >= end_of(minute)
 }
 
+pub spec fn is_waited_for(gauge: Gauge, minute: Int) -> Bool {
+  not has_promised_past(gauge, minute) and match gauge.presence {
+    :alive => true
+    :unreadable => not gauge.is_retired
+    :dead => false
+  }
+}
+
 // Whether it's the same gauge, with the same promise and last sign of life, and retired or not.
 pub spec fn has_said_the_same(gauge: Gauge, earlier: Gauge) -> Bool {
   gauge.name == earlier.name

@@ -2,7 +2,8 @@
 import bytes { Bytes }
 import ./gauge {
   Gauge, Presence, baseline_after, count_in, has_promised_past, has_rate_from, has_said_the_same,
-  is_faithful, is_left_out, alert_for, has_same_stage, if_judged, peak_after, peak_in, was_judged,
+  is_faithful, is_left_out, is_waited_for, alert_for, has_same_stage, if_judged, peak_after,
+  peak_in, was_judged,
 }
 import ./health { Sign, follows_from, is_same_after, was_out }
 import ./minutes { Minute, end_of, minute_of, start_of }
@@ -271,9 +272,7 @@ pub fn Merge.close_next(
 ) -> (ClosedMinute, List<Alert>)? {
   spec is_over = now.micros() >= end_of(old @next)
   spec is_past_limit = now.micros() >= end_of(old @next) + lateness.micros()
-  spec all_have_passed = every gauge in old @gauges {
-    gauge.presence is :dead or has_promised_past(gauge, old @next)
-  }
+  spec all_have_passed = every gauge in old @gauges { not is_waited_for(gauge, old @next) }
 
   claim (result is not none) == (is_past_limit or (is_over and all_have_passed))
 
@@ -304,6 +303,17 @@ pub fn Merge.close_next(
       if not gauge.is_retired or gauge.open.has(old @next) {
         any report in closed.gauges {
           report.gauge == gauge.name and report.readings == count_in(gauge, old @next)
+        }
+      }
+    }
+  }
+
+  // No gauge delays a minute and its alerts unseen.
+  claim if result is some((closed, _)) {
+    every gauge in old @gauges {
+      if is_waited_for(gauge, old @next) {
+        any report in closed.gauges {
+          report.gauge == gauge.name and report.status is :overdue | :unreadable
         }
       }
     }
