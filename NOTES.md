@@ -3,13 +3,6 @@
 ## Open questions
 The spec is silent on these. Each has the answer that the program gives today.
 
-- **What becomes of a retired gauge's readings for minutes that are still open?** The ticket leaves
-  the gauge out of those minutes, but rule 6 outranks it. So each minute that has one still lists
-  the gauge, even after the `retired` entry, and is judged as usual. The other minutes leave it out.
-- **Is a retired gauge waited for if another writer has locked its file, but added no line?** It is,
-  by rule 3, and so is one whose file can't be read. It's still left out of the minute.
-- **How does `retire` exit for a retired gauge whose file has been moved away?** With 0, since it's
-  already retired, and not with the 1 for a gauge that has no file.
 - **Has a recorder restarted if its gauge's file has gone, and the position has the gauge, but no
   minute has listed it yet?** It has, by rule 7. The gauge is known, and this isn't its first file.
 
@@ -20,6 +13,7 @@ The spec is silent on these. Each has the answer that the program gives today.
    before it knows, that's cut off and put back byte for byte. Whoever opens the timeline meanwhile
    gets a whole copy, unless the disk can't make one.
 3. A living gauge is waited for until it has promised past the minute, or the lateness limit is up.
+   A retired one whose file can't be read doesn't count as living.
 4. A dead gauge doesn't hold the timeline up, and no gauge does beyond the limit.
 5. A level is shown only if the gauge reported it for that minute. Silence is never zero.
 6. No good reading is lost or used twice. It counts in its minute, or if that's closed, it's a
@@ -46,6 +40,7 @@ The spec is silent on these. Each has the answer that the program gives today.
     first.
 17. Each retirement is published once, however mergers die or change. This has the same limits as
     rule 6, except that the file may be moved away once the entry is published.
+18. A minute that's held to the lateness limit lists every gauge that held it.
 
 ## Other rules
 - The machine's clock is trusted. If it's set forward, the minutes up to its time are published and
@@ -62,11 +57,13 @@ The spec is silent on these. Each has the answer that the program gives today.
   reading that its next rate is measured from.
 - A recorder that makes its gauge's file has also restarted if the position can't be read. It knows
   nothing of the minutes of an earlier timeline.
+- Retiring a gauge that's retired already exits with 0, even if its file has been moved away.
+- A minute that a retired gauge has a reading in is judged as usual.
 - A new timeline publishes again each retirement that's in the gauges' files.
 - A gauge is known from when its file appears. To have it marked dead before its recorder has ever
   run, create the file empty.
-- A gauge whose file can't be read is waited for as if it were alive. A link that leads out of
-  ROOM/gauges can't be read.
+- A gauge whose file can't be read is waited for as if it were alive, unless it's retired. A link
+  that leads out of ROOM/gauges can't be read.
 - Whether a gauge is alive is judged when the minute is published, which may be much later.
 - A restart leaves the gauge's promise in force, and doesn't clear `faulty`. A minute in an outage
   is `overdue` if the gauge is back, but hasn't promised past it by the limit.

@@ -148,9 +148,12 @@ heeds that within two seconds, and publishes one entry:
 
     {"type":"retired","gauge":"karet"}
 
-The minutes after that entry leave the gauge out, and so the board does too. The exception is a
-minute that the gauge has a reading in, which still lists it so that the reading isn't lost. Once
-the entry is published, the gauge's file can be moved away.
+The minutes after that entry leave the gauge out, and so the board does too. Once the entry is
+published, the gauge's file can be moved away, and it isn't waited for if that can't be read. Two
+kinds of minute still list it, and neither brings it back:
+- One that it has a reading in, so that the reading isn't lost.
+- One that it holds to the lateness limit, because a writer has locked its file without adding a
+  line. It's `overdue` there, and on the board.
 
 The gauge is back when a recorder starts for it, or another writer adds a line to its file. It's
 then listed as usual, with the thresholds and the stage that it had. That has no entry of its own.
@@ -190,13 +193,16 @@ the one published later counts. A stage goes by peaks, so it can be worse than t
 ## How sure it is
 
 **Proved about minutes and readings,** given the records, times and locks that a merger has seen:
-- A minute closes exactly when it's over and every gauge that isn't dead has promised past it, or
-  when the lateness limit is up. No gauge is called overdue before that limit. The merger reads the
-  clock, then looks at every known gauge, and only then closes all the minutes that it can.
+- A minute closes exactly when it's over and every gauge has promised past it, or when the lateness
+  limit is up. That leaves out a dead gauge, and a retired one whose file can't be read. No gauge is
+  called overdue before that limit. The merger reads the clock, then looks at every known gauge, and
+  only then closes all the minutes that it can.
+- A minute that closes at the limit lists each gauge that was still holding it, as overdue or
+  unreadable.
 - The promise in force is the gauge's latest, until a reading breaks it.
 - A closed minute lists every known gauge once, except that it leaves out a retired gauge that has
-  no reading in it. A gauge's level is its latest reading in that minute. With no reading, it has
-  no level.
+  no reading in it and wasn't holding it. A gauge's level is its latest reading in that minute. With
+  no reading, it has no level.
 - A `retired` line retires its gauge, and makes one `retired` entry unless the gauge was retired
   already. Any other line brings the gauge back. Closing a minute doesn't change who is retired.
 - A gauge is taken to be alive only if its file was found locked by a writer, not a reader.

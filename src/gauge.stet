@@ -77,7 +77,7 @@ pub spec fn count_in(gauge: Gauge, minute: Minute) -> Int {
 }
 
 pub spec fn is_left_out(gauge: Gauge, minute: Minute) -> Bool {
-  gauge.is_retired and count_in(gauge, minute) == 0
+  gauge.is_retired and count_in(gauge, minute) == 0 and not is_waited_for(gauge, minute)
 }
 
 // Whether a measurement has the right rate: the change in level for each hour since the baseline,
@@ -224,13 +224,17 @@ pub fn Gauge.has_passed(self, minute: Minute) -> Bool {
   @promised is some(promised) and minute_of(promised) > minute
 }
 
-// A gauge whose file can't be read may well be alive, so it's waited for too.
+// A gauge whose file can't be read may well be alive, so it's waited for too, unless it's retired.
 pub fn Gauge.holds_up(self, minute: Minute) -> Bool {
-  @presence is not :dead and not @has_passed(minute)
+  may_be_alive = @presence is :alive or (@presence is :unreadable and not @is_retired)
+  may_be_alive and not @has_passed(minute)
 }
 
-// A retired gauge is still listed in a minute that it has a reading in, or that would be lost.
-pub fn Gauge.is_listed(self, minute: Minute) -> Bool { not @is_retired or @open.has(minute) }
+// A retired gauge is still listed in a minute that it has a reading in, or that would be lost, and
+// in one that it has held to the limit.
+pub fn Gauge.is_listed(self, minute: Minute) -> Bool {
+  not @is_retired or @open.has(minute) or @holds_up(minute)
+}
 
 // Gives up the minute's readings, and says what to publish for it.
 pub fn Gauge.close(edit self, minute: Minute, now: Moment) -> (Report, Alert?) {

@@ -1741,13 +1741,22 @@ test "whatever stops a merger, each retirement is published once" with scenarios
     }
 
     wait(1m)
-    _ = simulate(() => run_command("merge room --once --lateness 1000h"))
+    faulted = simulate(() => run_command("merge room --once --lateness 1000h"))
     merge_once(start)
     power_loss()
     entries = published(start)
+
+    // Once the gauge is retired, a merger that fails to read its file may publish without it.
+    is_unreadable = faulted.stderr.contains("depok.log") and entries.has("1: depok unreadable 2.0")
+    status = if is_unreadable { "unreadable" } else { "dead" }
     expect entries.first_items(7) == [
-      "0: depok dead 1.0", "late 0: depok 3.0", "retired: depok", "retired: depok",
-      "1: depok dead 2.0", "2: depok dead 4.0", "3: ",
+      "0: depok dead 1.0",
+      "late 0: depok 3.0",
+      "retired: depok",
+      "retired: depok",
+      "1: depok {status} 2.0",
+      "2: depok {status} 4.0",
+      "3: ",
     ]
     for index in 7..entries.size { expect entries[index] == "{index - 3}: " }
   })

@@ -233,11 +233,15 @@ test "the trend agrees with a model that forgets no reading" (steps: List<RiverS
   run_river(steps, (gauge, _, river) => { expect gauge.trend() == river.trend() })
 }
 
-test "a retired gauge that may be alive is waited for, but still left out" {
+test "a retired gauge is waited for only while it's locked, and is then listed" {
   var merge = two_living_gauges()
   _ = merge.receive(0, :promise(at(600)))
   merge.set_retired(1, true)
-  merge.observe(1, each(:alive, :unreadable))
   expect merge.close_at(359) is none
+  expect merge.close_at(360) == "depok quiet, manggarai overdue"
+  merge.observe(1, :unreadable)
+  expect merge.close_at(360) == "depok quiet"
+  merge.observe(1, :alive)
+  _ = merge.receive(1, :promise(at(180)))
   expect merge.close_at(360) == "depok quiet"
 }
