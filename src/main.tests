@@ -2146,3 +2146,29 @@ test "a retired gauge that holds a minute to the limit is overdue, and still ret
     expect published(start)[3..] == List.filled_by(5, index => "{index + 1}: depok quiet")
   })
 }
+
+test "a gauge's promised silences are quiet, at whatever point of a merge it reads and ends"
+    with scenarios {
+  with_tool(() => {
+    (start, depok) = (next_minute(), start_gauge("depok"))
+    wait(1s)
+    append_directly("reading {start} 1\npromise {start + 3m}\n")
+    wait_until(start + 3m + 58s)
+    operation = each(1..=90)
+    (_, ended) = sim.pause_at_file_operation(
+      operation,
+      5s,
+      () => merge_once(start),
+      _ => {
+        // The reading is dated in the minute that the merge began in, or in the next.
+        wait(each(1s, 3s))
+
+        // The pause stops the recorder too, so its lines are added for it.
+        append_directly("reading {Clock.now()} 2\npromise {Clock.now()}\n")
+        depok.signal(:kill)
+      },
+    )
+    if operation == 90 { expect ended is none }  // So no operation was left out.
+    expect statuses().first_items(3) == ["ok", "quiet", "quiet"]
+  })
+}
