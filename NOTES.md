@@ -73,7 +73,9 @@ The spec is silent on these. Each has the answer that the program gives today.
 - A dead gauge is called quiet only for promised minutes before its last reading. That leaves out a
   reading whose minute hadn't begun when it was written, judging by the time of the gauge's file.
   So a misdated reading can still count if the file changes after that date, and before a merger
-  has read it.
+  has read it. One that's dated later in the current minute hides the readings before it until the
+  clock gets there. So if a gauge with a fast clock dies, the silent minutes that are published in
+  those seconds are dead, even a backlog's.
 - A gauge's last good reading is the last in its file, even if an earlier line has a later time.
   Once a file is replaced, its lines no longer count for that, and its promises make no reading
   backdated.

@@ -207,9 +207,9 @@ the one published later counts. A stage goes by peaks, so it can be worse than t
   already. Any other line brings the gauge back. Closing a minute doesn't change who is retired.
 - A gauge is taken to be alive only if its file was found locked by a writer, not a reader.
 - A gauge is called quiet only if it promised past the minute, and either is still alive or has a
-  reading from a later minute. A reading that's dated in the future doesn't count. A later reading
-  isn't always enough, though: a gauge that has since died can be called dead for minutes in which
-  it was only quiet.
+  reading from a later minute. A reading that's dated in the future doesn't count, going by the
+  clock after the files were last read. A later reading isn't always enough, though: a gauge that
+  has since died can be called dead for minutes in which it was only quiet.
 - A gauge that would be quiet is called dead if the minute is in an outage. Otherwise it's called
   faulty if the minute is after its last good reading, and a damaged line or a backdated reading
   has followed that one. Nothing takes an open minute out of an outage.

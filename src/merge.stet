@@ -264,11 +264,13 @@ spec fn report_on(reports: [Report], gauges: [Gauge], index: Int, minute: Minute
 }
 
 // Closes the next minute, or returns none if it has to stay open. `now` has to be from before the
-// files were read, or a reading that beat the limit could be missed.
+// files were read, or a reading that beat the limit could be missed. `read_by` has to be from
+// after, or a reading that came meanwhile would seem to be dated in the future.
 pub fn Merge.close_next(
   edit self,
   now: Moment,
   lateness: Lateness,
+  read_by: Moment,
 ) -> (ClosedMinute, List<Alert>)? {
   spec is_over = now.micros() >= end_of(old @next)
   spec is_past_limit = now.micros() >= end_of(old @next) + lateness.micros()
@@ -290,7 +292,7 @@ pub fn Merge.close_next(
       and every index, earlier in old @gauges {
         (is_left_out(earlier, old @next)
             or (report_on(closed.gauges, old @gauges, index, old @next) is some(report)
-              and is_faithful(report, earlier, old @next, now)))
+              and is_faithful(report, earlier, old @next, read_by)))
           and every later: Minute {
             later < @next or @gauges[index].open.get(later) == (old @gauges)[index].open.get(later)
           }
@@ -379,7 +381,7 @@ pub fn Merge.close_next(
     invariant new_stages == @gauges[..index].map(each => each.stage)
 
     is_listed = gauge.is_listed(minute)
-    (report, change) = gauge.close(minute, now)
+    (report, change) = gauge.close(minute, read_by)
     spec new_stages = new_stages + [gauge.stage]
     if is_listed { reports.push(report) }
     if change is some(alert) { alerts.push(alert) }

@@ -15,7 +15,7 @@ fn Merge.receive(edit self, index: Size, record: Record) -> Correction? {
 }
 
 fn Merge.close_at(edit self, seconds: Int) -> Text? {
-  (closed, _) = try @close_next(at(seconds), 5m)
+  (closed, _) = try @close_next(at(seconds), 5m, at(seconds))
   closed.gauges.map(report => "{report.gauge} {report.status.name}").join(", ")
 }
 
@@ -80,13 +80,13 @@ test "each reading is published once, in its minute or as a correction" (steps: 
       }
       :promise(which, seconds) => expect merge.receive(which, :promise(at(seconds))) is none
       :look(which, presence) => merge.observe(which, presence)
-      :close(seconds) => if merge.close_next(at(seconds), 2m) is some((minute, _)) {
+      :close(seconds) => if merge.close_next(at(seconds), 2m, at(seconds)) is some((minute, _)) {
         closed.push(minute)
       }
     }
   }
 
-  while merge.close_next(at(780), 2m) is some((minute, _)) { closed.push(minute) }
+  while merge.close_next(at(780), 2m, at(780)) is some((minute, _)) { closed.push(minute) }
   expect closed.size >= 11
   for number, minute in closed {
     expect minute.minute == at(number * 60)
@@ -108,7 +108,7 @@ test "each rate agrees with the levels that the timeline last gave" (steps: List
     published = match step {
       :report(half_minutes, level) =>
         merge.receive(0, :reading(Reading { at: at(30 * half_minutes), level }))?.reading
-      :close => merge.close_next(at(600), 0s)?.0.gauges[0].latest
+      :close => merge.close_next(at(600), 0s, at(600))?.0.gauges[0].latest
     }
 
     current = published else continue
@@ -212,7 +212,8 @@ fn run_river(steps: [RiverStep], check: fn(Gauge, [Alert], River)) {
         if step == :close(true) { _ = merge.receive(0, :promise(first_open + 1m)) }
         count = if step is :close_for(quarters) { 15 * quarters } else { 1 }
         for _ in 0..count {
-          (closed, raised) = merge.close_next(first_open + 2h, 0s) else panic("the limit is up")
+          now = first_open + 2h
+          (closed, raised) = merge.close_next(now, 0s, now) else panic("the limit is up")
           alerts.extend(raised)
           river.close(closed)
         }

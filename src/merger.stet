@@ -74,20 +74,25 @@ fn run_round(
   claim if succeeds { held.owes([]) }
 
   // A round doesn't end while there's a minute that could close.
-  claim if succeeds { last Merge.close_next(_, _, _) returned none }
+  claim if succeeds { last Merge.close_next(_, _, _, _) returned none }
 
   // The time comes first, so that whatever was written by then is read before a limit is applied.
   claim before round_time() { not read_gauge called }
-  claim before Merge.close_next(merge, time, limit) {
+  claim before Merge.close_next(merge, time, limit, _) {
     limit == lateness
       and (any round_time() returned began { time == began })
       and read_gauges called
       and read_gauge.calls.size == read_gauges.calls.size * merge.gauges.size
   }
 
+  // No reading is taken for one from the future because it was written during the round.
+  claim before Merge.close_next(_, _, _, time) {
+    after read_gauges(_, _, _, _) returned _ { Clock.now() returned time }
+  }
+
   // A minute goes into the batch with the alerts that it raised.
   claim before Batch.add_minute(_, closed, alerts) {
-    last Merge.close_next(_, _, _) returned some((closed, alerts))
+    last Merge.close_next(_, _, _, _) returned some((closed, alerts))
   }
 
   now = round_time()
@@ -104,11 +109,13 @@ fn run_round(
       has_new_thresholds = true
     }
 
+    read_by = Clock.now()
+
     // However much the gauges add meanwhile, each batch brings the round nearer to its end.
     full = batch.text.size + batch_bytes(held.position.merge)
     var is_last = false
     while not is_last and batch.text.size < full {
-      match held.position.merge.close_next(now, lateness) {
+      match held.position.merge.close_next(now, lateness, read_by) {
         some((closed, alerts)) => batch.add_minute(closed, alerts)
         none => is_last = true
       }
