@@ -2172,3 +2172,32 @@ test "a gauge's promised silences are quiet, at whatever point of a merge it rea
     expect statuses().first_items(3) == ["ok", "quiet", "quiet"]
   })
 }
+
+fn has_no_timeline() -> Bool {
+  read_file_bytes("room/timeline.jsonl") is none and read_file_bytes("room/position") is none
+}
+
+test "a timeline can't begin over five minutes ahead, but then ignores --from" with scenarios {
+  with_tool(() => {
+    start = next_minute()
+    wait_until(start + 10m + 30s)
+    refused =
+      start_command("merge room --from {start + each(7h + 10m, 15m + 31s)}{each("", " --once")}")
+    expect refused.wait_for_exit(1s) == 2 and refused.stderr().contains("five minutes ahead")
+    expect has_no_timeline()
+
+    merge_once(start + 8m)
+    expect published(start) == ["8: ", "9: "]
+    merge_once(start + 7h + 10m)
+    expect published(start) == ["8: ", "9: "]
+  })
+}
+
+test "a timeline can begin five minutes ahead" with scenarios {
+  with_tool(() => {
+    start = next_minute()
+    wait_until(start + 10m + 30s)
+    merge_once(start + 15m + 30s)
+    expect not has_no_timeline()
+  })
+}
