@@ -2201,3 +2201,44 @@ test "a timeline can begin five minutes ahead" with scenarios {
     expect not has_no_timeline()
   })
 }
+
+// What a merger finds in the room. A killed one may have made the timeline's file, and no more.
+type Welcome = new_room | empty_timeline | timeline | leader | leader_whose_timeline_goes
+type Hours = Int where -1 <= it <= 24
+
+test "however a merger gets the lock, it begins no timeline that's far ahead" (
+  welcome: Welcome,
+  hours: Hours,
+  lead: Lead,
+  is_once: Bool,
+) with scenarios {
+  with_tool(() => {
+    start = next_minute()
+    has_leader = welcome is :leader | :leader_whose_timeline_goes
+    leader = if has_leader { some(start_command("merge room")) } else { none }
+    if welcome is :empty_timeline { write_file("room/timeline.jsonl", "") }
+    if welcome is :timeline { merge_once(start) }
+    wait(1s)
+
+    ahead = 1h * hours + 1m * lead
+    once = if is_once and not has_leader { " --once" } else { "" }
+    merger = start_command("merge room --from {start + ahead}{once}")
+    wait(1s)
+    if welcome is :leader_whose_timeline_goes {
+      for path in ["room/timeline.jsonl", "room/position"] { remove_file(path) }
+    }
+
+    if leader is some(running) { running.signal(:kill) }
+    wait(2s)
+    if ahead > 5m and welcome is not :timeline | :leader {
+      expect merger.exit_code() == 2 and read_file_bytes("room/position") is none
+      expect (read_file("room/timeline.jsonl") is none) == (welcome is not :empty_timeline)
+    } else {
+      expect merger.exit_code() == if once.is_empty() { none } else { some(0) }
+      wait(7m)
+      _ = run_command("merge room --once")
+      first = if welcome is :timeline | :leader { start } else { start + ahead }
+      expect timeline_entries().first() is some(:minute(closed)) and closed.minute == first
+    }
+  })
+}
