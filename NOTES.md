@@ -123,7 +123,7 @@ The spec is silent on these. Each has the answer that the program gives today.
 - The takeover after a doubtful sync copies the whole timeline, if twice its size is free and
   the disk has hard links. ROOM/.syncing and ROOM/.renewing belong to the mergers.
 - The lateness limit is that of whichever merger is publishing. `--from` is ignored once a timeline
-  exists.
+  exists, even one that an older merger began far ahead. A standby checks it when it gets the lock.
 - The timeline can't be rotated. To begin another, stop the mergers, and move it and the position
   away. Whatever is in the gauges' files from before the new beginning is published as corrections.
 - `follow` waits at a line that has a zero byte, as a power cut can leave, until a merger mends it.

@@ -41,8 +41,9 @@ copies of `gauges merge room` running. One publishes, and another takes over whe
   place by holding an exclusive fcntl lock on the file (`lockf`, not `flock`) and appending lines
   with full times.
 - `merge ROOM` publishes a minute once it's over and every living gauge has promised past it, or
-  else `--lateness` (5m) after its end. `--from TIME` says where a new timeline begins. `--once`
-  publishes what's ready and exits.
+  else `--lateness` (5m) after its end. `--from TIME` says where a new timeline begins. A merger
+  refuses to begin one more than five minutes ahead of the machine's clock, and leaves no timeline
+  or position. `--once` publishes what's ready and exits.
 - `show ROOM` prints the timeline in local time.
 - `follow ROOM` prints the timeline's lines from the first, exactly as they are, and then each new
   one within two seconds, until it's stopped. It waits if there's no timeline yet. Use it in place
@@ -84,9 +85,9 @@ A room from before `retire` carries on, with these limits:
 - If a retired gauge's file was moved away, an older recorder brings it back only with its first
   line.
 
-The exit code is 1 for a failure, a refused line or a gauge with no file, 2 for a bad command line
-or time zone, and 3 if the gauge has a living writer or, with `--once`, another merger is
-publishing.
+The exit code is 1 for a failure, a refused line or a gauge with no file, 2 for a bad command line,
+a bad time zone or a `--from` that's too far ahead, and 3 if the gauge has a living writer or, with
+`--once`, another merger is publishing.
 
 ## The timeline
 

@@ -5,8 +5,7 @@ import zone
 import ./board
 import ./life_lock
 import ./merge { Lateness }
-import ./merger
-import ./minutes { minute_of }
+import ./merger { Beginning }
 import ./position
 import ./recorder
 import ./retirement
@@ -78,13 +77,13 @@ fn record(top: Path, gauge: Str) -> u8 {
 
 fn run_merger(top: Path, options: MergeOptions) -> u8 {
   shared = Room.create(top)
-  first = minute_of(options.from else Clock.now())
+  beginning: Beginning = if options.from is some(at) { :asked(at) } else { :started(Clock.now()) }
   if options.once {
-    merger.run_once(shared, first, options.lateness) catch merger.AlreadyMerging(_) {
+    merger.run_once(shared, beginning, options.lateness) catch merger.AlreadyMerging(_) {
       return io.report(3, "gauges: another merger is publishing")
     }
   } else {
-    merger.run(shared, first, options.lateness)
+    merger.run(shared, beginning, options.lateness)
   }
 
   0
@@ -137,6 +136,8 @@ fn main() -> u8 {
     match e {
       io.Error(reason) => io.report(1, "gauges: {reason}")
       position.Damage(damage) => io.report(1, "gauges: {damage.message}")
+      merger.BeginningTooFarAhead(beginning) =>
+        io.report(2, "gauges: --from {beginning.at} is more than five minutes ahead of the clock")
       show.BadEntry(bad) =>
         io.report(1, "gauges: line {bad.line_number} of the timeline is damaged")
       board.NothingPublished(_) => io.report(1, "gauges: no minute has been published")

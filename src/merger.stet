@@ -5,7 +5,7 @@ import ./batches { Batch, minutes_in }
 import ./follow { Cursor, Event }
 import ./health { Sign }
 import ./merge { Lateness, Merge }
-import ./minutes { Minute, start_of }
+import ./minutes { Minute, minute_of, start_of }
 import ./position { Position, Publisher }
 import ./records { Record }
 import ./room { Room }
@@ -14,6 +14,12 @@ import ./thresholds { ThresholdReader }
 import ./timeline { DamagedLine, Entry, ReplacedFile, Retirement }
 
 pub data AlreadyMerging {}
+pub data BeginningTooFarAhead { at: Moment }
+
+// A timeline begins at the time that was asked for, or else when its merger started.
+pub type Beginning = asked(Moment) | started(Moment)
+
+const max_beginning_lead = 5m
 
 // Nothing announces that a lock was released or that a limit has passed, so the merger polls.
 const poll_interval = 1s
@@ -21,21 +27,21 @@ const retry_interval = 5s
 
 const min_batch_bytes = 1 << 22
 
-pub fn run_once(room: Room, first: Minute, lateness: Lateness) {
+pub fn run_once(room: Room, beginning: Beginning, lateness: Lateness) {
   // The position is used only under the lock that it was loaded under.
-  claim before storage.lock(_, _) { not position.take_over called }
+  claim before storage.lock(_, _, _) { not position.take_over called }
 
-  var files = storage.lock(room, 0s) else fail AlreadyMerging {}
-  var held = position.take_over(edit files, first)
+  var files = lock(room, 0s, beginning) else fail AlreadyMerging {}
+  var held = position.take_over(edit files, beginning.minute())
   var reader = ThresholdReader.new(room)
   run_round(edit held, edit files, edit reader, lateness)
 }
 
 // A merger outlasts trouble with the disk. If it exited, a full disk would end each standby in
 // turn.
-pub fn run(room: Room, first: Minute, lateness: Lateness) {
+pub fn run(room: Room, beginning: Beginning, lateness: Lateness) {
   loop {
-    lead(room, first, lateness) catch io.Error(e) {
+    lead(room, beginning, lateness) catch io.Error(e) {
       Log.line("gauges: not publishing, and trying again in {retry_interval}: {e}")
     }
 
@@ -43,11 +49,11 @@ pub fn run(room: Room, first: Minute, lateness: Lateness) {
   }
 }
 
-fn lead(room: Room, first: Minute, lateness: Lateness) {
-  claim before storage.lock(_, _) { not position.take_over called }
+fn lead(room: Room, beginning: Beginning, lateness: Lateness) {
+  claim before storage.lock(_, _, _) { not position.take_over called }
 
-  var files = storage.lock(room, 0s) else stand_by(room)
-  var held = position.take_over(edit files, first)
+  var files = lock(room, 0s, beginning) else stand_by(room, beginning)
+  var held = position.take_over(edit files, beginning.minute())
   Log.line("gauges: publishing from {start_of(held.position.merge.next)}")
   var reader = ThresholdReader.new(room)
   loop {
@@ -57,10 +63,32 @@ fn lead(room: Room, first: Minute, lateness: Lateness) {
 }
 
 // An endless wait would have the library log advice to end the other merger, which is doing fine.
-fn stand_by(room: Room) -> LockedRoom {
+fn stand_by(room: Room, beginning: Beginning) -> LockedRoom {
   Log.line("gauges: standing by, since another merger is publishing")
   loop {
-    if storage.lock(room, 1m) is some(files) { return files }
+    if lock(room, 1m, beginning) is some(files) { return files }
+  }
+}
+
+// Until a timeline's beginning, every reading is a correction, and there's no board. Only the
+// merger that has the lock can tell whether it would be the one to begin it.
+fn lock(room: Room, wait: Duration, beginning: Beginning) -> LockedRoom? {
+  storage.lock(room, wait, () => {
+    :asked(at) = beginning else return
+    if at - Clock.now() > max_beginning_lead and not has_timeline(room) {
+      fail BeginningTooFarAhead { at }
+    }
+  })
+}
+
+// A merger that was killed at its start may have left an empty file, and no position.
+fn has_timeline(room: Room) -> Bool {
+  io.stat(room.position()) is not none or (io.stat(room.timeline())?.size else 0) > 0
+}
+
+fn Beginning.minute(self) -> Minute {
+  match self {
+    :asked(at) | :started(at) => minute_of(at)
   }
 }
 

@@ -8,7 +8,7 @@ import ./summary { Summary }
 with Fs, Disk, FileInfo, FileControl = FakeDisk.new()
 
 fn lock_room() -> LockedRoom {
-  storage.lock(Room.create("room"), 0s) else panic("no other merger is running")
+  storage.lock(Room.create("room"), 0s, () => {}) else panic("no other merger is running")
 }
 
 fn room_with_two_batches() -> LockedRoom {
@@ -180,7 +180,7 @@ type RoomStep = swap_room | start_merger | publish(merger: u8) | take_over_again
 type RoomSteps = List<RoomStep> where it.size <= 12
 
 fn start_merger() -> Running? {
-  var files = try storage.lock(Room.create("room"), 0s)
+  var files = try storage.lock(Room.create("room"), 0s, () => {})
   position = take_over(edit files, 7).position
   Running { files, position }
 }

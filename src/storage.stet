@@ -22,8 +22,9 @@ pub trait Storage {
 pub type LockedRoom { pub readonly room: Room, lock: io.Lock, timeline: io.File }
   claim every method { identical(@lock, old @lock) and identical(@room, old @room) }
 
-// Returns none if another merger had the lock for all of `wait`.
-pub fn lock(room: Room, wait: Duration) -> LockedRoom? {
+// Returns none if another merger had the lock for all of `wait`. `check` runs under the lock, and
+// before the timeline's file is made.
+pub fn lock<E>(room: Room, wait: Duration, check: fn() fails E) -> LockedRoom? {
   claim if succeeds and result is some(locked) {
     identical(locked.room, room) and any io.lock(path, _, is_shared) returned held {
       path == room.folder() and not is_shared and identical(locked.lock, held)
@@ -33,6 +34,7 @@ pub fn lock(room: Room, wait: Duration) -> LockedRoom? {
   // The lock is on the folder, since a lock file could be removed while it's held, which would let
   // a second merger in.
   held = io.lock(room.folder(), wait) catch io.Error { reason: :busy, .. } { return none }
+  check()
   LockedRoom { room, lock: held, timeline: io.open_to_write(room.timeline()) }
 }
 
