@@ -16,9 +16,9 @@ The spec is silent on these. Each has the answer that the program gives today.
    A retired one whose file can't be read doesn't count as living.
 4. A dead gauge doesn't hold the timeline up, and no gauge does beyond the limit.
 5. A level is shown only if the gauge reported it for that minute. Silence is never zero.
-6. No good reading is lost or used twice. It counts in its minute, or if that's closed, it's a
-   correction. This needs the gauge's file to be only added to. One that's cut, moved, swapped or
-   damaged by the disk can lose readings or repeat them.
+6. No good or backdated reading is lost or used twice. It counts in its minute, or if that's closed,
+   it's a correction. This needs the gauge's file to be only added to. One that's cut, moved,
+   swapped or damaged by the disk can lose readings or repeat them.
 7. A dead gauge isn't passed off as a quiet one, even if it's back before its minutes are published:
    a known gauge is never called quiet for a minute in an outage, even if its recorder comes back in
    a new or empty file. A writer other than the recorder has to announce its restart for that.

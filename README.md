@@ -103,7 +103,7 @@ its latest reading in that minute or else `null`. This one is wrapped to fit:
 |-|-|
 | `ok` | reported, and promised that there's no more for this minute |
 | `quiet` | promised that there's nothing for this minute |
-| `faulty` | would be quiet, but its file has a damaged line or a backdated reading after its last good one |
+| `faulty` | would be quiet, but a damaged line or a backdated reading follows its last good reading |
 | `overdue` | is alive, but hadn't promised by the lateness limit |
 | `dead` | has no writer holding its lock, or was in an outage |
 | `unreadable` | has a file that couldn't be read |
@@ -267,12 +267,12 @@ the calls that touch the files, and assumes one merger at a time, and that nobod
   are proved, but that the right readings are kept for it is tested, against a model that keeps all.
 - That a merger notices between batches if its room has been swapped for another folder.
 - The recorder. It's proved to report a refusal only after a sync, and to take its exclusive lock
-  only after the step that announces a restart. What it writes is only tested, and so is that a
-  refused line can't be parsed as a record.
+  only after the step that announces a restart. What it writes is only tested, and so are whether it
+  has restarted, and that a refused line can't be parsed as a record.
 - What `follow` prints. It's proved only to read files. It knows the zeros that a power cut leaves
   in an unsynced batch, but would print other garbage if it ran before the next merger.
 - That a gauge is judged afresh when its file is replaced, and that an older room carries on.
-- The options, the JSON and `show`.
+- The options, including the refusal of a `--from` that's too far ahead, the JSON and `show`.
 
 **Checked at run time:** the position's checksum, the order of its gauges, and that the timeline is
 as long as the position says. A merger stops if any is wrong.

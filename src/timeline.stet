@@ -25,7 +25,7 @@ pub type Status =
   | faulty      // It would be quiet, but a damaged or backdated line follows its last good reading.
   | overdue     // It's alive, but hadn't promised by the lateness limit.
   | dead        // Nobody holds its lock, or the minute is in the outage before a restart.
-  | unreadable  // Its file couldn't be read by the lateness limit.
+  | unreadable  // Its file couldn't be read when the minute closed.
 
 pub data Measurement { at: Moment, level_cm: Level, rise: Rise? }
 pub Measurement is Json { writes_null = true }
