@@ -30,8 +30,8 @@ test "a recorder keeps the good lines, and marks and reports the others" with sc
 }
 
 // The gauge's file, with `now` for the time of a restart in the last second.
-fn file_after_restart() -> Text {
-  (read_file("room/gauges/depok.log") else "").split('\n')
+fn file_after_restart(gauge: Str) -> Text {
+  (read_file("room/gauges/{gauge}.log") else "").split('\n')
     .map(line => {
       is_recent = line.strip_prefix("restart ") is some(word)
         and time.parse(word) is some(at)
@@ -52,7 +52,7 @@ test "a gauge has one recorder at a time" with scenarios {
 
     first.signal(:kill)
     expect run_command("record room depok", input: promise) == CommandResult {}
-    expect file_after_restart() == "{reading}restart now\n{promise}"
+    expect file_after_restart("depok") == "{reading}restart now\n{promise}"
   })
 }
 
@@ -60,7 +60,8 @@ test "half of a level doesn't become a reading when its recorder starts again" w
   with_tool(() => {
     write_file("room/gauges/depok.log", "reading 2027-01-07T03:00:20Z 61")
     expect run_command("record room depok", input: promise) == CommandResult {}
-    expect file_after_restart() == "reading 2027-01-07T03:00:20Z 61 (torn)\nrestart now\n{promise}"
+    expect file_after_restart("depok")
+      == "reading 2027-01-07T03:00:20Z 61 (torn)\nrestart now\n{promise}"
   })
 }
 
@@ -201,11 +202,11 @@ test "a standby takes over, with the readings that were still open" with scenari
 test "the rate after a corrected level is measured from the correction" with scenarios {
   with_tool(() => {
     start = next_minute()
-    record_reading(start, 900)
+    record_reading("depok", start, 900)
     wait(1m)
     merge_once(start)
-    record_reading(start, 600)
-    record_reading(start + 1m, 610)
+    record_reading("depok", start, 600)
+    record_reading("depok", start + 1m, 610)
     wait(1m)
     merge_once(start)
     expect published(start) == ["0: depok dead 900.0", "late 0: depok 600.0", "1: depok dead 610.0"]
@@ -234,8 +235,8 @@ fn remove_file(path: Str) {
   _ = main_host().edit_disk(disk => disk.files.swap_remove(path))
 }
 
-fn record_reading(at: Moment, level: Int) {
-  expect run_command("record room depok", input: "reading {at} {level}\n") == CommandResult {}
+fn record_reading(gauge: Str, at: Moment, level: Int) {
+  expect run_command("record room {gauge}", input: "reading {at} {level}\n") == CommandResult {}
 }
 
 fn merge_once(start: Moment) {
@@ -245,14 +246,14 @@ fn merge_once(start: Moment) {
 test "a file that's taken away loses just the readings that no batch had saved" with scenarios {
   with_tool(() => {
     start = next_minute()
-    record_reading(start + 1m, 1)
+    record_reading("depok", start + 1m, 1)
     wait(1m)
     was_merged = each(false, true)
     if was_merged { merge_once(start) }
 
-    record_reading(start + 2m, 2)
+    record_reading("depok", start + 2m, 2)
     remove_file("room/gauges/depok.log")
-    record_reading(start + 3m, 3)
+    record_reading("depok", start + 3m, 3)
     wait(3m)
     merge_once(start)
     beginning: List<Text> = if was_merged {
@@ -306,13 +307,13 @@ test "a gauge's file that's damaged by a failed sync and a power cut is marked" 
     wait(1s)
     expect depok.exit_code() == 1
 
-    record_reading(start + 2s, 3)
+    record_reading("depok", start + 2s, 3)
     wait(1m)
     was_merged = each(false, true)
     if was_merged { merge_once(start) }
 
     power_loss()
-    record_reading(start + 1m, 4)
+    record_reading("depok", start + 1m, 4)
     wait(1m)
     merge_once(start)
     beginning: List<Text> = if was_merged {
@@ -439,7 +440,7 @@ test "each reading appears once, through any run of takeovers" (actions: Actions
       match action {
         :report(offset) => {
           at = Clock.now().round_down(1m) + 1m * offset
-          record_reading(at, sent.size)
+          record_reading("depok", at, sent.size)
           sent.push(at)
         }
         :pass_time => wait(40s)
@@ -636,9 +637,10 @@ test "a recorder refuses a reading that's more than five minutes ahead" with sce
 }
 
 // Adds lines as another writer would. An idle recorder can stand in for that writer's lock.
-fn append_directly(lines: Str) {
-  earlier = read_file("room/gauges/depok.log") else ""
-  write_file("room/gauges/depok.log", "{earlier}{lines}")
+fn append_directly(gauge: Str, lines: Str) {
+  path = "room/gauges/{gauge}.log"
+  earlier = read_file(path) else ""
+  write_file(path, "{earlier}{lines}")
 }
 
 test "another writer's reading that's hours ahead is damaged, and stays so" with scenarios {
@@ -646,7 +648,7 @@ test "another writer's reading that's hours ahead is damaged, and stays so" with
     start = next_minute()
     _ = start_gauge("depok")
     wait_until(start + 10m + 30s)
-    append_directly("reading {start + 7h + 8m + 20s} 700\npromise {start + 7h + 10m}\n")
+    append_directly("depok", "reading {start + 7h + 8m + 20s} 700\npromise {start + 7h + 10m}\n")
     merge_once(start + 8m)
     expect published(start) == ["damaged: depok 1", "8: depok faulty", "9: depok faulty"]
 
@@ -667,7 +669,7 @@ test "a reading that a recorder took isn't too far ahead for a slow merger" with
       () => merge_once(start),
       _ => {
         wait(10s)
-        record_reading(Clock.now() + 5m, 5)
+        record_reading("depok", Clock.now() + 5m, 5)
       },
     )
     if operation == 70 { expect sent is none }  // So no operation was left out.
@@ -849,8 +851,8 @@ fn Incident.lead(self) -> Duration {
 
 type Writer = recorder | other_program
 
-fn Writer.write(self, lock_holder: HostProcess, lines: Str) {
-  if self is :recorder { send(lock_holder, lines) } else { append_directly(lines) }
+fn Writer.write(self, gauge: Str, lock_holder: HostProcess, lines: Str) {
+  if self is :recorder { send(lock_holder, lines) } else { append_directly(gauge, lines) }
 }
 
 test "a living gauge's statuses agree with a model of its file" (
@@ -868,15 +870,15 @@ test "a living gauge's statuses agree with a model of its file" (
           at = Clock.now() + incident.lead()
           line = Logged.reading(at)
           file.push(if writer is :recorder { judged_now(line) } else { line })
-          writer.write(depok, "reading {at} 5\n")
+          writer.write("depok", depok, "reading {at} 5\n")
         }
         :send_junk => {
           file.push(:damaged)
-          writer.write(depok, "junk\n")
+          writer.write("depok", depok, "junk\n")
         }
         :promise_far => {
           file.push(:promise(start + 24h))
-          writer.write(depok, "promise {start + 24h}\n")
+          writer.write("depok", depok, "promise {start + 24h}\n")
         }
         :pass_time => wait(2m)
         :restart => {
@@ -887,7 +889,7 @@ test "a living gauge's statuses agree with a model of its file" (
         }
         :merge => {
           file.push(:promise(Clock.now()))
-          writer.write(depok, "promise {Clock.now()}\n")
+          writer.write("depok", depok, "promise {Clock.now()}\n")
           merge_once(start)
           file = file.map(judged_now)
           for minute in expected.size..(Clock.now() - start) / 1m {
@@ -1040,8 +1042,8 @@ test "thresholds for a misspelt gauge or room make nothing" with scenarios {
   })
 }
 
-fn spoil_thresholds() {
-  path = "room/thresholds/depok"
+fn spoil_thresholds(gauge: Str) {
+  path = "room/thresholds/{gauge}"
   remove_file(path)
   match each(0..3) {
     0 => write_file(path, each("", "950 850 750\n", "1 2 x\n", "1 2 3{" ".repeat(5000)}\n"))
@@ -1057,7 +1059,7 @@ test "unreadable thresholds are reported once, and don't stop the timeline" with
     set_levels("depok")
     merging = start_command("merge room")
     wait(2s)
-    spoil_thresholds()
+    spoil_thresholds("depok")
     wait(1m)
     expect published(start) == ["0: depok dead, karet dead"]
     expect merging.stderr().count("can't read depok's thresholds") == 1
@@ -1066,7 +1068,7 @@ test "unreadable thresholds are reported once, and don't stop the timeline" with
 }
 
 // A living gauge with the thresholds 750, 850 and 950.
-fn start_judged_gauge(name: Str = "depok") -> HostProcess {
+fn start_judged_gauge(name: Str) -> HostProcess {
   gauge = start_gauge(name)
   wait(1s)
   set_levels(name)
@@ -1089,7 +1091,7 @@ fn alerts(start: Moment) -> List<Text> {
 
 test "a gauge rises at a threshold, and falls only over 10 cm below it" with scenarios {
   with_tool(() => {
-    (start, depok) = (next_minute(), start_judged_gauge())
+    (start, depok) = (next_minute(), start_judged_gauge("depok"))
     wait(7m)
     levels: List<Centimeters> = [749.9, 750, 745, 740, 739.9, 960, 845]
     for minute, level in levels { send_readings(depok, start, [(1m * minute + 20s, level)]) }
@@ -1106,7 +1108,7 @@ test "a gauge rises at a threshold, and falls only over 10 cm below it" with sce
 
 test "a minute is judged by its peak, and still shows its latest reading" with scenarios {
   with_tool(() => {
-    (start, depok) = (next_minute(), start_judged_gauge())
+    (start, depok) = (next_minute(), start_judged_gauge("depok"))
     wait(3m)
     send_readings(depok, start, [(20s, 700), (70s, 855), (90s, 855), (110s, 700), (140s, 700)])
     promise_and_merge(depok, start)
@@ -1126,7 +1128,7 @@ test "a minute is judged by its peak, and still shows its latest reading" with s
 
 // The gauge floods, reads low in a minute that it never finishes, and dies. Returns the start.
 fn flood_and_fall_silent() -> Moment {
-  (start, depok) = (next_minute(), start_judged_gauge())
+  (start, depok) = (next_minute(), start_judged_gauge("depok"))
   send(depok, "reading {start + 20s} 860\npromise {start + 2m}\nreading {start + 140s} 700\n")
   wait_until(start + 8m + 30s)
   merge_once(start)
@@ -1146,7 +1148,7 @@ test "a stage doesn't fall on silence or an unfinished minute" with scenarios {
 
 test "new thresholds leave the stage alone until a level is judged" with scenarios {
   with_tool(() => {
-    (start, depok) = (next_minute(), start_judged_gauge())
+    (start, depok) = (next_minute(), start_judged_gauge("depok"))
     _ = start_command("merge room")
     send(depok, "reading {start + 20s} 760\nreading {start + 140s} 760\npromise {start + 3m}\n")
     wait_until(start + each(65s, 178s))
@@ -1164,9 +1166,9 @@ test "new thresholds leave the stage alone until a level is judged" with scenari
 
 test "a merger that can't read the thresholds keeps those that the last one knew" with scenarios {
   with_tool(() => {
-    (start, depok) = (next_minute(), start_judged_gauge())
+    (start, depok) = (next_minute(), start_judged_gauge("depok"))
     merge_once(start)
-    spoil_thresholds()
+    spoil_thresholds("depok")
     send(depok, "reading now 860\npromise {start + 1m}\n")
     wait(1m)
     merged = run_command("merge room --once")
@@ -1177,7 +1179,7 @@ test "a merger that can't read the thresholds keeps those that the last one knew
 
 // Ten minutes are published, and then three readings come late. Returns the start.
 fn correct_three_times() -> Moment {
-  (start, depok) = (next_minute(), start_judged_gauge())
+  (start, depok) = (next_minute(), start_judged_gauge("depok"))
   wait(10m)
   send_readings(depok, start, [(2m + 20s, 700)])
   promise_and_merge(depok, start)
@@ -1201,7 +1203,7 @@ test "a correction raises a stage only if it's the newest, and never lowers it" 
 
 test "a correction isn't judged if it's over an hour before the first open minute" with scenarios {
   with_tool(() => {
-    (start, depok) = (next_minute(), start_judged_gauge())
+    (start, depok) = (next_minute(), start_judged_gauge("depok"))
     send_readings(depok, start, [(-1h - 1s, 960), (-1h, 760)])
     merge_once(start)
     expect published(start)
@@ -1211,7 +1213,7 @@ test "a correction isn't judged if it's over an hour before the first open minut
 
 test "whatever stops a merger, each change of stage is published once" with scenarios {
   with_tool(() => {
-    (start, depok) = (next_minute(), start_judged_gauge())
+    (start, depok) = (next_minute(), start_judged_gauge("depok"))
     wait(1m)
 
     // The second minute's peak has to come through the position.
@@ -1240,7 +1242,7 @@ test "whatever stops a merger, each change of stage is published once" with scen
 
 test "thresholds that are set at once, as a merger reads them, are never mixed" with scenarios {
   with_tool(() => {
-    (start, depok) = (next_minute(), start_judged_gauge())
+    (start, depok) = (next_minute(), start_judged_gauge("depok"))
     send(depok, "reading now 860\npromise {start + 1m}\n")
     wait(1m)
     commands = [
@@ -1329,7 +1331,7 @@ test "the board goes by stage, and alerts by the minute's order of gauges" with 
 test "the board has no unpublished reading or gauge, but has new thresholds" with scenarios {
   with_tool(() => {
     start = next_minute()
-    record_reading(start + 1m, 960)
+    record_reading("depok", start + 1m, 960)
     set_levels("depok")
     wait(1m)
     merge_once(start)
@@ -1338,7 +1340,7 @@ test "the board has no unpublished reading or gauge, but has new thresholds" wit
     set_levels("depok", "1 2 3")
     expect board_lines()[1..] == ["depok no stage no reading no trend DEAD thresholds 1.0 2.0 3.0"]
 
-    spoil_thresholds()
+    spoil_thresholds("depok")
     shown = run_command("board room")
     expect shown.exit_code == 0 and shown.stdout.ends_with("{usual_thresholds}\n")
     expect shown.stderr.contains("can't read depok's thresholds")
@@ -1352,7 +1354,7 @@ test "with no minute published, the board says so" with scenarios {
     start = next_minute()
     expect run_command("board room") == no_minute
     expect main_host().edit_disk(disk => not disk.folders.has("room"))
-    record_reading(start - 1m, 5)
+    record_reading("depok", start - 1m, 5)
     merge_once(start)
     expect run_command("board room") == no_minute
   })
@@ -1419,7 +1421,7 @@ test "a room from before stages has a board, and its open minutes are judged" wi
     merge_once(start)
     expect board_lines() == ["2027-03-01 09:01 UTC", row]
 
-    append_directly("reading {start + 70s} 710\n")
+    append_directly("depok", "reading {start + 70s} 710\n")
     wait(1m)
     merge_once(start)
     expect published(start)[2..] == ["1: depok dead 710.0", "alert 1: depok none to 2"]
@@ -1441,18 +1443,18 @@ test "an older room may have no minute, which a lost position isn't taken for" w
 test "a gauge is left out from its file's retirement until any other line" with scenarios {
   with_tool(() => {
     start = next_minute()
-    append_directly("retired {start}\n")
+    append_directly("depok", "retired {start}\n")
     wait(1m)
     merge_once(start)
 
     // A second retirement in a row is no news, and half a line doesn't count yet.
     line = each("promise {start}", "junk", "")
-    append_directly("retired {start}\n{line}")
+    append_directly("depok", "retired {start}\n{line}")
     wait(1m)
     merge_once(start)
     expect published(start) == ["retired: depok", "0: ", "1: "]
 
-    append_directly("\n")
+    append_directly("depok", "\n")
     wait(1m)
     merge_once(start)
     marks: List<Text> = if line == "junk" { ["damaged: depok 3"] } else { [] }
@@ -1463,9 +1465,9 @@ test "a gauge is left out from its file's retirement until any other line" with 
 test "a retired gauge's open readings are still published, and judged" with scenarios {
   with_tool(() => {
     start = next_minute()
-    append_directly("reading {start + 1m} 960\nreading {start - 1m} 700\n")
+    append_directly("depok", "reading {start + 1m} 960\nreading {start - 1m} 700\n")
     set_levels("depok")
-    append_directly("retired {start}\n")
+    append_directly("depok", "retired {start}\n")
     wait(3m)
     merge_once(start)
     expect published(start) == [
@@ -1619,12 +1621,12 @@ test "once a room's only gauge is retired, its minutes and its board are empty" 
 test "a gauge that's back has its thresholds and its stage" with scenarios {
   with_tool(() => {
     start = next_minute()
-    record_reading(start, 860)
+    record_reading("depok", start, 860)
     set_levels("depok")
     expect run_command("retire room depok") == CommandResult {}
     wait(2m)
     merge_once(start)
-    record_reading(start + 2m, 960)
+    record_reading("depok", start + 2m, 960)
     wait(1m)
     merge_once(start)
     expect alerts(start) == ["alert 0: depok none to 2", "alert 2: depok 2 to 1"]
@@ -1634,7 +1636,7 @@ test "a gauge that's back has its thresholds and its stage" with scenarios {
 test "half of a level doesn't become a reading when its gauge is retired" with scenarios {
   with_tool(() => {
     start = next_minute()
-    append_directly("reading {start} 61")
+    append_directly("depok", "reading {start} 61")
     expect run_command("retire room depok") == CommandResult {}
     power_loss()
     wait(1m)
@@ -1765,7 +1767,7 @@ test "whatever stops a merger, each retirement is published once" with scenarios
 test "whatever stops a retirement, running it again makes one" with scenarios {
   with_tool(() => {
     start = next_minute()
-    record_reading(start, 5)
+    record_reading("depok", start, 5)
 
     // No run can tell that an earlier one's sync failed. So with a failing disk, it's the run after
     // the next power cut that lasts.
@@ -1869,10 +1871,10 @@ test "who is listed, and each retirement, agree with a model" (duties: Duties) w
         }
         :record_nothing => expect run_command("record room depok") == CommandResult {}
         :report => {
-          record_reading(Clock.now(), 5)
+          record_reading("depok", Clock.now(), 5)
           has_reading = true
         }
-        :add_promise => append_directly("promise {Clock.now()}\n")
+        :add_promise => append_directly("depok", "promise {Clock.now()}\n")
         :move_file => {
           wait(1m)
           merge_once(start)
@@ -2093,7 +2095,7 @@ test "a new gauge hasn't restarted, at whatever point of its start a merger list
 // `depok` reads 990 in the first minute, and promises past it as it ends. Before that, `karet`'s
 // file has been merged, and `meanwhile` has run. Returns the start, and `depok`.
 fn flood_beside_karet(is_retired: Bool, meanwhile: fn()) -> (Moment, HostProcess) {
-  (start, depok) = (next_minute(), start_judged_gauge())
+  (start, depok) = (next_minute(), start_judged_gauge("depok"))
   write_file("room/gauges/karet.log", if is_retired { "retired {start}\n" } else { "" })
   merge_once(start)
   meanwhile()
@@ -2152,7 +2154,7 @@ test "a gauge's promised silences are quiet, at whatever point of a merge it rea
   with_tool(() => {
     (start, depok) = (next_minute(), start_gauge("depok"))
     wait(1s)
-    append_directly("reading {start} 1\npromise {start + 3m}\n")
+    append_directly("depok", "reading {start} 1\npromise {start + 3m}\n")
     wait_until(start + 3m + 58s)
     operation = each(1..=90)
     (_, ended) = sim.pause_at_file_operation(
@@ -2164,7 +2166,7 @@ test "a gauge's promised silences are quiet, at whatever point of a merge it rea
         wait(each(1s, 3s))
 
         // The pause stops the recorder too, so its lines are added for it.
-        append_directly("reading {Clock.now()} 2\npromise {Clock.now()}\n")
+        append_directly("depok", "reading {Clock.now()} 2\npromise {Clock.now()}\n")
         depok.signal(:kill)
       },
     )
