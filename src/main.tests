@@ -403,20 +403,33 @@ test "three mergers at once publish everything once" with scenarios {
   })
 }
 
+// Tries the test once for each file operation that `work` leads to. The running programs stop just
+// before that operation while `meanwhile` runs, for `timeout` at the longest. Returns both results,
+// of which the second is none if `work` ended first.
+fn pause_at_each_file_operation<A, B>(
+  fewer_than: Int,
+  timeout: Duration,
+  work: concurrent fn() -> A,
+  meanwhile: concurrent fn() -> B,
+) -> (A, B?) {
+  operation = each(1..=fewer_than)
+  results = sim.pause_at_file_operation(operation, timeout, work, _ => meanwhile())
+  if operation == fewer_than { expect results.1 is none }  // So no operation was left out.
+  results
+}
+
 test "a reading that races with the close of its minute is published once" with scenarios {
   with_tool(() => {
     start = next_minute()
     write_file("room/gauges/depok.log", "")
     wait(1m)
-    operation = each(1..=70)
-    (merged, recorded) = sim.pause_at_file_operation(
-      operation,
-      5s,
+    (merged, recorded) = pause_at_each_file_operation(
+      fewer_than: 70,
+      timeout: 5s,
       () => run_command("merge room --once --from {start}"),
-      _ => run_command("record room depok", input: "reading {start} 5\n"),
+      () => run_command("record room depok", input: "reading {start} 5\n"),
     )
     expect merged == CommandResult {}
-    if operation == 70 { expect recorded is none }  // So no operation was left out.
     if recorded is none { return }
 
     expect recorded == CommandResult {}
@@ -662,17 +675,15 @@ test "a reading that a recorder took isn't too far ahead for a slow merger" with
   with_tool(() => {
     start = next_minute()
     write_file("room/gauges/depok.log", "")
-    operation = each(1..=70)
-    (_, sent) = sim.pause_at_file_operation(
-      operation,
-      1m,
+    _ = pause_at_each_file_operation(
+      fewer_than: 70,
+      timeout: 1m,
       () => merge_once(start),
-      _ => {
+      () => {
         wait(10s)
         record_reading("depok", Clock.now() + 5m, 5)
       },
     )
-    if operation == 70 { expect sent is none }  // So no operation was left out.
     expect published(start).is_empty()
   })
 }
@@ -916,14 +927,12 @@ test "an outage isn't quiet, at whatever point of the restart a merger looks" wi
     }
 
     wait(2m)
-    operation = each(1..=50)
-    (_, merged) = sim.pause_at_file_operation(
-      operation,
-      5s,
+    _ = pause_at_each_file_operation(
+      fewer_than: 50,
+      timeout: 5s,
       () => send(start_gauge("depok"), "\n"),
-      _ => merge_once(start),
+      () => merge_once(start),
     )
-    if operation == 50 { expect merged is none }  // So no operation was left out.
     merge_once(start)
     expect statuses() == List.filled(if was_moved { 3 } else { 2 }, "dead")
   })
@@ -1365,14 +1374,12 @@ test "wherever a merger stalls, the board answers and isn't behind the timeline"
     start = prepare_backlog()
     set_levels("depok", "2 3 4")
     before = board_lines()
-    operation = each(1..=90)
-    (_, seen) = sim.pause_at_file_operation(
-      operation,
-      5s,
+    (_, seen) = pause_at_each_file_operation(
+      fewer_than: 90,
+      timeout: 5s,
       () => merge_once(start),
-      _ => (published(start).size, board_lines()),
+      () => (published(start).size, board_lines()),
     )
-    if operation == 90 { expect seen is none }  // So no operation was left out.
     (entries, during) = seen else return
     expect during == board_lines() or (during == before and entries == 1)
   })
@@ -1811,14 +1818,12 @@ test "retirements at once make one, and a merger takes none for a sign of life" 
 test "a retirement waits for another, wherever that stalls" with scenarios {
   with_tool(() => {
     write_file("room/gauges/depok.log", "")
-    operation = each(1..=50)
-    (first, started) = sim.pause_at_file_operation(
-      operation,
-      5s,
+    (first, started) = pause_at_each_file_operation(
+      fewer_than: 50,
+      timeout: 5s,
       () => run_command("retire room depok"),
-      _ => start_command("retire room depok"),
+      () => start_command("retire room depok"),
     )
-    if operation == 50 { expect started is none }  // So no operation was left out.
     second = started else return
 
     wait(1s)
@@ -1831,14 +1836,12 @@ test "a gauge whose recorder starts as it's being retired ends up listed" with s
   with_tool(() => {
     start = next_minute()
     write_file("room/gauges/depok.log", "")
-    operation = each(1..=50)
-    (retired, depok) = sim.pause_at_file_operation(
-      operation,
-      1s,
+    (retired, depok) = pause_at_each_file_operation(
+      fewer_than: 50,
+      timeout: 1s,
       () => run_command("retire room depok"),
-      _ => start_gauge("depok"),
+      () => start_gauge("depok"),
     )
-    if operation == 50 { expect depok is none }  // So no operation was left out.
     recorder = depok else return
 
     wait_until(start + 6m + 1s)
@@ -2079,14 +2082,12 @@ test "a new gauge hasn't restarted, at whatever point of its start a merger list
   with_tool(() => {
     start = next_minute()
     wait(1m)
-    operation = each(1..=50)
-    (_, merged) = sim.pause_at_file_operation(
-      operation,
-      5s,
+    _ = pause_at_each_file_operation(
+      fewer_than: 50,
+      timeout: 5s,
       () => send(start_gauge("depok"), promise),
-      _ => merge_once(start),
+      () => merge_once(start),
     )
-    if operation == 50 { expect merged is none }  // So no operation was left out.
     wait(1s)
     expect read_file("room/gauges/depok.log") == promise
   })
@@ -2156,12 +2157,11 @@ test "a gauge's promised silences are quiet, at whatever point of a merge it rea
     wait(1s)
     append_directly("depok", "reading {start} 1\npromise {start + 3m}\n")
     wait_until(start + 3m + 58s)
-    operation = each(1..=90)
-    (_, ended) = sim.pause_at_file_operation(
-      operation,
-      5s,
+    _ = pause_at_each_file_operation(
+      fewer_than: 90,
+      timeout: 5s,
       () => merge_once(start),
-      _ => {
+      () => {
         // The reading is dated in the minute that the merge began in, or in the next.
         wait(each(1s, 3s))
 
@@ -2170,7 +2170,6 @@ test "a gauge's promised silences are quiet, at whatever point of a merge it rea
         depok.signal(:kill)
       },
     )
-    if operation == 90 { expect ended is none }  // So no operation was left out.
     expect statuses().first_items(3) == ["ok", "quiet", "quiet"]
   })
 }
