@@ -1,6 +1,5 @@
 // These tests run the real main on a simulated machine.
 import codec
-import json
 import sim
 import tasks
 import time
@@ -9,23 +8,30 @@ import server/scenarios {
   start_command, wait, write_file,
 }
 import ./records { Centimeters }
-import ./timeline { Entry, Report }
+import ./timeline { Entry }
+import ./scenarios/helpers {
+  alerts, append_directly, board_lines, correct_three_times, expect_backlog_once,
+  flood_and_fall_silent, merge_once, next_minute, pause_at_each_file_operation, prepare_backlog,
+  promise_and_merge, published, record_reading, remove_file, sample_promise, sample_reading, send,
+  send_readings, set_levels, spoil_thresholds, start_gauge, start_judged_gauge, statuses,
+  timeline_entries, usual_thresholds, wait_until,
+}
 
-fn with_tool(scene: fn()) { scenarios.run(main, autostart: false, scene) }
-
-const reading = "reading 2027-01-07T03:00:20.000Z 612.5\n"
-const promise = "promise 2027-01-07T03:01:00.000Z\n"
+pub fn with_tool(scene: fn()) { scenarios.run(main, autostart: false, scene) }
 
 test "a recorder keeps the good lines, and marks and reports the others" with scenarios {
   with_tool(() => {
-    result = run_command("record room depok", input: "{reading}\nrain\n{promise}reading now 61")
+    result = run_command(
+      "record room depok",
+      input: "{sample_reading}\nrain\n{sample_promise}reading now 61",
+    )
     expect result.exit_code == 1
     expect result.stderr.lines() == [
       "gauges: line 3 wasn't recorded: expected `reading TIME LEVEL` or `promise TIME`",
       "gauges: line 5 wasn't recorded: the line has no end, so it may have been cut short",
     ]
     expect read_file("room/gauges/depok.log")
-      == "{reading}refused rain\n{promise}refused reading now 61\n"
+      == "{sample_reading}refused rain\n{sample_promise}refused reading now 61\n"
   })
 }
 
@@ -44,75 +50,39 @@ fn file_after_restart(gauge: Str) -> Text {
 test "a gauge has one recorder at a time" with scenarios {
   with_tool(() => {
     first = start_command("record room depok")
-    first.type_text(reading[..20])
+    first.type_text(sample_reading[..20])
     wait(1s)
-    first.type_text(reading[20..])
-    expect run_command("record room depok", input: promise)
+    first.type_text(sample_reading[20..])
+    expect run_command("record room depok", input: sample_promise)
       == CommandResult { exit_code: 3, stderr: "gauges: depok already has a recorder\n" }
 
     first.signal(:kill)
-    expect run_command("record room depok", input: promise) == CommandResult {}
-    expect file_after_restart("depok") == "{reading}restart now\n{promise}"
+    expect run_command("record room depok", input: sample_promise) == CommandResult {}
+    expect file_after_restart("depok") == "{sample_reading}restart now\n{sample_promise}"
   })
 }
 
 test "half of a level doesn't become a reading when its recorder starts again" with scenarios {
   with_tool(() => {
     write_file("room/gauges/depok.log", "reading 2027-01-07T03:00:20Z 61")
-    expect run_command("record room depok", input: promise) == CommandResult {}
+    expect run_command("record room depok", input: sample_promise) == CommandResult {}
     expect file_after_restart("depok")
-      == "reading 2027-01-07T03:00:20Z 61 (torn)\nrestart now\n{promise}"
+      == "reading 2027-01-07T03:00:20Z 61 (torn)\nrestart now\n{sample_promise}"
   })
 }
 
 test "what a recorder has taken outlasts a power cut" with scenarios {
   with_tool(() => {
-    start_gauge("depok").type_text(reading)
+    start_gauge("depok").type_text(sample_reading)
     wait(1s)
     power_loss()
-    expect read_file("room/gauges/depok.log") == reading
+    expect read_file("room/gauges/depok.log") == sample_reading
   })
 }
 
 test "a gauge's name can't lead out of the room" with scenarios {
   with_tool(() => {
     expect run_command("record room {each("../x", ".x", "a/b")}").exit_code == 2
-  })
-}
-
-// A wait is rounded down to whole milliseconds.
-fn wait_until(at: Moment) { wait(at - Clock.now() + 1ms) }
-
-// Waits for a minute to begin, and returns its start.
-fn next_minute() -> Moment {
-  start = Clock.now().round_down(1m) + 1m
-  wait_until(start)
-  start
-}
-
-fn start_gauge(name: Str) -> HostProcess { start_command("record room {name}") }
-
-fn brief(report: Report) -> Text {
-  level = if report.latest is some(latest) { " {latest.level_cm}" } else { "" }
-  "{report.gauge} {report.status.name}{level}"
-}
-
-fn timeline_entries() -> List<Entry> {
-  (read_file("room/timeline.jsonl") else "").lines().map(line => json.decode<Entry>(line))
-}
-
-// The timeline in short, with minutes counted from `start`.
-fn published(start: Moment) -> List<Text> {
-  timeline_entries().map(entry => match entry {
-    :minute(closed) => "{(closed.minute - start) / 1m}: {closed.gauges.map(brief).join(", ")}"
-    :correction(late) => "late {(late.minute - start) / 1m}: {late.gauge} {late.reading.level_cm}"
-    :damaged_line(damaged) => "damaged: {damaged.gauge} {damaged.line}"
-    :replaced_file(replaced) => "replaced: {replaced.gauge}"
-    :retired(retired) => "retired: {retired.gauge}"
-    :alert(alert) => {
-      from = if alert.from is some(stage) { "{stage}" } else { "none" }
-      "alert {(alert.minute - start) / 1m}: {alert.gauge} {from} to {alert.to}"
-    }
   })
 }
 
@@ -231,18 +201,6 @@ test "broken files are marked, and don't stop the other gauges" with scenarios {
   })
 }
 
-fn remove_file(path: Str) {
-  _ = main_host().edit_disk(disk => disk.files.swap_remove(path))
-}
-
-fn record_reading(gauge: Str, at: Moment, level: Int) {
-  expect run_command("record room {gauge}", input: "reading {at} {level}\n") == CommandResult {}
-}
-
-fn merge_once(start: Moment) {
-  expect run_command("merge room --once --from {start}") == CommandResult {}
-}
-
 test "a file that's taken away loses just the readings that no batch had saved" with scenarios {
   with_tool(() => {
     start = next_minute()
@@ -285,10 +243,10 @@ test "a file that has lost its first line is marked before its readings come aga
 test "a recorder whose file is taken away exits" with scenarios {
   with_tool(() => {
     depok = start_gauge("depok")
-    depok.type_text(reading)
+    depok.type_text(sample_reading)
     wait(1s)
     remove_file("room/gauges/depok.log")
-    depok.type_text(reading)
+    depok.type_text(sample_reading)
     wait(1s)
     expect depok.exit_code() == 1
   })
@@ -353,27 +311,6 @@ test "a clock that's set back doesn't repeat a minute" with scenarios {
   })
 }
 
-// Leaves one minute published, and a correction and two more minutes ready. Returns the first.
-fn prepare_backlog() -> Moment {
-  start = next_minute()
-  first_lines = "reading {start} 1\nreading {start + 1m} 2\n"
-  write_file("room/gauges/depok.log", first_lines)
-  wait(1m)
-  expect run_command("merge room --once --from {start}") == CommandResult {}
-  later_lines = "reading {start + 9s} 3\nreading {start + 2m} 4\n"
-  expect run_command("record room depok", input: later_lines) == CommandResult {}
-  wait(2m)
-  start
-}
-
-// Faults can take minutes, so the timeline may have gone on past the backlog.
-fn expect_backlog_once(start: Moment) {
-  entries = published(start)
-  expect entries.first_items(4)
-    == ["0: depok dead 1.0", "late 0: depok 3.0", "1: depok dead 2.0", "2: depok dead 4.0"]
-  for index in 4..entries.size { expect entries[index] == "{index - 1}: depok dead" }
-}
-
 test "whatever stops a merger, the next publishes everything once" with scenarios {
   with_tool(() => {
     start = prepare_backlog()
@@ -401,21 +338,6 @@ test "three mergers at once publish everything once" with scenarios {
     expect codes.has(0) and codes.all(code => code is 0 | 3)
     expect_backlog_once(start)
   })
-}
-
-// Tries the test once for each file operation that `work` leads to. The running programs stop just
-// before that operation while `meanwhile` runs, for `timeout` at the longest. Returns both results,
-// of which the second is none if `work` ended first.
-fn pause_at_each_file_operation<A, B>(
-  fewer_than: Int,
-  timeout: Duration,
-  work: concurrent fn() -> A,
-  meanwhile: concurrent fn() -> B,
-) -> (A, B?) {
-  operation = each(1..=fewer_than)
-  results = sim.pause_at_file_operation(operation, timeout, work, _ => meanwhile())
-  if operation == fewer_than { expect results.1 is none }  // So no operation was left out.
-  results
 }
 
 test "a reading that races with the close of its minute is published once" with scenarios {
@@ -575,11 +497,6 @@ test "each refused line is kept and marked once, and gives no level" (
   })
 }
 
-fn send(recorder: HostProcess, lines: Str) {
-  recorder.type_text(lines)
-  wait(1s)
-}
-
 test "a gauge whose readings are refused is faulty, though it promises" with scenarios {
   with_tool(() => {
     start = next_minute()
@@ -649,13 +566,6 @@ test "a recorder refuses a reading that's more than five minutes ahead" with sce
   })
 }
 
-// Adds lines as another writer would. An idle recorder can stand in for that writer's lock.
-fn append_directly(gauge: Str, lines: Str) {
-  path = "room/gauges/{gauge}.log"
-  earlier = read_file(path) else ""
-  write_file(path, "{earlier}{lines}")
-}
-
 test "another writer's reading that's hours ahead is damaged, and stays so" with scenarios {
   with_tool(() => {
     start = next_minute()
@@ -706,14 +616,6 @@ test "an outage is dead, though the gauge is back before it's published" with sc
       "4: depok ok 200.0", "5: depok dead", "6: depok dead", "7: depok dead", "8: depok quiet",
       "9: depok quiet",
     ]
-  })
-}
-
-// The first gauge's status in each published minute.
-fn statuses() -> List<Text> {
-  timeline_entries().filter_map(entry => {
-    :minute(closed) = entry else return none
-    copy closed.gauges[0].status.name
   })
 }
 
@@ -1017,13 +919,9 @@ test "follow prints nothing of a new timeline, and says so once" with scenarios 
   })
 }
 
-fn set_levels(gauge: Str, levels: Str = "750 850 950") {
-  expect run_command("thresholds room {gauge} {levels}") == CommandResult {}
-}
-
 test "thresholds outlast a power cut" with scenarios {
   with_tool(() => {
-    send(start_gauge("depok"), reading)
+    send(start_gauge("depok"), sample_reading)
     set_levels("depok", "-20.5 0 950")
     power_loss()
     expect read_file("room/thresholds/depok") == "-20.5 0.0 950.0\n"
@@ -1051,16 +949,6 @@ test "thresholds for a misspelt gauge or room make nothing" with scenarios {
   })
 }
 
-fn spoil_thresholds(gauge: Str) {
-  path = "room/thresholds/{gauge}"
-  remove_file(path)
-  match each(0..3) {
-    0 => write_file(path, each("", "950 850 750\n", "1 2 x\n", "1 2 3{" ".repeat(5000)}\n"))
-    1 => write_file("{path}/stray", "")
-    else => {}
-  }
-}
-
 test "unreadable thresholds are reported once, and don't stop the timeline" with scenarios {
   with_tool(() => {
     start = next_minute()
@@ -1074,28 +962,6 @@ test "unreadable thresholds are reported once, and don't stop the timeline" with
     expect merging.stderr().count("can't read depok's thresholds") == 1
     expect not merging.stderr().contains("karet")
   })
-}
-
-// A living gauge with the thresholds 750, 850 and 950.
-fn start_judged_gauge(name: Str) -> HostProcess {
-  gauge = start_gauge(name)
-  wait(1s)
-  set_levels(name)
-  gauge
-}
-
-// Each reading's time is counted from `start`.
-fn send_readings(gauge: HostProcess, start: Moment, readings: [(Duration, Centimeters)]) {
-  send(gauge, readings.map(((at, level)) => "reading {start + at} {level}\n").join(""))
-}
-
-fn promise_and_merge(gauge: HostProcess, start: Moment) {
-  send(gauge, "promise now\n")
-  merge_once(start)
-}
-
-fn alerts(start: Moment) -> List<Text> {
-  published(start).filter(entry => entry.starts_with("alert"))
 }
 
 test "a gauge rises at a threshold, and falls only over 10 cm below it" with scenarios {
@@ -1135,18 +1001,6 @@ test "a minute is judged by its peak, and still shows its latest reading" with s
   })
 }
 
-// The gauge floods, reads low in a minute that it never finishes, and dies. Returns the start.
-fn flood_and_fall_silent() -> Moment {
-  (start, depok) = (next_minute(), start_judged_gauge("depok"))
-  send(depok, "reading {start + 20s} 860\npromise {start + 2m}\nreading {start + 140s} 700\n")
-  wait_until(start + 8m + 30s)
-  merge_once(start)
-  depok.signal(:kill)
-  wait_until(start + 8m + 40s)
-  merge_once(start)
-  start
-}
-
 test "a stage doesn't fall on silence or an unfinished minute" with scenarios {
   with_tool(() => {
     start = flood_and_fall_silent()
@@ -1184,17 +1038,6 @@ test "a merger that can't read the thresholds keeps those that the last one knew
     expect merged.exit_code == 0 and merged.stderr.count("can't read depok's thresholds") == 1
     expect published(start) == ["0: depok ok 860.0", "alert 0: depok none to 2"]
   })
-}
-
-// Ten minutes are published, and then three readings come late. Returns the start.
-fn correct_three_times() -> Moment {
-  (start, depok) = (next_minute(), start_judged_gauge("depok"))
-  wait(10m)
-  send_readings(depok, start, [(2m + 20s, 700)])
-  promise_and_merge(depok, start)
-  send_readings(depok, start, [(1m + 20s, 960), (5m + 20s, 860), (6m + 20s, 700)])
-  merge_once(start)
-  start
 }
 
 test "a correction raises a stage only if it's the newest, and never lowers it" with scenarios {
@@ -1266,15 +1109,6 @@ test "thresholds that are set at once, as a merger reads them, are never mixed" 
     expect read_file("room/thresholds/depok") is some("1.0 2.0 900.0\n" | "855.0 860.0 865.0\n")
   })
 }
-
-// The board's lines, with single spaces. Each test's timeline begins at 09:01 on 2027-03-01.
-fn board_lines() -> List<Text> {
-  shown = run_command("board room")
-  expect shown.exit_code == 0 and shown.stderr == ""
-  shown.stdout.lines().map(line => line.words().list().join(" "))
-}
-
-const usual_thresholds = "thresholds 750.0 850.0 950.0"
 
 test "the board keeps a dead gauge's stage and last reading, and goes stale" with scenarios {
   with_tool(() => {
@@ -2085,11 +1919,11 @@ test "a new gauge hasn't restarted, at whatever point of its start a merger list
     _ = pause_at_each_file_operation(
       fewer_than: 50,
       timeout: 5s,
-      () => send(start_gauge("depok"), promise),
+      () => send(start_gauge("depok"), sample_promise),
       () => merge_once(start),
     )
     wait(1s)
-    expect read_file("room/gauges/depok.log") == promise
+    expect read_file("room/gauges/depok.log") == sample_promise
   })
 }
 
