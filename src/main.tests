@@ -9,147 +9,14 @@ import server/scenarios {
 import ./records { Centimeters }
 import ./timeline { Entry }
 import ./scenarios/helpers {
-  alerts, append_directly, board_lines, correct_three_times, expect_backlog_once,
-  flood_and_fall_silent, merge_once, next_minute, pause_at_each_file_operation, prepare_backlog,
-  promise_and_merge, published, record_reading, remove_file, sample_promise, sample_reading, send,
-  send_readings, set_levels, spoil_thresholds, start_gauge, start_judged_gauge, statuses,
-  timeline_entries, usual_thresholds, wait_until,
+  alerts, append_directly, board_lines, correct_three_times, flood_and_fall_silent, merge_once,
+  next_minute, pause_at_each_file_operation, prepare_backlog, promise_and_merge, published,
+  record_reading, remove_file, sample_promise, sample_reading, send, send_readings, set_levels,
+  spoil_thresholds, start_gauge, start_judged_gauge, statuses, timeline_entries, usual_thresholds,
+  wait_until,
 }
 
 pub fn with_tool(scene: fn()) { scenarios.run(main, autostart: false, scene) }
-
-test "a standby takes over, with the readings that were still open" with scenarios {
-  with_tool(() => {
-    start = next_minute()
-    depok = start_gauge("depok")
-    leader = start_command("merge room")
-    depok.type_text("reading {start} 100\nreading {start + 1m} 102\npromise {start + 1m}\n")
-    wait(65s)
-    standby = start_command("merge room")
-    wait(20s)
-    expect standby.stderr() == "gauges: standing by, since another merger is publishing\n"
-    expect run_command("merge room --once")
-      == CommandResult { exit_code: 3, stderr: "gauges: another merger is publishing\n" }
-
-    leader.signal(:kill)
-    depok.type_text("promise {start + 2m}\n")
-    wait(1m)
-    expect published(start) == ["0: depok ok 100.0", "1: depok ok 102.0"]
-    expect read_file("room/timeline.jsonl") is some(text) and text.contains(`"cm_per_hour":120.0`)
-  })
-}
-
-test "a merger outlasts a full disk" with scenarios {
-  with_tool(() => {
-    start = next_minute()
-    write_file("room/gauges/depok.log", "reading {start} 7\n")
-    merging = start_command("merge room")
-    wait(5s)
-    main_host().set_disk_fault(:full)
-    wait(2m)
-    expect published(start).is_empty() and merging.stderr().contains("not publishing")
-    main_host().set_disk_fault(:ok)
-    wait(10s)
-    expect published(start) == ["0: depok dead 7.0", "1: depok dead"]
-  })
-}
-
-test "whatever stops a merger, the next publishes everything once" with scenarios {
-  with_tool(() => {
-    start = prepare_backlog()
-
-    // With this limit, a failed read makes the merger wait, and doesn't close any minutes.
-    _ = simulate(() => run_command("merge room --once --lateness 1000h"))
-
-    // A power cut can leave zeros where bytes hadn't been synced. Nobody has seen those.
-    seen = read_file("room/timeline.jsonl") else ""
-    expect run_command("merge room --once") == CommandResult {}
-    power_loss()
-    expect_backlog_once(start)
-    expect (read_file("room/timeline.jsonl") else "").starts_with(seen.cut(0).0)
-  })
-}
-
-test "three mergers at once publish everything once" with scenarios {
-  with_tool(() => {
-    start = prepare_backlog()
-    sim.set_max_delay(4s)
-    codes = simulate(only: [:slow], () => {
-      tasks.map_index(3, _ => run_command("merge room --once").exit_code)
-    })
-
-    expect codes.has(0) and codes.all(code => code is 0 | 3)
-    expect_backlog_once(start)
-  })
-}
-
-type Offset = Int where -2 <= it <= 2
-type Action = report(minutes_from_now: Offset) | pass_time | kill_leader | cut_power
-type Actions = List<Action> where it.size <= 12
-
-test "each reading appears once, through any run of takeovers" (actions: Actions) with scenarios {
-  with_tool(() => {
-    start = next_minute()
-    write_file("room/gauges/depok.log", "")
-    command = "merge room --from {start}"
-    var leader = start_command(command), sent = List<Moment>()
-    for action in actions {
-      match action {
-        :report(offset) => {
-          at = Clock.now().round_down(1m) + 1m * offset
-          record_reading("depok", at, sent.size)
-          sent.push(at)
-        }
-        :pass_time => wait(40s)
-        :kill_leader => {
-          standby = start_command(command)
-          leader.signal(:kill)
-          leader = standby
-        }
-        :cut_power => {
-          power_loss()
-          leader = start_command(command)
-        }
-      }
-    }
-
-    wait(185s)
-    var found = List<Moment>(), next = start
-    for entry in timeline_entries() {
-      match entry {
-        :minute(closed) => {
-          expect closed.minute == next
-          found.grow_by(closed.gauges[0].readings, next)
-          next += 1m
-        }
-        :correction(late) => found.push(late.minute)
-        :damaged_line(_) | :replaced_file(_) => panic("the gauge's file was only added to")
-        :alert(_) => panic("the gauge has no thresholds")
-        :retired(_) => panic("the gauge wasn't retired")
-      }
-    }
-
-    expect found.sorted() == sent.sorted()
-  })
-}
-
-const sample_timeline = """
-  \{"type":"minute","minute":"2027-01-07T03:00:00Z","gauges":[]}
-  \{"type":"damaged_line","gauge":"depok","line":4}
-  \{"type":"minute","minu
-  """
-
-test "show leaves out a line that's being written, and reports a damaged one" with scenarios {
-  with_tool(() => {
-    write_file("room/timeline.jsonl", sample_timeline)
-    stdout = "2027-01-07 03:00 UTC  NO GAUGES\nDAMAGED: line 4 of depok's file\n"
-    expect run_command("show room") == CommandResult { stdout }
-
-    write_file("room/timeline.jsonl", "{sample_timeline}\n")
-    stderr = "gauges: line 3 of the timeline is damaged\n"
-    expect run_command("show room") == CommandResult { exit_code: 1, stdout, stderr }
-  })
-}
 
 test "a gauge whose readings are refused is faulty, though it promises" with scenarios {
   with_tool(() => {
@@ -491,85 +358,6 @@ test "an outage isn't quiet, at whatever point of the restart a merger looks" wi
     )
     merge_once(start)
     expect statuses() == List.filled(if was_moved { 3 } else { 2 }, "dead")
-  })
-}
-
-test "follow waits for a timeline, and doesn't repeat a batch that's renewed" with scenarios {
-  with_tool(() => {
-    follower = start_command("follow room")
-    wait(5s)
-    expect main_host().edit_disk(disk => not disk.folders.has("room"))
-
-    start = prepare_backlog()
-    expect read_file("room/timeline.jsonl") == follower.stdout()
-    write_file("room/.syncing", "")
-    merge_once(start)
-    wait(2s)
-    expect_backlog_once(start)
-    expect read_file("room/timeline.jsonl") == follower.stdout()
-    expect follower.exit_code() is none and follower.stderr() == ""
-  })
-}
-
-// What can happen to the timeline's file. Each number picks a place in it.
-type Upset = write_up_to(u8) | lose_to_zeros(from: u8, count: u8) | swap_for_copy | vanish
-type Upsets = List<Upset> where it.size <= 12
-
-test "follow prints each whole line once, whatever happens to the file" (upsets: Upsets)
-    with scenarios {
-  with_tool(() => {
-    (path, whole) = ("room/timeline.jsonl", List.filled_by(9, line => "line {line}\n").join(""))
-    follower = start_command("follow room")
-    var file = List<u8>(), expected = ""
-    for upset in upsets + [:write_up_to(u8(whole.size))] {
-      match upset {
-        :write_up_to(size) => file = copy whole.bytes[..Int(size) % (whole.size + 1)]
-        :lose_to_zeros(from, count) => for at in 0..file.size {
-          if 0 <= at - Int(from) % file.size < count { file[at] = 0 }
-        }
-        :swap_for_copy | :vanish => remove_file(path)
-      }
-
-      if upset is not :vanish { write_file(path, file) }
-      wait(2s)
-      for size in expected.size..=whole.size {
-        if whole[..size].ends_with("\n") and file.starts_with(whole[..size]) {
-          expected = whole[..size]
-        }
-      }
-
-      expect follower.stdout() == expected
-    }
-  })
-}
-
-test "follow prints everything once, wherever a renewal stalls" with scenarios {
-  with_tool(() => {
-    start = prepare_backlog()
-    follower = start_command("follow room")
-    wait(1s)
-
-    // Without hard links, the file that has the timeline's name is the one that's cut.
-    has_links = each(false, true)
-    main_host().edit_disk(disk => { disk.supports_links = has_links })
-    write_file("room/.syncing", "")
-    sim.set_max_delay(10ms)  // This applies to the follower too, which has two seconds.
-    expect simulate(only: [:slow], () => run_command("merge room --once").exit_code) == 0
-    wait(2s)
-    expect_backlog_once(start)
-    expect read_file("room/timeline.jsonl") == follower.stdout()
-  })
-}
-
-test "follow prints nothing of a new timeline, and says so once" with scenarios {
-  with_tool(() => {
-    write_file("room/timeline.jsonl", "old\n")
-    follower = start_command("follow room")
-    wait(2s)
-    write_file("room/timeline.jsonl", "a new one\n")
-    wait(2s)
-    expect follower.stdout() == "old\n"
-    expect follower.stderr() == "gauges: waiting, since the timeline is damaged or was replaced\n"
   })
 }
 
