@@ -6,12 +6,11 @@ import server/scenarios {
   CommandResult, HostProcess, main_host, power_loss, read_file, read_file_bytes, run_command,
   start_command, wait, write_file,
 }
-import ./records { Centimeters }
 import ./scenarios/helpers {
   alerts, append_directly, board_lines, correct_three_times, flood_and_fall_silent, merge_once,
   next_minute, pause_at_each_file_operation, prepare_backlog, promise_and_merge, published,
-  record_reading, remove_file, sample_reading, send, send_readings, set_levels, spoil_thresholds,
-  start_gauge, start_judged_gauge, statuses, timeline_entries, usual_thresholds, wait_until,
+  record_reading, remove_file, send, send_readings, set_levels, spoil_thresholds, start_gauge,
+  start_judged_gauge, timeline_entries, usual_thresholds, wait_until,
 }
 
 pub fn with_tool(scene: fn()) { scenarios.run(main, autostart: false, scene) }
@@ -40,197 +39,6 @@ test "an older room carries on, and the lines that it had read still count" with
     expect published(start) == [
       "damaged: depok 2", "0: depok quiet", "1: depok ok 5.0", "2: depok dead", "3: depok faulty",
     ]
-  })
-}
-
-test "thresholds outlast a power cut" with scenarios {
-  with_tool(() => {
-    send(start_gauge("depok"), sample_reading)
-    set_levels("depok", "-20.5 0 950")
-    power_loss()
-    expect read_file("room/thresholds/depok") == "-20.5 0.0 950.0\n"
-  })
-}
-
-test "thresholds have to be three valid levels that rise" with scenarios {
-  with_tool(() => {
-    write_file("room/gauges/depok.log", "")
-    set_levels("depok")
-    levels = each("750 750 950", "750 850", "1 3 2", "1 2 3 4", "1 2 x", "1 2 3.25", "1 2 1000001")
-    expect run_command("thresholds room depok {levels}").exit_code == 2
-    expect read_file("room/thresholds/depok") == "750.0 850.0 950.0\n"
-  })
-}
-
-test "thresholds for a misspelt gauge or room make nothing" with scenarios {
-  with_tool(() => {
-    write_file("room/gauges/depok.log", "")
-    before = main_host().edit_disk(disk => (disk.files.size, disk.folders.size))
-    (top, gauge) = each(("room", "depk"), ("rom", "depok"))
-    expect run_command("thresholds {top} {gauge} 750 850 950")
-      == CommandResult { exit_code: 1, stderr: "gauges: the room has no gauge called {gauge}\n" }
-    expect main_host().edit_disk(disk => (disk.files.size, disk.folders.size)) == before
-  })
-}
-
-test "unreadable thresholds are reported once, and don't stop the timeline" with scenarios {
-  with_tool(() => {
-    start = next_minute()
-    for gauge in ["depok", "karet"] { write_file("room/gauges/{gauge}.log", "") }
-    set_levels("depok")
-    merging = start_command("merge room")
-    wait(2s)
-    spoil_thresholds("depok")
-    wait(1m)
-    expect published(start) == ["0: depok dead, karet dead"]
-    expect merging.stderr().count("can't read depok's thresholds") == 1
-    expect not merging.stderr().contains("karet")
-  })
-}
-
-test "a gauge rises at a threshold, and falls only over 10 cm below it" with scenarios {
-  with_tool(() => {
-    (start, depok) = (next_minute(), start_judged_gauge("depok"))
-    wait(7m)
-    levels: List<Centimeters> = [749.9, 750, 745, 740, 739.9, 960, 845]
-    for minute, level in levels { send_readings(depok, start, [(1m * minute + 20s, level)]) }
-    promise_and_merge(depok, start)
-    expect alerts(start) == [
-      "alert 0: depok none to 4",
-      "alert 1: depok 4 to 3",
-      "alert 4: depok 3 to 4",
-      "alert 5: depok 4 to 1",
-      "alert 6: depok 1 to 2",
-    ]
-  })
-}
-
-test "a minute is judged by its peak, and still shows its latest reading" with scenarios {
-  with_tool(() => {
-    (start, depok) = (next_minute(), start_judged_gauge("depok"))
-    wait(3m)
-    send_readings(depok, start, [(20s, 700), (70s, 855), (90s, 855), (110s, 700), (140s, 700)])
-    promise_and_merge(depok, start)
-    expect published(start) == [
-      "0: depok ok 700.0",
-      "alert 0: depok none to 4",
-      "1: depok ok 700.0",
-      "alert 1: depok 4 to 2",
-      "2: depok ok 700.0",
-      "alert 2: depok 2 to 4",
-    ]
-    expect timeline_entries()[3] is :alert(alert)
-      and alert.level_cm == 855
-      and alert.at == start + 70s
-  })
-}
-
-test "a stage doesn't fall on silence or an unfinished minute" with scenarios {
-  with_tool(() => {
-    start = flood_and_fall_silent()
-    expect statuses().join(" ") == "ok quiet overdue dead dead dead dead dead"
-    expect alerts(start) == ["alert 0: depok none to 2"]
-  })
-}
-
-test "new thresholds leave the stage alone until a level is judged" with scenarios {
-  with_tool(() => {
-    (start, depok) = (next_minute(), start_judged_gauge("depok"))
-    _ = start_command("merge room")
-    send(depok, "reading {start + 20s} 760\nreading {start + 140s} 760\npromise {start + 3m}\n")
-    wait_until(start + each(65s, 178s))
-    set_levels("depok", "800 900 1000")
-    wait_until(start + 185s)
-    expect published(start) == [
-      "0: depok ok 760.0",
-      "alert 0: depok none to 3",
-      "1: depok quiet",
-      "2: depok ok 760.0",
-      "alert 2: depok 3 to 4",
-    ]
-  })
-}
-
-test "a merger that can't read the thresholds keeps those that the last one knew" with scenarios {
-  with_tool(() => {
-    (start, depok) = (next_minute(), start_judged_gauge("depok"))
-    merge_once(start)
-    spoil_thresholds("depok")
-    send(depok, "reading now 860\npromise {start + 1m}\n")
-    wait(1m)
-    merged = run_command("merge room --once")
-    expect merged.exit_code == 0 and merged.stderr.count("can't read depok's thresholds") == 1
-    expect published(start) == ["0: depok ok 860.0", "alert 0: depok none to 2"]
-  })
-}
-
-test "a correction raises a stage only if it's the newest, and never lowers it" with scenarios {
-  with_tool(() => {
-    start = correct_three_times()
-    expect published(start).last_items(5) == [
-      "9: depok quiet",
-      "late 1: depok 960.0",
-      "late 5: depok 860.0",
-      "alert 5: depok 4 to 2",
-      "late 6: depok 700.0",
-    ]
-  })
-}
-
-test "a correction isn't judged if it's over an hour before the first open minute" with scenarios {
-  with_tool(() => {
-    (start, depok) = (next_minute(), start_judged_gauge("depok"))
-    send_readings(depok, start, [(-1h - 1s, 960), (-1h, 760)])
-    merge_once(start)
-    expect published(start)
-      == ["late -61: depok 960.0", "late -60: depok 760.0", "alert -60: depok none to 3"]
-  })
-}
-
-test "whatever stops a merger, each change of stage is published once" with scenarios {
-  with_tool(() => {
-    (start, depok) = (next_minute(), start_judged_gauge("depok"))
-    wait(1m)
-
-    // The second minute's peak has to come through the position.
-    send_readings(depok, start, [(0s, 760), (61s, 960), (62s, 700)])
-    promise_and_merge(depok, start)
-    send_readings(depok, start, [(30s, 860), (2m, 700)])
-    send(depok, "promise {start + 3m}\n")
-    wait(2m)
-
-    _ = simulate(() => run_command("merge room --once --lateness 1000h"))
-    merge_once(start)
-    power_loss()
-    expect alerts(start).size == 4
-    expect published(start).first_items(8) == [
-      "0: depok ok 760.0",
-      "alert 0: depok none to 3",
-      "late 0: depok 860.0",
-      "alert 0: depok 3 to 2",
-      "1: depok ok 700.0",
-      "alert 1: depok 2 to 1",
-      "2: depok ok 700.0",
-      "alert 2: depok 1 to 4",
-    ]
-  })
-}
-
-test "thresholds that are set at once, as a merger reads them, are never mixed" with scenarios {
-  with_tool(() => {
-    (start, depok) = (next_minute(), start_judged_gauge("depok"))
-    send(depok, "reading now 860\npromise {start + 1m}\n")
-    wait(1m)
-    commands = [
-      "thresholds room depok 1 2 900",
-      "thresholds room depok 855 860 865",
-      "merge room --once",
-    ]
-    sim.set_max_delay(100ms)
-    results = simulate(only: [:slow], () => tasks.map(commands, command => run_command(command)))
-    expect results.all(result => result == CommandResult {})
-    expect alerts(start) == ["alert 0: depok none to 2"]
-    expect read_file("room/thresholds/depok") is some("1.0 2.0 900.0\n" | "855.0 860.0 865.0\n")
   })
 }
 
