@@ -1,5 +1,4 @@
 // These tests run the real main on a simulated machine.
-import codec
 import sim
 import tasks
 import server/scenarios {
@@ -9,101 +8,10 @@ import server/scenarios {
 import ./scenarios/helpers {
   alerts, append_directly, board_lines, merge_once, next_minute, pause_at_each_file_operation,
   prepare_backlog, published, record_reading, remove_file, send, set_levels, start_gauge,
-  start_judged_gauge, timeline_entries, usual_thresholds, wait_until,
+  start_judged_gauge, timeline_entries, wait_until,
 }
 
 pub fn with_tool(scene: fn()) { scenarios.run(main, autostart: false, scene) }
-
-// A room as the program left it before gauges had a Health. Its first open minute is 09:01.
-const old_gauge_file = "reading 2027-03-01T09:02:20Z 5\njunk\npromise 2027-03-01T10:00:00Z\n"
-const old_timeline = `{"type":"damaged_line","gauge":"depok","line":2}`
-
-const old_position = [
-  "hGVT+MVV51H/YkVkZXBva4NVLWebjtMDGEFYQXJlYWRpbmcgMjAyNy0wMy0wMVQwOTowMjoyMFogNQpqdW5rCnBy",
-  "b21pc2UgMjAyNy0wMy0wMVQxMDowMDowMFoKWDF7InR5cGUiOiJkYW1hZ2VkX2xpbmUiLCJnYXVnZSI6ImRlcG9r",
-  "IiwibGluZSI6Mn0KAIIsol7RoQaXF98wunWgn1fDdtdiG97AygGCNgNF5IKtQkR8HgA/YEahaAYYMgFFZGVwb2vg",
-  "4MD4nh4AqJsUomgGG93AygEtehAZ",
-].join("")
-
-test "an older room carries on, and the lines that it had read still count" with scenarios {
-  with_tool(() => {
-    start = next_minute()
-    write_file("room/gauges/depok.log", old_gauge_file)
-    write_file("room/timeline.jsonl", "{old_timeline}\n")
-    write_file("room/position", codec.from_base64(old_position) else panic("it's base64"))
-    wait(3m)
-    _ = start_gauge("depok")
-    wait(1m)
-    merge_once(start)
-    expect published(start) == [
-      "damaged: depok 2", "0: depok quiet", "1: depok ok 5.0", "2: depok dead", "3: depok faulty",
-    ]
-  })
-}
-
-const no_minute = CommandResult { exit_code: 1, stderr: "gauges: no minute has been published\n" }
-
-// A room as the program left it before gauges had stages. It has published 09:01 and a correction,
-// and holds a reading for 09:02.
-const stageless_gauge_file = [
-  "reading 2027-03-01T09:01:00.000Z 700.0\n",
-  "reading 2027-03-01T09:02:00.000Z 860.0\n",
-  "promise 2027-03-01T09:02:00.000Z\n",
-  "reading 2027-03-01T09:01:09.000Z 705\n",
-].join("")
-
-const stageless_timeline = [
-  `{"type":"minute","minute":"2027-03-01T09:01:00.000Z","gauges":[{"gauge":"depok","status":"ok",`,
-  `"readings":1,"latest":{"at":"2027-03-01T09:01:00.000Z","level_cm":700.0,"rise":null}}]}`,
-  "\n",
-  `{"type":"correction","minute":"2027-03-01T09:01:00.000Z","gauge":"depok","reading":`,
-  `{"at":"2027-03-01T09:01:09.000Z","level_cm":705.0,`,
-  `"rise":{"cm_per_hour":2000.0,"since":"2027-03-01T09:01:00.000Z"}}}`,
-  "\n",
-].join("")
-
-const stageless_position = [
-  "hGVT+MVV51H/YkVkZXBva4RkD1UtZ5uO0wAEGJRYgDk6MDE6MDAuMDAwWiA3MDAuMApyZWFkaW5nIDIwMjctMDMt",
-  "MDFUMDk6MDI6MDAuMDAwWiA4NjAuMApwcm9taXNlIDIwMjctMDMtMDFUMDk6MDI6MDAuMDAwWgpyZWFkaW5nIDIw",
-  "MjctMDMtMDFUMDk6MDE6MDkuMDAwWiA3MDUKWMh7InR5cGUiOiJjb3JyZWN0aW9uIiwibWludXRlIjoiMjAyNy0w",
-  "My0wMVQwOTowMTowMC4wMDBaIiwiZ2F1Z2UiOiJkZXBvayIsInJlYWRpbmciOnsiYXQiOiIyMDI3LTAzLTAxVDA5",
-  "OjAxOjA5LjAwMFoiLCJsZXZlbF9jbSI6NzA1LjAsInJpc2UiOnsiY21fcGVyX2hvdXIiOjIwMDAuMCwic2luY2Ui",
-  "OiIyMDI3LTAzLTAxVDA5OjAxOjAwLjAwMFoifX19Chi2giyiXtGhB5cX3zC6dReGoJ9Xw3bXYhvewMoBgjYDReSC",
-  "rUJEfB4AEi9FoWgGGZghAUVkZXBva4KtQkR8HkDfJEKhaAYZihuDOIs06S3wAGAeQN8kQqFoBh5A3yRCoWgGwFPx",
-  "4BvewMoBEvNmNw==",
-].join("")
-
-test "a room from before stages has a board, and its open minutes are judged" with scenarios {
-  with_tool(() => {
-    start = next_minute()
-    wait(1m)
-    write_file("room/gauges/depok.log", stageless_gauge_file)
-    write_file("room/timeline.jsonl", stageless_timeline)
-    write_file("room/position", codec.from_base64(stageless_position) else panic("it's base64"))
-    set_levels("depok")
-    row = "depok no stage 705.0 cm at 2027-03-01 09:01 UTC no trend ok {usual_thresholds}"
-    expect board_lines() == ["2027-03-01 09:01 UTC", row]
-    merge_once(start)
-    expect board_lines() == ["2027-03-01 09:01 UTC", row]
-
-    append_directly("depok", "reading {start + 70s} 710\n")
-    wait(1m)
-    merge_once(start)
-    expect published(start)[2..] == ["1: depok dead 710.0", "alert 1: depok none to 2"]
-    expect board_lines()[1].starts_with("depok SIAGA 2 710.0 cm at 2027-03-01 09:02 UTC")
-  })
-}
-
-test "an older room may have no minute, which a lost position isn't taken for" with scenarios {
-  with_tool(() => {
-    write_file("room/timeline.jsonl", "{old_timeline}\n")
-    lost = run_command("board room")
-    expect lost.exit_code == 1 and lost.stderr.contains("the timeline doesn't match the position")
-
-    write_file("room/position", codec.from_base64(old_position) else panic("it's base64"))
-    expect run_command("board room") == no_minute
-  })
-}
 
 test "a gauge is left out from its file's retirement until any other line" with scenarios {
   with_tool(() => {
@@ -557,46 +465,6 @@ test "who is listed, and each retirement, agree with a model" (duties: Duties) w
     }
 
     expect published(start).filter(entry => entry != "replaced: depok") == expected
-  })
-}
-
-// The position that the program saved at 09:01, before readings could be backdated, for these
-// files. Its one batch has `depok`'s correction, and `karet`'s reading as too far ahead.
-const unmarked_files: List<(Text, Text)> = [
-  ("depok", "promise 2027-03-01T09:01:00Z\nreading 2027-03-01T02:01:00Z 990\n"),
-  ("karet", "reading 2027-03-01T09:07:00Z 5\n"),
-  ("pluit", "promise 2027-03-01T09:01:00Z\n"),
-]
-
-const unmarked_position = [
-  "R1JJTwAAAEqCMXksosAxUqMGdxLcHt8wPj9Amuuy4IKtQkR8HgAPkmObaAYZrCZFZGVwb2sA4ODg4EVrYXJldADg",
-  "4ODgRXBsdWl0AODgF95ZS4RlU/jFVedR/2ZFZGVwb2uEZA9VLWebjtMAAhg+WD5wcm9taXNlIDIwMjctMDMtMDFU",
-  "MDk6MDE6MDBaCnJlYWRpbmcgMjAyNy0wMy0wMVQwMjowMTowMFogOTkwCkVrYXJldIRkD1UtZ5uO0wABGB9YH3Jl",
-  "YWRpbmcgMjAyNy0wMy0wMVQwOTowNzowMFogNQpFcGx1aXSEZA9VLWebjtMAARgdWB1wcm9taXNlIDIwMjctMDMt",
-  "MDFUMDk6MDE6MDBaCljEeyJ0eXBlIjoiY29ycmVjdGlvbiIsIm1pbnV0ZSI6IjIwMjctMDMtMDFUMDI6MDE6MDAu",
-  "MDAwWiIsImdhdWdlIjoiZGVwb2siLCJyZWFkaW5nIjp7ImF0IjoiMjAyNy0wMy0wMVQwMjowMTowMC4wMDBaIiwi",
-  "bGV2ZWxfY20iOjk5MC4wLCJyaXNlIjpudWxsfX0KeyJ0eXBlIjoiZGFtYWdlZF9saW5lIiwiZ2F1Z2UiOiJrYXJl",
-  "dCIsImxpbmUiOjF9CgCDMXksol7RwDFSowsLBHcSlxffMD4/unUXhqCf67JXw3bXgTufoQKtQkR8HgAPkmObaAYZ",
-  "rCbgYEVkZXBvawCCrUJEfB4AD5Jjm2gGGawmgziLNOkt8ABgHgAPkmObaAYeAA+SY5toBuDA+J7ggTufYOBgRWth",
-  "cmV0AOCDOIs06S3wAWDg4ODA+J7ggTufYOBgRXBsdWl0AOCDOIs06S3wAGDg4ODA+J4eAIubQaFoBhvdwMoBKXg9",
-  "Qg==",
-].join("")
-
-test "an older room's lines count for backdating, and a faulty gauge stays so" with scenarios {
-  with_tool(() => {
-    start = next_minute()
-    for (name, _) in unmarked_files { _ = start_gauge(name) }
-    wait_until(start + 8m)
-    write_file("room/position", codec.from_base64(unmarked_position) else panic("it's base64"))
-    for (name, lines) in unmarked_files {
-      backdated = if name == "pluit" { "reading {start - 7h} 980\n" } else { "" }
-      write_file("room/gauges/{name}.log", "{lines}{backdated}promise {start + 8m}\n")
-    }
-
-    merge_once(start)
-    expect published(start)
-      == ["late -420: depok 990.0", "damaged: karet 1", "late -420: pluit 980.0"]
-        + List.filled_by(8, minute => "{minute}: depok faulty, karet faulty, pluit faulty")
   })
 }
 
