@@ -2,7 +2,7 @@
 import server/scenarios { CommandResult, main_host, run_command, wait, write_file }
 import ../main { with_tool }
 import ./helpers {
-  board_lines, correct_three_times, flood_and_fall_silent, merge_once, next_minute,
+  board_lines, correct_three_times, flood_and_fall_silent, merge_once, next_minute, no_minute,
   pause_at_each_file_operation, prepare_backlog, promise_and_merge, published, record_reading, send,
   send_readings, set_levels, spoil_thresholds, start_gauge, start_judged_gauge, usual_thresholds,
   wait_until,
@@ -87,8 +87,6 @@ test "the board has no unpublished reading or gauge, but has new thresholds" wit
     expect shown.stderr.contains("can't read depok's thresholds")
   })
 }
-
-const no_minute = CommandResult { exit_code: 1, stderr: "gauges: no minute has been published\n" }
 
 test "with no minute published, the board says so" with scenarios {
   with_tool(() => {

@@ -146,7 +146,12 @@ pub fn board_lines() -> List<Text> {
 
 pub const usual_thresholds = "thresholds 750.0 850.0 950.0"
 
-// Rooms that tests start from
+pub const no_minute = CommandResult {
+  exit_code: 1,
+  stderr: "gauges: no minute has been published\n",
+}
+
+// Rooms that tests start from. In each, the only gauge is `depok`.
 
 // Leaves one minute published, and a correction and two more minutes ready. Returns the first.
 pub fn prepare_backlog() -> Moment {

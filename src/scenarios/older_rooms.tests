@@ -1,10 +1,10 @@
 // Rooms that older versions of the program left still carry on.
 import codec
-import server/scenarios { CommandResult, run_command, wait, write_file }
+import server/scenarios { run_command, wait, write_file }
 import ../main { with_tool }
 import ./helpers {
-  append_directly, board_lines, merge_once, next_minute, published, set_levels, start_gauge,
-  usual_thresholds, wait_until,
+  append_directly, board_lines, merge_once, next_minute, no_minute, published, set_levels,
+  start_gauge, usual_thresholds, wait_until,
 }
 
 // A room as the program left it before gauges could be faulty. Its first open minute is 09:01.
@@ -35,8 +35,6 @@ test "an older room carries on, and the lines that it had read still count" with
     ]
   })
 }
-
-const no_minute = CommandResult { exit_code: 1, stderr: "gauges: no minute has been published\n" }
 
 test "an older room may have no minute, which a lost position isn't taken for" with scenarios {
   with_tool(() => {
