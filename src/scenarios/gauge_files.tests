@@ -1,9 +1,11 @@
 // Gauges' files that are broken, cut or replaced.
-import server/scenarios { main_host, power_loss, read_file, start_command, wait, write_file }
+import server/scenarios {
+  main_host, power_loss, read_file, run_command, start_command, wait, write_file,
+}
 import ../main { with_tool }
 import ./helpers {
-  merge_once, next_minute, published, record_reading, remove_file, send, start_gauge,
-  timeline_entries,
+  merge_among_stray_files, merge_once, next_minute, published, record_reading, remove_file, send,
+  start_gauge, timeline_entries, wait_until,
 }
 
 test "broken files are marked, and don't stop the other gauges" with scenarios {
@@ -19,6 +21,19 @@ test "broken files are marked, and don't stop the other gauges" with scenarios {
     expect published(start)
       == ["damaged: depok 1", "replaced: depok", "0: depok ok 7.0, karet unreadable"]
     expect merging.stderr().count("karet.log") == 1
+  })
+}
+
+test "a hidden or rotated file isn't a gauge, and an emptied one shows as replaced" with scenarios {
+  with_tool(() => {
+    start = merge_among_stray_files()
+    expect published(start) == ["0: depok dead 400.0"]
+
+    write_file("room/gauges/depok.log", "")
+    wait_until(start + 1m + 20s)
+    merge_once(start)
+    expect run_command("show room").stdout.lines().last()
+      == "REPLACED: depok's file is being read from its start"
   })
 }
 

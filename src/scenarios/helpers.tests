@@ -153,6 +153,19 @@ pub const no_minute = CommandResult {
 
 // Rooms that tests start from. In each, the only gauge is `depok`.
 
+// Publishes one minute, from a folder that also has two files that aren't gauges'. Returns its
+// start.
+pub fn merge_among_stray_files() -> Moment {
+  start = next_minute()
+  wait_until(start + 1m + 10s)
+  for name in ["depok.log", ".karet.log", "pluit.log.1"] {
+    write_file("room/gauges/{name}", "reading {start + 20s} 400\n")
+  }
+
+  merge_once(start)
+  start
+}
+
 // Leaves one minute published, and a correction and two more minutes ready. Returns the first.
 pub fn prepare_backlog() -> Moment {
   start = next_minute()

@@ -3,7 +3,7 @@ import server/scenarios { CommandResult, main_host, run_command, start_command, 
 import ../main { with_tool }
 import ./helpers {
   append_directly, merge_once, next_minute, pause_at_each_file_operation, published, record_reading,
-  start_gauge, statuses, timeline_entries, wait_until,
+  send, start_gauge, statuses, timeline_entries, wait_until,
 }
 
 test "a living gauge is waited for until the limit, and a dead one isn't" with scenarios {
@@ -37,6 +37,16 @@ test "a gauge that starts after the merger gets five minutes by default" with sc
     expect published(start).is_empty()
     wait(4s)
     expect published(start) == ["0: depok overdue"]
+  })
+}
+
+test "a promise replaces the one before, even if it's earlier" with scenarios {
+  with_tool(() => {
+    start = next_minute()
+    send(start_gauge("depok"), "promise {start + 1h}\npromise {start + 1m}\n")
+    wait_until(start + 3m + 30s)
+    merge_once(start)
+    expect published(start) == ["0: depok quiet"]
   })
 }
 

@@ -1,7 +1,11 @@
-// Where a new timeline may begin.
-import server/scenarios { read_file, read_file_bytes, run_command, start_command, wait, write_file }
+// Where a new timeline may begin, and what it keeps from the room's last one.
+import server/scenarios {
+  CommandResult, read_file, read_file_bytes, run_command, start_command, wait, write_file,
+}
 import ../main { with_tool }
-import ./helpers { merge_once, next_minute, published, remove_file, timeline_entries, wait_until }
+import ./helpers {
+  merge_once, next_minute, published, remove_file, set_levels, timeline_entries, wait_until,
+}
 
 fn has_no_timeline() -> Bool {
   read_file_bytes("room/timeline.jsonl") is none and read_file_bytes("room/position") is none
@@ -71,5 +75,27 @@ test "however a merger gets the lock, it begins no timeline that's far ahead" (
       first = if welcome is :timeline | :leader { start } else { start + ahead }
       expect timeline_entries().first() is some(:minute(closed)) and closed.minute == first
     }
+  })
+}
+
+test "a new timeline keeps the thresholds, has no stages, and repeats a retirement" with scenarios {
+  with_tool(() => {
+    start = next_minute()
+    wait_until(start + 1m)
+    input = "reading {start + 20s} 860\npromise {start + 1m}\n"
+    expect run_command("record room depok", input) == CommandResult {}
+    set_levels("depok")
+    write_file("room/gauges/karet.log", "")
+    expect run_command("retire room karet") == CommandResult {}
+    wait_until(start + 3m + 30s)
+    merge_once(start)
+    alert = "alert 0: depok none to 2"
+    expect published(start)
+      == ["retired: karet", "0: depok ok 860.0", alert, "1: depok dead", "2: depok dead"]
+
+    for path in ["room/timeline.jsonl", "room/position"] { remove_file(path) }
+    wait_until(start + 3m + 40s)
+    merge_once(start + 2m)
+    expect published(start) == ["late 0: depok 860.0", alert, "retired: karet", "2: depok dead"]
   })
 }

@@ -144,6 +144,24 @@ test "a recorder has restarted in an empty file, but not in a new gauge's first"
   })
 }
 
+test "a recorder has restarted if the position has its gauge, though no minute does"
+    with scenarios {
+  with_tool(() => {
+    start = next_minute()
+    write_file("room/gauges/karet.log", "reading {start - 40s} 400\n")
+    wait_until(start + 10s)
+    merge_once(start)
+    expect published(start) == ["late -1: karet 400.0"]
+
+    remove_file("room/gauges/karet.log")
+    wait_until(start + 1m + 1s)
+    send(start_gauge("karet"), "promise now\n")
+    wait_until(start + 1m + 5s)
+    merge_once(start)
+    expect published(start)[1..] == ["replaced: karet", "0: karet dead"]
+  })
+}
+
 test "a new gauge hasn't restarted, at whatever point of its start a merger lists it"
     with scenarios {
   with_tool(() => {

@@ -4,7 +4,9 @@ import server/scenarios {
   CommandResult, main_host, read_file, run_command, start_command, wait, write_file,
 }
 import ../main { with_tool }
-import ./helpers { expect_backlog_once, merge_once, prepare_backlog, remove_file }
+import ./helpers {
+  expect_backlog_once, merge_among_stray_files, merge_once, prepare_backlog, remove_file,
+}
 
 const sample_timeline = """
   \{"type":"minute","minute":"2027-01-07T03:00:00Z","gauges":[]}
@@ -21,6 +23,15 @@ test "show leaves out a line that's being written, and reports a damaged one" wi
     write_file("room/timeline.jsonl", "{sample_timeline}\n")
     stderr = "gauges: line 3 of the timeline is damaged\n"
     expect run_command("show room") == CommandResult { exit_code: 1, stdout, stderr }
+  })
+}
+
+test "show and the board refuse a misspelt time zone" with scenarios {
+  with_tool(() => {
+    _ = merge_among_stray_files()
+    refused = run_command("TZ=Asia/Jakrata {each("show", "board")} room")
+    expect refused.exit_code == 2 and refused.stdout == ""
+    expect refused.stderr.contains("Asia/Jakrata")
   })
 }
 
@@ -100,5 +111,14 @@ test "follow prints nothing of a new timeline, and says so once" with scenarios 
     wait(2s)
     expect follower.stdout() == "old\n"
     expect follower.stderr() == "gauges: waiting, since the timeline is damaged or was replaced\n"
+  })
+}
+
+test "follow exits if the timeline is a folder" with scenarios {
+  with_tool(() => {
+    write_file("room/timeline.jsonl/stray", "")
+    followed = run_command("follow room")
+    expect followed.exit_code == 1 and followed.stdout == ""
+    expect followed.stderr.contains("timeline.jsonl")
   })
 }

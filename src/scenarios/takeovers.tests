@@ -6,8 +6,8 @@ import server/scenarios {
 }
 import ../main { with_tool }
 import ./helpers {
-  expect_backlog_once, next_minute, prepare_backlog, published, record_reading, start_gauge,
-  timeline_entries,
+  expect_backlog_once, merge_among_stray_files, next_minute, prepare_backlog, published,
+  record_reading, start_gauge, timeline_entries,
 }
 
 test "a standby takes over, with the readings that were still open" with scenarios {
@@ -43,6 +43,19 @@ test "a merger outlasts a full disk" with scenarios {
     main_host().set_disk_fault(:ok)
     wait(10s)
     expect published(start) == ["0: depok dead 7.0", "1: depok dead"]
+  })
+}
+
+test "a damaged position stops a merger and the board, but not show" with scenarios {
+  with_tool(() => {
+    start = merge_among_stray_files()
+    earlier = read_file("room/timeline.jsonl")
+    write_file("room/position", "damaged")
+    command = each("board room", "merge room --from {start}", "merge room --once --from {start}")
+    expect run_command(command)
+      == CommandResult { exit_code: 1, stderr: "gauges: the position file is damaged\n" }
+    expect read_file("room/timeline.jsonl") == earlier and read_file("room/position") == "damaged"
+    expect run_command("show room").exit_code == 0
   })
 }
 

@@ -55,6 +55,23 @@ test "unreadable thresholds are reported once, and don't stop the timeline" with
   })
 }
 
+test "unreadable thresholds are reported again if they could be read in between" with scenarios {
+  with_tool(() => {
+    write_file("room/gauges/depok.log", "")
+    set_levels("depok")
+    merging = start_command("merge room")
+    wait(3s)
+    write_file("room/thresholds/depok", "junk")
+    wait(3s)
+    set_levels("depok")
+    wait(3s)
+    write_file("room/thresholds/depok", "junk")
+    wait(3s)
+    expect merging.exit_code() is none
+    expect merging.stderr().count("can't read depok's thresholds") == 2
+  })
+}
+
 test "a merger that can't read the thresholds keeps those that the last one knew" with scenarios {
   with_tool(() => {
     (start, depok) = (next_minute(), start_judged_gauge("depok"))
