@@ -1,0 +1,143 @@
+// Takes what's new in a gauge's file into the merge, and adds to the batch whatever has to be
+// published about it right away.
+import ./batches { Batch, minutes_in }
+import ./follow { Cursor, Event }
+import ./health { Sign }
+import ./merge { Merge }
+import ./position { Position }
+import ./records { Record }
+import ./room { Room }
+import ./timeline { DamagedLine, Entry, ReplacedFile, Retirement }
+
+// One gauge's broken file mustn't stop the others, so a failure only marks that gauge.
+pub fn read_gauge(edit held: Position, room: Room, index: Size, edit batch: Batch) {
+  claim held.merge.next == old held.merge.next
+    and held.merge.gauges.size == old held.merge.gauges.size
+  claim (old batch.entries).is_prefix_of(batch.entries)
+  claim minutes_in(batch.entries) == minutes_in(old batch.entries)
+
+  // A gauge is taken for dead only on the evidence of its lock, and never because a read failed.
+  claim held.merge.gauges[index].presence is :unreadable
+    or any Cursor.follow(_, _, _) returned found { held.merge.gauges[index].presence == found }
+
+  name = copy held.merge.gauges[index].name
+  was_damaged = held.merge.gauges[index].health.is_damaged
+  edit cursor = held.cursors.get_or_insert(name, Cursor.new())
+  presence = cursor.follow(room.gauge_file(name), event => {
+    take_in(edit held.merge, index, event, was_damaged, edit batch)
+  }) catch e {
+    if held.merge.gauges[index].presence is not :unreadable { Log.line("gauges: {e}") }
+    :unreadable
+  }
+
+  held.merge.observe(index, presence)
+}
+
+spec fn is_misdated(record: Record, read_at: Moment) -> Bool {
+  record is :reading(reading) and reading.at.micros() > read_at.micros() + 300_000_000
+}
+
+// Adds to the batch what has to be published about the event right away, if anything.
+// `was_damaged` is from the gauge's health before this look at its file.
+fn take_in(edit merge: Merge, index: Size, event: Event, was_damaged: Bool, edit batch: Batch) {
+  claim merge.next == old merge.next
+  claim (old batch.entries).is_prefix_of(batch.entries)
+  claim minutes_in(batch.entries) == minutes_in(old batch.entries)
+
+  // A line's record is accepted once, as it's written, unless it's misdated. Nothing else is.
+  claim Merge.accept.calls.size <= 1
+  claim if event is :line(_, text, _, read_at) and records.parse(text) returns record {
+    is_misdated(record, read_at) or Merge.accept called
+  }
+
+  claim before Merge.accept(_, gauge, record, time) {
+    gauge == index
+      and event is :line(_, text, written, read_at)
+      and time == written
+      and records.parse(text) returns parsed
+      and record == parsed
+      and not is_misdated(record, read_at)
+  }
+
+  // If that makes a correction, it goes into the batch once, and then so does its alert. So does
+  // a retirement, unless the gauge was retired already.
+  claim every Merge.accept(_, _, _, _) returned correction {
+    batch.entries == match correction {
+      some((late, some(alert))) => old batch.entries + [Entry.correction(late), Entry.alert(alert)]
+      some((late, none)) => old batch.entries + [Entry.correction(late)]
+      none if merge.gauges[index].is_retired and not (old merge.gauges)[index].is_retired =>
+        old batch.entries + [Entry.retired(Retirement { gauge: merge.gauges[index].name })]
+      none => old batch.entries
+    }
+  }
+
+  // A gauge is retired just while the last line that was read says so.
+  claim every each, earlier in old merge.gauges {
+    merge.gauges[each].is_retired
+      == if each == index and event is :line(_, _, _, _) {
+        any Merge.accept(_, _, record, _) returned _ { record is :retired(_) }
+      } else {
+        earlier.is_retired
+      }
+  }
+
+  // It never becomes so without its entry.
+  claim every each, earlier in old merge.gauges {
+    if merge.gauges[each].is_retired and not earlier.is_retired {
+      batch.entries == old batch.entries + [Entry.retired(Retirement { gauge: earlier.name })]
+    }
+  }
+
+  // Any other line that isn't blank is marked once, and counts against its gauge.
+  claim if event is :line(number, text, _, _) and not text.trim().is_empty() {
+    Merge.accept called
+      or (merge.gauges[index].health.is_damaged
+        and batch.entries
+          == old batch.entries
+            + [Entry.damaged_line(DamagedLine { gauge: merge.gauges[index].name, line: number })])
+  }
+
+  // Nothing else in a new line changes the gauge's health.
+  claim before Merge.note(_, gauge, sign) {
+    gauge == index and (event is not :line(_, _, _, _) or sign is :damaged_line)
+  }
+
+  claim not Merge.note called or not Merge.accept called
+
+  match event {
+    :replaced => {
+      merge.note(index, :new_file)
+      batch.add(:replaced_file(ReplacedFile { gauge: merge.gauges[index].name }))
+    }
+    // Damage that an older merger found stands. It may be a reading that was too far ahead then,
+    // and would pass for a good one now.
+    :recap(is_first, text, read_at) => {
+      if is_first and not was_damaged { merge.note(index, :new_file) }
+      if text.trim().is_empty() { return }
+      sign = Sign.record(records.parse(text).checked_at(read_at)) catch _ { :damaged_line }
+      if not was_damaged or sign is not :record(:reading(_)) { merge.note(index, sign) }
+    }
+    :line(number, text, written, read_at) => {
+      was_retired = merge.gauges[index].is_retired
+      merge.set_retired(index, false)
+      if text.trim().is_empty() { return }
+      record = records.parse(text).checked_at(read_at) catch _ {
+        merge.note(index, :damaged_line)
+        batch.add(:damaged_line(DamagedLine { gauge: merge.gauges[index].name, line: number }))
+        return
+      }
+
+      if record is :retired(_) {
+        merge.set_retired(index, true)
+        if not was_retired {
+          batch.add(:retired(Retirement { gauge: merge.gauges[index].name }))
+        }
+      }
+
+      if merge.accept(index, record, written) is some((late, change)) {
+        batch.add(:correction(late))
+        if change is some(alert) { batch.add(:alert(alert)) }
+      }
+    }
+  }
+}
