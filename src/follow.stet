@@ -20,14 +20,16 @@ pub Cursor is Bytes { removed = ["needs_recap"] }
 
 const remembered_bytes = 128
 
-// `written` is when the file was last changed, so the line is no newer than that.
-// `read_at` is the clock's time as it's read.
+pub data Line {
+  number: Int,
+  text: [u8],
+  written: Moment,  // when the file was last changed, so the line is no newer than that
+  read_at: Moment,  // the clock's time as it's read
+}
+
 // `replaced` means that the file no longer has what was read, and the lines begin again at 1.
-// `recap` repeats a line that an older merger took in, for the sake of the gauge's Health.
-pub type Event =
-  | line(number: Int, text: [u8], written: Moment, read_at: Moment)
-  | replaced
-  | recap(is_first: Bool, text: [u8], read_at: Moment)
+// `replayed` repeats a line that an older merger took in, for the sake of the gauge's Health.
+pub type Event = line(Line) | replaced | replayed(is_first: Bool, text: [u8], read_at: Moment)
 
 pub fn Cursor.new() -> Cursor { Cursor { is_health_current: true } }
 
@@ -59,7 +61,7 @@ pub fn Cursor.follow(edit self, path: Path, handle: fn(Event)) -> Presence {
     handle(:replaced)
   }
 
-  if not @is_health_current { @recap(file, handle) }
+  if not @is_health_current { @replay(file, handle) }
   if size > @read_to {
     file.sync()
     @read_lines(file, size, handle)
@@ -72,11 +74,11 @@ fn Cursor.recognizes(self, file: io.File) -> Bool {
   file.read_exact(@read_to - @last_bytes.size, @last_bytes.size) == @last_bytes
 }
 
-fn Cursor.recap(edit self, file: io.File, handle: fn(Event)) {
+fn Cursor.replay(edit self, file: io.File, handle: fn(Event)) {
   read_at = Clock.now()
   var lines = file.reader(max_bytes: @read_to), is_first = true
   while lines.read_until('\n') is some(line) {
-    handle(:recap(is_first, line, read_at))
+    handle(:replayed(is_first, line, read_at))
     is_first = false
   }
 
@@ -103,6 +105,6 @@ fn Cursor.read_lines(edit self, file: io.File, size: Size, handle: fn(Event)) {
     @lines_read += 1
     @last_bytes.extend(line.last_items(remembered_bytes))
     @last_bytes.remove_range(0, max(@last_bytes.size - remembered_bytes, 0))
-    handle(:line(@lines_read, line, written, read_at))
+    handle(:line(Line { number: @lines_read, text: line, written, read_at }))
   }
 }

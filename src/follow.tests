@@ -7,9 +7,9 @@ fn Cursor.after(edit self, contents: Str) -> Text {
   io.save("depok.log", contents)
   var seen = ""
   _ = @follow("depok.log", event => match event {
-    :line(number, text, _, _) => seen.add("{number}:{text.utf8_lossy()}")
+    :line(line) => seen.add("{line.number}:{line.text.utf8_lossy()}")
     :replaced => seen.add("replaced ")
-    :recap(_, _, _) => seen.add("recap ")
+    :replayed(_, _, _) => seen.add("replayed ")
   })
 
   seen
@@ -110,7 +110,7 @@ test "however a file grows, each finished line is passed on once" (additions: Li
     for piece in pieces { contents.extend(piece.bytes) }
     io.save("depok.log", contents)
     _ = cursor.follow("depok.log", event => {
-      :line(number, text, _, _) = event else panic("the file has only grown")
+      :line(Line { number, text, .. }) = event else panic("the file has only grown")
       seen.extend(text)
       expect text.find('\n') == text.size - 1 and number == seen.count(byte => byte == '\n')
     })
@@ -125,14 +125,14 @@ test "whichever call fails, the next look goes on from the right line" {
   var cursor = Cursor.new(), seen = List<u8>()
   call = each(0..=40)
   Disk.failing_calls = [call]
-  _ = cursor.follow("depok.log", event => if event is :line(_, text, _, _) {
-    seen.extend(text)
+  _ = cursor.follow("depok.log", event => if event is :line(line) {
+    seen.extend(line.text)
   }) catch _ {}
 
   if call == 40 { expect not Disk.failing_calls.is_empty() }  // So no call was left out.
 
   Disk.failing_calls = []
-  _ = cursor.follow("depok.log", event => if event is :line(_, text, _, _) { seen.extend(text) })
+  _ = cursor.follow("depok.log", event => if event is :line(line) { seen.extend(line.text) })
   expect seen == contents.bytes
 }
 

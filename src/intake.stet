@@ -1,11 +1,11 @@
 // Takes what's new in a gauge's file into the merge, and adds to the batch whatever has to be
 // published about it right away.
 import ./batches { Batch, minutes_in }
-import ./follow { Cursor, Event }
-import ./health { Sign }
+import ./follow { Cursor, Line }
 import ./merge { Merge }
 import ./position { Position }
 import ./records { Record }
+import ./replay { Replay }
 import ./room { Room }
 import ./timeline { DamagedLine, Entry, ReplacedFile, Retirement }
 
@@ -21,10 +21,13 @@ pub fn read_gauge(edit held: Position, room: Room, index: Size, edit batch: Batc
     or any Cursor.follow(_, _, _) returned found { held.merge.gauges[index].presence == found }
 
   name = copy held.merge.gauges[index].name
-  was_damaged = held.merge.gauges[index].health.is_damaged
+  replay = Replay.new(held.merge.gauges[index].health)
   edit cursor = held.cursors.get_or_insert(name, Cursor.new())
-  presence = cursor.follow(room.gauge_file(name), event => {
-    take_in(edit held.merge, index, event, was_damaged, edit batch)
+  presence = cursor.follow(room.gauge_file(name), event => match event {
+    :line(line) => take_in(edit held.merge, index, line, edit batch)
+    :replaced => mark_replaced(edit held.merge, index, edit batch)
+    :replayed(is_first, text, read_at) =>
+      replay.take_in(edit held.merge, index, is_first, text, read_at)
   }) catch e {
     if held.merge.gauges[index].presence is not :unreadable { Log.line("gauges: {e}") }
     :unreadable
@@ -33,30 +36,44 @@ pub fn read_gauge(edit held: Position, room: Room, index: Size, edit batch: Batc
   held.merge.observe(index, presence)
 }
 
+fn mark_replaced(edit merge: Merge, index: Size, edit batch: Batch) {
+  claim merge.next == old merge.next
+  claim batch.entries
+    == old batch.entries + [Entry.replaced_file(ReplacedFile { gauge: merge.gauges[index].name })]
+
+  // It gives no record, and no gauge is retired or brought back.
+  claim Merge.accept never called
+  claim every each, earlier in old merge.gauges {
+    merge.gauges[each].is_retired == earlier.is_retired
+  }
+
+  claim before Merge.note(_, gauge, _) { gauge == index }
+
+  merge.note(index, :new_file)
+  batch.add(:replaced_file(ReplacedFile { gauge: merge.gauges[index].name }))
+}
+
 spec fn is_misdated(record: Record, read_at: Moment) -> Bool {
   record is :reading(reading) and reading.at.micros() > read_at.micros() + 300_000_000
 }
 
-// Adds to the batch what has to be published about the event right away, if anything.
-// `was_damaged` is from the gauge's health before this look at its file.
-fn take_in(edit merge: Merge, index: Size, event: Event, was_damaged: Bool, edit batch: Batch) {
+fn take_in(edit merge: Merge, index: Size, line: Line, edit batch: Batch) {
   claim merge.next == old merge.next
   claim (old batch.entries).is_prefix_of(batch.entries)
   claim minutes_in(batch.entries) == minutes_in(old batch.entries)
 
   // A line's record is accepted once, as it's written, unless it's misdated. Nothing else is.
   claim Merge.accept.calls.size <= 1
-  claim if event is :line(_, text, _, read_at) and records.parse(text) returns record {
-    is_misdated(record, read_at) or Merge.accept called
+  claim if records.parse(line.text) returns record {
+    is_misdated(record, line.read_at) or Merge.accept called
   }
 
   claim before Merge.accept(_, gauge, record, time) {
     gauge == index
-      and event is :line(_, text, written, read_at)
-      and time == written
-      and records.parse(text) returns parsed
+      and time == line.written
+      and records.parse(line.text) returns parsed
       and record == parsed
-      and not is_misdated(record, read_at)
+      and not is_misdated(record, line.read_at)
   }
 
   // If that makes a correction, it goes into the batch once, and then so does its alert. So does
@@ -74,7 +91,7 @@ fn take_in(edit merge: Merge, index: Size, event: Event, was_damaged: Bool, edit
   // A gauge is retired just while the last line that was read says so.
   claim every each, earlier in old merge.gauges {
     merge.gauges[each].is_retired
-      == if each == index and event is :line(_, _, _, _) {
+      == if each == index {
         any Merge.accept(_, _, record, _) returned _ { record is :retired(_) }
       } else {
         earlier.is_retired
@@ -89,55 +106,37 @@ fn take_in(edit merge: Merge, index: Size, event: Event, was_damaged: Bool, edit
   }
 
   // Any other line that isn't blank is marked once, and counts against its gauge.
-  claim if event is :line(number, text, _, _) and not text.trim().is_empty() {
+  claim if not line.text.trim().is_empty() {
     Merge.accept called
       or (merge.gauges[index].health.is_damaged
         and batch.entries
-          == old batch.entries
-            + [Entry.damaged_line(DamagedLine { gauge: merge.gauges[index].name, line: number })])
+          == old batch.entries + [
+            Entry.damaged_line(DamagedLine { gauge: merge.gauges[index].name, line: line.number }),
+          ])
   }
 
   // Nothing else in a new line changes the gauge's health.
-  claim before Merge.note(_, gauge, sign) {
-    gauge == index and (event is not :line(_, _, _, _) or sign is :damaged_line)
-  }
-
+  claim before Merge.note(_, gauge, sign) { gauge == index and sign is :damaged_line }
   claim not Merge.note called or not Merge.accept called
 
-  match event {
-    :replaced => {
-      merge.note(index, :new_file)
-      batch.add(:replaced_file(ReplacedFile { gauge: merge.gauges[index].name }))
-    }
-    // Damage that an older merger found stands. It may be a reading that was too far ahead then,
-    // and would pass for a good one now.
-    :recap(is_first, text, read_at) => {
-      if is_first and not was_damaged { merge.note(index, :new_file) }
-      if text.trim().is_empty() { return }
-      sign = Sign.record(records.parse(text).checked_at(read_at)) catch _ { :damaged_line }
-      if not was_damaged or sign is not :record(:reading(_)) { merge.note(index, sign) }
-    }
-    :line(number, text, written, read_at) => {
-      was_retired = merge.gauges[index].is_retired
-      merge.set_retired(index, false)
-      if text.trim().is_empty() { return }
-      record = records.parse(text).checked_at(read_at) catch _ {
-        merge.note(index, :damaged_line)
-        batch.add(:damaged_line(DamagedLine { gauge: merge.gauges[index].name, line: number }))
-        return
-      }
+  was_retired = merge.gauges[index].is_retired
+  merge.set_retired(index, false)
+  if line.text.trim().is_empty() { return }
+  record = records.parse(line.text).checked_at(line.read_at) catch _ {
+    merge.note(index, :damaged_line)
+    batch.add(:damaged_line(DamagedLine { gauge: merge.gauges[index].name, line: line.number }))
+    return
+  }
 
-      if record is :retired(_) {
-        merge.set_retired(index, true)
-        if not was_retired {
-          batch.add(:retired(Retirement { gauge: merge.gauges[index].name }))
-        }
-      }
-
-      if merge.accept(index, record, written) is some((late, change)) {
-        batch.add(:correction(late))
-        if change is some(alert) { batch.add(:alert(alert)) }
-      }
+  if record is :retired(_) {
+    merge.set_retired(index, true)
+    if not was_retired {
+      batch.add(:retired(Retirement { gauge: merge.gauges[index].name }))
     }
+  }
+
+  if merge.accept(index, record, line.written) is some((late, change)) {
+    batch.add(:correction(late))
+    if change is some(alert) { batch.add(:alert(alert)) }
   }
 }
