@@ -2,7 +2,7 @@
 // published about it right away.
 import ./batches { Batch, minutes_in }
 import ./follow { Cursor, Line }
-import ./merge { Merge }
+import ./merge { Merge, News }
 import ./position { Position }
 import ./records { Record }
 import ./replay { Replay }
@@ -57,6 +57,15 @@ spec fn is_misdated(record: Record, read_at: Moment) -> Bool {
   record is :reading(reading) and reading.at.micros() > read_at.micros() + 300_000_000
 }
 
+spec fn entries_for(news: News) -> [Entry] {
+  match news {
+    :nothing => []
+    :correction(late, none) => [Entry.correction(late)]
+    :correction(late, some(alert)) => [Entry.correction(late), Entry.alert(alert)]
+    :retired(retirement) => [Entry.retired(retirement)]
+  }
+}
+
 fn take_in(edit merge: Merge, index: Size, line: Line, edit batch: Batch) {
   claim merge.next == old merge.next
   claim (old batch.entries).is_prefix_of(batch.entries)
@@ -78,14 +87,8 @@ fn take_in(edit merge: Merge, index: Size, line: Line, edit batch: Batch) {
 
   // If that makes a correction, it goes into the batch once, and then so does its alert. So does
   // a retirement, unless the gauge was retired already.
-  claim every Merge.accept(_, _, _, _) returned correction {
-    batch.entries == match correction {
-      some((late, some(alert))) => old batch.entries + [Entry.correction(late), Entry.alert(alert)]
-      some((late, none)) => old batch.entries + [Entry.correction(late)]
-      none if merge.gauges[index].is_retired and not (old merge.gauges)[index].is_retired =>
-        old batch.entries + [Entry.retired(Retirement { gauge: merge.gauges[index].name })]
-      none => old batch.entries
-    }
+  claim every Merge.accept(_, _, _, _) returned news {
+    batch.entries == old batch.entries + entries_for(news)
   }
 
   // A gauge is retired just while the last line that was read says so.
@@ -119,24 +122,21 @@ fn take_in(edit merge: Merge, index: Size, line: Line, edit batch: Batch) {
   claim before Merge.note(_, gauge, sign) { gauge == index and sign is :damaged_line }
   claim not Merge.note called or not Merge.accept called
 
-  was_retired = merge.gauges[index].is_retired
-  merge.set_retired(index, false)
-  if line.text.trim().is_empty() { return }
+  if line.text.trim().is_empty() { return merge.bring_back(index) }
+
   record = records.parse(line.text).checked_at(line.read_at) catch _ {
+    merge.bring_back(index)
     merge.note(index, :damaged_line)
     batch.add(:damaged_line(DamagedLine { gauge: merge.gauges[index].name, line: line.number }))
     return
   }
 
-  if record is :retired(_) {
-    merge.set_retired(index, true)
-    if not was_retired {
-      batch.add(:retired(Retirement { gauge: merge.gauges[index].name }))
+  match merge.accept(index, record, line.written) {
+    :nothing => {}
+    :retired(retirement) => batch.add(:retired(retirement))
+    :correction(late, change) => {
+      batch.add(:correction(late))
+      if change is some(alert) { batch.add(:alert(alert)) }
     }
-  }
-
-  if merge.accept(index, record, line.written) is some((late, change)) {
-    batch.add(:correction(late))
-    if change is some(alert) { batch.add(:alert(alert)) }
   }
 }

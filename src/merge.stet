@@ -9,12 +9,15 @@ import ./health { Sign, follows_from, is_same_after, was_out }
 import ./minutes { Minute, end_of, minute_of, start_of }
 import ./records { Reading, Record }
 import ./stages { Stage, Thresholds, stage_reached }
-import ./timeline { Alert, ClosedMinute, Correction, Report }
+import ./timeline { Alert, ClosedMinute, Correction, Report, Retirement }
 
 pub type Lateness = Duration where it >= 0s, "can't be negative"
 
 // `unknown` is for a position that an older merger saved, until another minute closes.
 pub type LastMinute = none_yet | closed(ClosedMinute) | unknown
+
+// What has to be published about a record right away.
+pub type News = nothing | correction(Correction, Alert?) | retired(Retirement)
 
 // `next` is the first minute that's still open.
 pub type Merge {
@@ -94,18 +97,19 @@ pub fn Merge.set_thresholds(edit self, index: Size, thresholds: Thresholds?) {
   @gauges[index].thresholds = thresholds
 }
 
-pub fn Merge.set_retired(edit self, index: Size, is_retired: Bool) {
+// Ends any retirement, for a line that isn't a record. `accept` does that for the others.
+pub fn Merge.bring_back(edit self, index: Size) {
   claim @next == old @next and @gauges.size == old @gauges.size
 
   // Nothing else changes, so a gauge that comes back has its thresholds, stage and readings.
   claim every each, earlier in old @gauges {
     identical(
       @gauges[each],
-      earlier.with_retired(if each == index { is_retired } else { earlier.is_retired }),
+      earlier.with_retired(if each == index { false } else { earlier.is_retired }),
     )
   }
 
-  @gauges[index].is_retired = is_retired
+  @gauges[index].is_retired = false
 }
 
 // Takes in something that bears only on a gauge's health.
@@ -127,14 +131,8 @@ pub fn Merge.note(edit self, index: Size, sign: Sign) {
   @gauges[index].health.note(sign, @next)
 }
 
-// Takes in one line of a gauge's file, which was last changed at the time `written`. Returns a
-// correction if it's a reading that came too late, with any alert that it raises.
-pub fn Merge.accept(
-  edit self,
-  index: Size,
-  record: Record,
-  written: Moment,
-) -> (Correction, Alert?)? {
+// Takes in one record of a gauge's file, which was last changed at the time `written`.
+pub fn Merge.accept(edit self, index: Size, record: Record, written: Moment) -> News {
   claim @next == old @next and @gauges.size == old @gauges.size
   claim every other in 0..@gauges.size {
     other == index or identical(@gauges[other], (old @gauges)[other])
@@ -142,8 +140,12 @@ pub fn Merge.accept(
 
   claim @gauges[index].name == (old @gauges)[index].name
   claim @gauges[index].presence == (old @gauges)[index].presence
-  claim @gauges[index].is_retired == (old @gauges)[index].is_retired
   claim follows_from(@gauges[index].health, (old @gauges)[index].health, :record(record), @next)
+
+  // A gauge is retired until its next record, and that's news unless it was retired already.
+  claim @gauges[index].is_retired == (record is :retired(_))
+  claim (result is :retired(_)) == (record is :retired(_) and not (old @gauges)[index].is_retired)
+  claim if result is :retired(retirement) { retirement.gauge == @gauges[index].name }
 
   // The promise that's in force is the gauge's latest, until a reading breaks it.
   claim @gauges[index].promised == match (record, (old @gauges)[index].promised) {
@@ -165,8 +167,9 @@ pub fn Merge.accept(
   }
 
   // A reading becomes a correction or counts in its own minute, and never both.
-  claim (result is not none) == (record is :reading(reading) and minute_of(reading.at) < @next)
-  claim if result is some((late, _)) {
+  claim (result is :correction(_, _))
+    == (record is :reading(reading) and minute_of(reading.at) < @next)
+  claim if result is :correction(late, _) {
     record is :reading(reading)
       and late.gauge == @gauges[index].name
       and minute_of(late.minute) == minute_of(reading.at)
@@ -175,16 +178,19 @@ pub fn Merge.accept(
       and has_rate_from(late.reading, (old @gauges)[index].baseline)
   }
 
-  claim @gauges[index].baseline == baseline_after((old @gauges)[index].baseline, result?.0.reading)
+  claim @gauges[index].baseline == match result {
+    :correction(late, _) => baseline_after((old @gauges)[index].baseline, late.reading)
+    else => (old @gauges)[index].baseline
+  }
 
   // No rate will be measured from a level that a correction has replaced.
-  claim if result is some((late, _)) {
+  claim if result is :correction(late, _) {
     @gauges[index].baseline is some(baseline)
       and (baseline.at > late.reading.at or baseline.level == late.reading.level_cm)
   }
 
   claim every minute: Minute {
-    if result is none and record is :reading(reading) and minute_of(reading.at) == minute {
+    if result is :nothing and record is :reading(reading) and minute_of(reading.at) == minute {
       count_in(@gauges[index], minute) == count_in((old @gauges)[index], minute) + 1
     } else {
       @gauges[index].open.get(minute) == (old @gauges)[index].open.get(minute)
@@ -192,7 +198,7 @@ pub fn Merge.accept(
   }
 
   // It's the one that its minute will show, unless that already has a newer one.
-  claim if result is none and record is :reading(reading) {
+  claim if result is :nothing and record is :reading(reading) {
     @gauges[index].open[minute_of(reading.at)].latest
       == match (old @gauges)[index].open.get(minute_of(reading.at)) {
         some(held) if held.latest.at > reading.at => held.latest
@@ -200,7 +206,7 @@ pub fn Merge.accept(
       }
   }
 
-  claim if result is none and record is :reading(reading) {
+  claim if result is :nothing and record is :reading(reading) {
     peak_in(@gauges[index], minute_of(reading.at))
       == peak_after(peak_in((old @gauges)[index], minute_of(reading.at)), reading)
   }
@@ -213,7 +219,9 @@ pub fn Merge.accept(
   }
 
   claim was_judged(@gauges[index], (old @gauges)[index], judged, false)
-  claim result?.1 == alert_for((old @gauges)[index], @gauges[index].stage, judged)
+  claim if result is :correction(_, alert) {
+    alert == alert_for((old @gauges)[index], @gauges[index].stage, judged)
+  }
 
   // A late reading never lowers a stage, or is judged and left worse than the stage.
   claim if (old @gauges)[index].stage is some(from) {
@@ -224,17 +232,23 @@ pub fn Merge.accept(
 
   edit gauge = @gauges[index]
   gauge.health.note(:record(record), @next)
+  was_retired = replace(edit gauge.is_retired, record is :retired(_))
   match record {
     :promise(at) => gauge.promise(at)
-    :restart(_) | :retired(_) => {}
+    :restart(_) => {}  // It bears only on the gauge's health.
+    :retired(_) => if not was_retired { return :retired(Retirement { gauge: gauge.name }) }
     :reading(reading) => {
       gauge.hear(reading.at, written)
-      if minute_of(reading.at) < @next { return gauge.correct(reading, @next) }
+      if minute_of(reading.at) < @next {
+        (late, alert) = gauge.correct(reading, @next)
+        return :correction(late, alert)
+      }
+
       gauge.hold(reading)
     }
   }
 
-  none
+  :nothing
 }
 
 // A minute has to be over by the clock too, or it would close early whenever no gauge is alive.

@@ -11,7 +11,7 @@ fn two_living_gauges() -> Merge {
 }
 
 fn Merge.receive(edit self, index: Size, record: Record) -> Correction? {
-  @accept(index, record, written: at(600))?.0
+  if @accept(index, record, written: at(600)) is :correction(late, _) { late } else { none }
 }
 
 fn Merge.close_at(edit self, seconds: Int) -> Text? {
@@ -198,7 +198,10 @@ fn run_river(steps: [RiverStep], check: fn(Gauge, [Alert], River)) {
       :report(near, notch) | :report_late(_, near, notch) => {
         age = if step is :report_late(quarters, _, _) { 15m * quarters } else { 0s }
         reading = Reading { at: first_open - age + 30s * near, level: level_at(notch) }
-        if merge.accept(0, :reading(reading), first_open)?.1 is some(alert) { alerts.push(alert) }
+        if merge.accept(0, :reading(reading), first_open) is :correction(_, some(alert)) {
+          alerts.push(alert)
+        }
+
         river.read(reading, first_open)
       }
       :set_thresholds(notch) => {
@@ -237,12 +240,13 @@ test "the trend agrees with a model that forgets no reading" (steps: List<RiverS
 test "a retired gauge is waited for only while it's locked, and is then listed" {
   var merge = two_living_gauges()
   _ = merge.receive(0, :promise(at(600)))
-  merge.set_retired(1, true)
+  _ = merge.receive(1, :retired(at(0)))
   expect merge.close_at(359) is none
   expect merge.close_at(360) == "depok quiet, manggarai overdue"
   merge.observe(1, :unreadable)
   expect merge.close_at(360) == "depok quiet"
   merge.observe(1, :alive)
   _ = merge.receive(1, :promise(at(180)))
+  _ = merge.receive(1, :retired(at(0)))
   expect merge.close_at(360) == "depok quiet"
 }
