@@ -2,10 +2,11 @@ import cli
 import io
 import system
 import zone
+import ./beginning { Beginning, BeginningTooFarAhead }
 import ./board
 import ./life_lock
 import ./merge { Lateness }
-import ./merger { Beginning }
+import ./merger
 import ./position
 import ./recorder
 import ./retirement
@@ -136,7 +137,7 @@ fn main() -> u8 {
     match e {
       io.Error(reason) => io.report(1, "gauges: {reason}")
       position.Damage(damage) => io.report(1, "gauges: {damage.message}")
-      merger.BeginningTooFarAhead(beginning) =>
+      BeginningTooFarAhead(beginning) =>
         io.report(2, "gauges: --from {beginning.at} is more than five minutes ahead of the clock")
       show.BadEntry(bad) =>
         io.report(1, "gauges: line {bad.line_number} of the timeline is damaged")

@@ -2,6 +2,7 @@
 import io
 import tasks
 import ./batches { Batch, minutes_in }
+import ./beginning { Beginning }
 import ./intake { read_gauge }
 import ./merge { Lateness, Merge }
 import ./minutes { Minute, minute_of, start_of }
@@ -11,12 +12,6 @@ import ./storage { LockedRoom }
 import ./thresholds { ThresholdReader }
 
 pub data AlreadyMerging {}
-pub data BeginningTooFarAhead { at: Moment }
-
-// A timeline begins at the time that was asked for, or else when its merger started.
-pub type Beginning = asked(Moment) | started(Moment)
-
-const max_beginning_lead = 5m
 
 // Nothing announces that a lock was released or that a limit has passed, so the merger polls.
 const poll_interval = 1s
@@ -28,7 +23,8 @@ pub fn run_once(room: Room, beginning: Beginning, lateness: Lateness) {
   // The position is used only under the lock that it was loaded under.
   claim before storage.lock(_, _, _) { not position.take_over called }
 
-  var files = lock(room, 0s, beginning) else fail AlreadyMerging {}
+  var files = storage.lock(room, 0s, () => beginning.refuse_if_far_ahead(room))
+    else fail AlreadyMerging {}
   var held = position.take_over(edit files, beginning.minute())
   var reader = ThresholdReader.new(room)
   run_round(edit held, edit files, edit reader, lateness)
@@ -49,7 +45,8 @@ pub fn run(room: Room, beginning: Beginning, lateness: Lateness) {
 fn lead(room: Room, beginning: Beginning, lateness: Lateness) {
   claim before storage.lock(_, _, _) { not position.take_over called }
 
-  var files = lock(room, 0s, beginning) else stand_by(room, beginning)
+  var files =
+    storage.lock(room, 0s, () => beginning.refuse_if_far_ahead(room)) else stand_by(room, beginning)
   var held = position.take_over(edit files, beginning.minute())
   Log.line("gauges: publishing from {start_of(held.position.merge.next)}")
   var reader = ThresholdReader.new(room)
@@ -63,29 +60,7 @@ fn lead(room: Room, beginning: Beginning, lateness: Lateness) {
 fn stand_by(room: Room, beginning: Beginning) -> LockedRoom {
   Log.line("gauges: standing by, since another merger is publishing")
   loop {
-    if lock(room, 1m, beginning) is some(files) { return files }
-  }
-}
-
-// Until a timeline's beginning, every reading is a correction, and there's no board. Only the
-// merger that has the lock can tell whether it would be the one to begin it.
-fn lock(room: Room, wait: Duration, beginning: Beginning) -> LockedRoom? {
-  storage.lock(room, wait, () => {
-    :asked(at) = beginning else return
-    if at - Clock.now() > max_beginning_lead and not has_timeline(room) {
-      fail BeginningTooFarAhead { at }
-    }
-  })
-}
-
-// A merger that was killed at its start may have left an empty file, and no position.
-fn has_timeline(room: Room) -> Bool {
-  io.stat(room.position()) is not none or (io.stat(room.timeline())?.size else 0) > 0
-}
-
-fn Beginning.minute(self) -> Minute {
-  match self {
-    :asked(at) | :started(at) => minute_of(at)
+    return storage.lock(room, 1m, () => beginning.refuse_if_far_ahead(room)) else continue
   }
 }
 
