@@ -101,7 +101,7 @@ pub spec fn baseline_after(baseline: Reading?, published: Measurement?) -> Readi
 }
 
 // Whether a report tells the truth about a gauge, as it was before the minute closed.
-pub spec fn is_faithful(report: Report, gauge: Gauge, minute: Minute, now: Moment) -> Bool {
+pub spec fn is_faithful(report: Report, gauge: Gauge, minute: Minute, read_by: Moment) -> Bool {
   shows_its_own_level = match gauge.open.get(minute) {
     some(tally) => report.latest is some(shown)
       and shown.level_cm == tally.latest.level
@@ -111,7 +111,7 @@ pub spec fn is_faithful(report: Report, gauge: Gauge, minute: Minute, now: Momen
   }
 
   has_outlived_it =
-    gauge.last_heard is some(heard) and end_of(minute) <= heard.micros() <= now.micros()
+    gauge.last_heard is some(heard) and end_of(minute) <= heard.micros() <= read_by.micros()
   is_accounted_for =
     has_promised_past(gauge, minute) and (report.latest is not none or has_outlived_it)
   seems_quiet = has_promised_past(gauge, minute)
@@ -236,10 +236,11 @@ pub fn Gauge.is_listed(self, minute: Minute) -> Bool {
   not @is_retired or @open.has(minute) or @holds_up(minute)
 }
 
-// Gives up the minute's readings, and says what to publish for it.
-pub fn Gauge.close(edit self, minute: Minute, now: Moment) -> (Report, Alert?) {
+// Gives up the minute's readings, and says what to publish for it. `read_by` is a time from after
+// the gauge's file was last read.
+pub fn Gauge.close(edit self, minute: Minute, read_by: Moment) -> (Report, Alert?) {
   proved require every first, _ in @health.outages { first >= minute }
-  claim is_faithful(result.0, old self, minute, now)
+  claim is_faithful(result.0, old self, minute, read_by)
   claim is_same_after(@health, old @health, minute)
   claim was_judged(self, old self, peak_in(old self, minute), result.0.status is :ok)
   claim result.1 == alert_for(old self, @stage, peak_in(old self, minute))
@@ -248,7 +249,7 @@ pub fn Gauge.close(edit self, minute: Minute, now: Moment) -> (Report, Alert?) {
     other == minute or @open.get(other) == (old @open).get(other)
   }
 
-  status = @status(minute, now)
+  status = @status(minute, read_by)
   @health.close(minute)
   tally = @open.swap_remove(minute)
     else return (Report { gauge: @name, status, readings: 0, latest: none }, none)
@@ -284,12 +285,14 @@ fn Gauge.judge(edit self, reading: Reading, may_fall: Bool) -> Alert? {
   Alert { minute, gauge: @name, from, to, at: reading.at, level_cm: reading.level }
 }
 
-fn Gauge.status(self, minute: Minute, now: Moment) -> Status {
+fn Gauge.status(self, minute: Minute, read_by: Moment) -> Status {
   if @has_passed(minute) {
     if @open.has(minute) { return :ok }
 
     // A promise can reach far past its writer's death, so it isn't enough to show a quiet gauge.
-    if @presence is :alive or @reported_after(minute, now) { return @health.judge_silence(minute) }
+    if @presence is :alive or @reported_after(minute, read_by) {
+      return @health.judge_silence(minute)
+    }
   }
 
   match @presence {
@@ -300,8 +303,8 @@ fn Gauge.status(self, minute: Minute, now: Moment) -> Status {
 }
 
 // A reading that's dated in the future says nothing about when its writer was alive.
-fn Gauge.reported_after(self, minute: Minute, now: Moment) -> Bool {
-  @last_heard is some(heard) and minute_of(heard) > minute and heard <= now
+fn Gauge.reported_after(self, minute: Minute, read_by: Moment) -> Bool {
+  @last_heard is some(heard) and minute_of(heard) > minute and heard <= read_by
 }
 
 // Adds the rate of rise to a reading that's about to be published. One that's no newer than the

@@ -252,9 +252,9 @@ pub fn Merge.accept(edit self, index: Size, record: Record, written: Moment) -> 
 }
 
 // A minute has to be over by the clock too, or it would close early whenever no gauge is alive.
-fn Merge.can_close(self, now: Moment, lateness: Lateness) -> Bool {
-  if minute_of(now) <= @next { return false }
-  minute_of(now - lateness) > @next or not @gauges.any(gauge => gauge.holds_up(@next))
+fn Merge.can_close(self, round_began: Moment, lateness: Lateness) -> Bool {
+  if minute_of(round_began) <= @next { return false }
+  minute_of(round_began - lateness) > @next or not @gauges.any(gauge => gauge.holds_up(@next))
 }
 
 // The alerts that are owed if a minute has taken the gauges to these stages.
@@ -277,17 +277,17 @@ spec fn report_on(reports: [Report], gauges: [Gauge], index: Int, minute: Minute
   reports.get(count_listed(gauges[..index], minute))
 }
 
-// Closes the next minute, or returns none if it has to stay open. `now` has to be from before the
-// files were read, or a reading that beat the limit could be missed. `read_by` has to be from
-// after, or a reading that came meanwhile would seem to be dated in the future.
+// Closes the next minute, or returns none if it has to stay open. `round_began` has to be from
+// before the files were read, or a reading that beat the limit could be missed. `read_by` has to be
+// from after, or a reading that came meanwhile would seem to be dated in the future.
 pub fn Merge.close_next(
   edit self,
-  now: Moment,
+  round_began: Moment,
   lateness: Lateness,
   read_by: Moment,
 ) -> (ClosedMinute, List<Alert>)? {
-  spec is_over = now.micros() >= end_of(old @next)
-  spec is_past_limit = now.micros() >= end_of(old @next) + lateness.micros()
+  spec is_over = round_began.micros() >= end_of(old @next)
+  spec is_past_limit = round_began.micros() >= end_of(old @next) + lateness.micros()
   spec all_have_passed = every gauge in old @gauges { not is_waited_for(gauge, old @next) }
 
   claim (result is not none) == (is_past_limit or (is_over and all_have_passed))
@@ -385,7 +385,7 @@ pub fn Merge.close_next(
 
   claim if result is some((closed, _)) { @last_minute == :closed(closed) }
 
-  if not @can_close(now, lateness) { return none }
+  if not @can_close(round_began, lateness) { return none }
 
   minute = @next
   var reports = List<Report>(), alerts = List<Alert>()

@@ -95,7 +95,7 @@ fn run_round(
     last Merge.close_next(_, _, _, _) returned some((closed, alerts))
   }
 
-  now = round_time()
+  round_began = round_time()
   for name in files.room.gauge_names() { held.position.merge.enroll(name) }
 
   var batch = Batch.new()
@@ -115,7 +115,7 @@ fn run_round(
     full = batch.text.size + batch_bytes(held.position.merge)
     var is_last = false
     while not is_last and batch.text.size < full {
-      match held.position.merge.close_next(now, lateness, read_by) {
+      match held.position.merge.close_next(round_began, lateness, read_by) {
         some((closed, alerts)) => batch.add_minute(closed, alerts)
         none => is_last = true
       }
