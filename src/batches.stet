@@ -5,6 +5,7 @@ import ./timeline { Alert, ClosedMinute, Entry }
 pub type Batch {
   pub readonly text: Text = "",
   pub readonly entries: ProofOnly<List<Entry>> = proof_only([]),
+  has_new_thresholds: Bool = false,
 }
   claim @text.bytes == text_of(@entries)
   claim @text.is_empty() == @entries.is_empty()
@@ -36,7 +37,13 @@ pub fn Batch.add_minute(edit self, take closed: ClosedMinute, alerts: [Alert]) {
   for alert in alerts { @add(:alert(alert)) }
 }
 
-pub fn Batch.is_empty(self) -> Bool {
+pub fn Batch.note_new_thresholds(edit self) { @has_new_thresholds = true }
+
+// The position is saved with each batch. New thresholds are worth that even with no entries, in
+// case the next merger can't read them.
+pub fn Batch.needs_saving(self) -> Bool { @has_new_thresholds or not @is_empty() }
+
+fn Batch.is_empty(self) -> Bool {
   claim result == @entries.is_empty()
 
   @text.is_empty()

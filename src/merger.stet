@@ -99,59 +99,19 @@ fn run_round(
   for name in files.room.gauge_names() { held.position.merge.enroll(name) }
 
   var batch = Batch.new()
-  var has_new_thresholds = read_gauges(edit held.position, files.room, edit reader, edit batch)
+  read_gauges(edit held.position, files.room, edit reader, edit batch)
   loop {
     invariant held.owes(batch.entries)
 
     // Reading a backlog, or publishing it, can take much longer than new thresholds or a retirement
-    // have to take effect.
-    if read_gauges(edit held.position, files.room, edit reader, edit batch) {
-      has_new_thresholds = true
-    }
-
+    // have to take effect. So the gauges are read again for each batch, even the first.
+    read_gauges(edit held.position, files.room, edit reader, edit batch)
     read_by = Clock.now()
 
-    // However much the gauges add meanwhile, each batch brings the round nearer to its end.
-    full = batch.text.size + batch_bytes(held.position.merge)
-    var is_last = false
-    while not is_last and batch.text.size < full {
-      match held.position.merge.close_next(round_began, lateness, read_by) {
-        some((closed, alerts)) => batch.add_minute(closed, alerts)
-        none => is_last = true
-      }
-    }
-
-    // New thresholds are saved even with no entries, in case the next merger can't read them.
-    if has_new_thresholds or not batch.is_empty() {
-      held.publish(edit files, replace(edit batch, Batch.new()))
-    }
-
+    is_last = fill_batch(edit held.position.merge, edit batch, round_began, lateness, read_by)
+    if batch.needs_saving() { held.publish(edit files, replace(edit batch, Batch.new())) }
     if is_last { return }
-    has_new_thresholds = false
   }
-}
-
-// Returns whether any thresholds have changed.
-fn read_gauges(
-  edit held: Position,
-  room: Room,
-  edit reader: ThresholdReader,
-  edit batch: Batch,
-) -> Bool {
-  claim held.merge.next == old held.merge.next
-  claim minutes_in(batch.entries) == minutes_in(old batch.entries)
-
-  // Each gauge is read in its turn.
-  claim before read_gauge(_, _, index, _) { index == read_gauge.calls.size }
-  claim read_gauge.calls.size == held.merge.gauges.size
-
-  var has_new_thresholds = false
-  for index in 0..held.merge.gauges.size {
-    if read_thresholds(edit held.merge, edit reader, index) { has_new_thresholds = true }
-    read_gauge(edit held, room, index, edit batch)
-  }
-
-  has_new_thresholds
 }
 
 // The time that a round closes minutes by. Its claims tell this from the times that lines are read.
@@ -161,16 +121,52 @@ fn round_time() -> Moment {
   Clock.now()
 }
 
+// Closes minutes into the batch until it's full. Returns true if it ran out of minutes first.
+fn fill_batch(
+  edit merge: Merge,
+  edit batch: Batch,
+  round_began: Moment,
+  lateness: Lateness,
+  read_by: Moment,
+) -> Bool {
+  // What the gauges have put in the batch doesn't count, so each brings the round nearer its end.
+  full = batch.text.size + batch_bytes(merge)
+  while batch.text.size < full {
+    (closed, alerts) = merge.close_next(round_began, lateness, read_by) else return true
+    batch.add_minute(closed, alerts)
+  }
+
+  false
+}
+
 // Every open reading is saved again with each batch. So batches grow with the backlog, or catching
 // up after a long outage would take quadratic time.
 fn batch_bytes(merge: Merge) -> Int {
   max(min_batch_bytes, 16 * merge.gauges.sum(gauge => gauge.open.size))
 }
 
-// Returns whether they have changed.
-fn read_thresholds(edit merge: Merge, edit reader: ThresholdReader, index: Size) -> Bool {
+fn read_gauges(edit held: Position, room: Room, edit reader: ThresholdReader, edit batch: Batch) {
+  claim held.merge.next == old held.merge.next
+  claim minutes_in(batch.entries) == minutes_in(old batch.entries)
+
+  // Each gauge is read in its turn.
+  claim before read_gauge(_, _, index, _) { index == read_gauge.calls.size }
+  claim read_gauge.calls.size == held.merge.gauges.size
+
+  for index in 0..held.merge.gauges.size {
+    read_thresholds(edit held.merge, edit reader, index, edit batch)
+    read_gauge(edit held, room, index, edit batch)
+  }
+}
+
+fn read_thresholds(
+  edit merge: Merge,
+  edit reader: ThresholdReader,
+  index: Size,
+  edit batch: Batch,
+) {
   last_known = merge.gauges[index].thresholds
   current = reader.current(merge.gauges[index].name, last_known)
   merge.set_thresholds(index, current)
-  current != last_known
+  if current != last_known { batch.note_new_thresholds() }
 }
