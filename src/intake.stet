@@ -1,7 +1,7 @@
 // Takes what's new in a gauge's file into the merge, and adds to the batch whatever has to be
 // published about it right away.
 import ./batches { Batch, minutes_in }
-import ./follow { Cursor, Line }
+import ./gauge_reader { Cursor, Line }
 import ./merge { Merge, News }
 import ./position { Position }
 import ./records { Record }
@@ -18,12 +18,12 @@ pub fn read_gauge(edit held: Position, room: Room, index: Size, edit batch: Batc
 
   // A gauge is taken for dead only on the evidence of its lock, and never because a read failed.
   claim held.merge.gauges[index].presence is :unreadable
-    or any Cursor.follow(_, _, _) returned found { held.merge.gauges[index].presence == found }
+    or any Cursor.read_on(_, _, _) returned found { held.merge.gauges[index].presence == found }
 
   name = copy held.merge.gauges[index].name
   replay = Replay.new(held.merge.gauges[index].health)
   edit cursor = held.cursors.get_or_insert(name, Cursor.new())
-  presence = cursor.follow(room.gauge_file(name), event => match event {
+  presence = cursor.read_on(room.gauge_file(name), event => match event {
     :line(line) => take_in(edit held.merge, index, line, edit batch)
     :replaced => mark_replaced(edit held.merge, index, edit batch)
     :replayed(is_first, text, read_at) =>

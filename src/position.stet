@@ -8,7 +8,7 @@ part takeovers
 import bytes { Bytes }
 import io
 import ./batches { Batch, minutes_in, text_of }
-import ./follow { Cursor }
+import ./gauge_reader { Cursor }
 import ./merge { Merge }
 import ./minutes { Minute }
 import ./storage { Storage }

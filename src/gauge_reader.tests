@@ -6,7 +6,7 @@ with Fs, Disk, FileInfo, FileControl = FakeDisk.new()
 fn Cursor.after(edit self, contents: Str) -> Text {
   io.save("depok.log", contents)
   var seen = ""
-  _ = @follow("depok.log", event => match event {
+  _ = @read_on("depok.log", event => match event {
     :line(line) => seen.add("{line.number}:{line.text.utf8_lossy()}")
     :replaced => seen.add("replaced ")
     :replayed(_, _, _) => seen.add("replayed ")
@@ -39,11 +39,11 @@ test "a long file is still recognized" {
 
 test "a gauge is alive just while its file is locked" {
   var cursor = Cursor.new()
-  expect cursor.follow("depok.log", _ => {}) == :dead
+  expect cursor.read_on("depok.log", _ => {}) == :dead
   lock = life_lock.hold("depok.log", () => {})
-  expect cursor.follow("depok.log", _ => {}) == :alive
+  expect cursor.read_on("depok.log", _ => {}) == :alive
   _ = take lock
-  expect cursor.follow("depok.log", _ => {}) == :dead
+  expect cursor.read_on("depok.log", _ => {}) == :dead
 }
 
 type Holder = Int where 0 <= it <= 2
@@ -55,7 +55,7 @@ test "whoever locks a gauge's file, only a writer keeps it alive" (
   var cursor = Cursor.new(), held = [system.Lock.unlock; 3]
   for (holder, mode) in attempts {
     if Disk.lock(files[holder].handle, 0, 100, mode) is :done { held[holder] = mode }
-    expect (cursor.follow("depok.log", _ => {}) is :alive) == held.has(:exclusive)
+    expect (cursor.read_on("depok.log", _ => {}) is :alive) == held.has(:exclusive)
   }
 }
 
@@ -64,7 +64,7 @@ test "a writer can start while a merger reads a file that a reader had locked" {
   reader = io.open("depok.log")
   expect Disk.lock(reader.handle, 0, 100, :shared) == :done
   var cursor = Cursor.new(), has_started = false
-  _ = cursor.follow("depok.log", _ => {
+  _ = cursor.read_on("depok.log", _ => {
     expect Disk.lock(reader.handle, 0, 100, :unlock) == :done
     _ = life_lock.hold("depok.log", () => {}) catch _ { return }
     has_started = true
@@ -91,7 +91,7 @@ test "a writer outlasts a lock that's held for a moment" {
 test "a folder isn't taken for a dead gauge" {
   io.make_folders("depok.log")
   var cursor = Cursor.new()
-  expect cursor.follow("depok.log", _ => {}) fails io.Error { reason: :not_file, .. }
+  expect cursor.read_on("depok.log", _ => {}) fails io.Error { reason: :not_file, .. }
 }
 
 // These are the bytes that a reader of lines might treat specially.
@@ -109,7 +109,7 @@ test "however a file grows, each finished line is passed on once" (additions: Li
   for pieces in additions {
     for piece in pieces { contents.extend(piece.bytes) }
     io.save("depok.log", contents)
-    _ = cursor.follow("depok.log", event => {
+    _ = cursor.read_on("depok.log", event => {
       :line(Line { number, text, .. }) = event else panic("the file has only grown")
       seen.extend(text)
       expect text.find('\n') == text.size - 1 and number == seen.count(byte => byte == '\n')
@@ -125,14 +125,14 @@ test "whichever call fails, the next look goes on from the right line" {
   var cursor = Cursor.new(), seen = List<u8>()
   call = each(0..=40)
   Disk.failing_calls = [call]
-  _ = cursor.follow("depok.log", event => if event is :line(line) {
+  _ = cursor.read_on("depok.log", event => if event is :line(line) {
     seen.extend(line.text)
   }) catch _ {}
 
   if call == 40 { expect not Disk.failing_calls.is_empty() }  // So no call was left out.
 
   Disk.failing_calls = []
-  _ = cursor.follow("depok.log", event => if event is :line(line) { seen.extend(line.text) })
+  _ = cursor.read_on("depok.log", event => if event is :line(line) { seen.extend(line.text) })
   expect seen == contents.bytes
 }
 
@@ -140,5 +140,5 @@ test "a file that can't be opened isn't taken for a dead gauge" {
   io.save("depok.log", "")
   Fs.denied = ["depok.log"]
   var cursor = Cursor.new()
-  expect cursor.follow("depok.log", _ => {}) fails io.Error { reason: :denied, .. }
+  expect cursor.read_on("depok.log", _ => {}) fails io.Error { reason: :denied, .. }
 }

@@ -34,7 +34,7 @@ pub type Event = line(Line) | replaced | replayed(is_first: Bool, text: [u8], re
 pub fn Cursor.new() -> Cursor { Cursor { is_health_current: true } }
 
 // Passes on each new line once it's finished. If this fails, the next call goes on from there.
-pub fn Cursor.follow(edit self, path: Path, handle: fn(Event)) -> Presence {
+pub fn Cursor.read_on(edit self, path: Path, handle: fn(Event)) -> Presence {
   claim if succeeds {
     (result is :alive) == (Disk.lock(mode: :shared) returned :failed(:busy))
   }
