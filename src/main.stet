@@ -4,6 +4,7 @@ import system
 import zone
 import ./beginning { Beginning, BeginningTooFarAhead }
 import ./board
+import ./follow
 import ./life_lock
 import ./merge { Lateness }
 import ./merger
@@ -14,7 +15,6 @@ import ./room { GaugeName, NoSuchGauge, Room }
 import ./show
 import ./stages { Thresholds }
 import ./storage
-import ./tail
 import ./thresholds
 
 // Merges the files of river gauges into one timeline.
@@ -125,7 +125,7 @@ fn run(command: Command) -> u8 {
       0
     }
     :follow(top) => {
-      tail.run(Room.at(top.path()).timeline())
+      follow.run(Room.at(top.path()).timeline())
       0
     }
   }

@@ -1,4 +1,4 @@
-// Prints the timeline as it grows.
+// `gauges follow`, which prints the timeline as it grows.
 //
 // A takeover may cut the last batch off, or put a copy in the file's place, but each byte comes
 // back at the same offset. So this keeps its own offset, and opens the file by name for each look.
