@@ -5,6 +5,7 @@ import zone
 import ./beginning { Beginning, BeginningTooFarAhead }
 import ./board
 import ./follow
+import ./gauge_writer { HasAnotherWriter }
 import ./life_lock
 import ./merge { Lateness }
 import ./merger
@@ -69,7 +70,7 @@ claim before storage.LockedRoom.renew(_, _, _) inside position.Position.commit {
 claim before storage.LockedRoom.clear_sync_mark(_) inside position.Position.commit { true }
 
 fn record(top: Path, gauge: Str) -> u8 {
-  refused = recorder.run(Room.create(top), gauge) catch recorder.AlreadyRecording(_) {
+  refused = recorder.run(Room.create(top), gauge) catch HasAnotherWriter(_) {
     return io.report(3, "gauges: {gauge} already has a recorder")
   }
 
@@ -99,7 +100,7 @@ fn retire(top: Path, gauge: Str) -> u8 {
   retirement.retire(Room.at(top), gauge) catch e {
     return match e {
       NoSuchGauge(_) => report_unknown(gauge)
-      recorder.AlreadyRecording(_) => io.report(3, "gauges: {gauge} has a living writer")
+      HasAnotherWriter(_) => io.report(3, "gauges: {gauge} has a living writer")
       io.Error(reason) => fail reason
       position.Damage(damage) => fail damage
     }

@@ -1,14 +1,10 @@
 // Copies one gauge's records from standard input to its file, and holds the file's lock meanwhile.
 import io
+import ./gauge_writer { give_up, open_log, spoil_torn_line }
 import ./life_lock
 import ./position_file
 import ./records { Problem, Record }
 import ./room { Room }
-
-pub data AlreadyRecording {}
-
-// A recorder that has just been killed may need a moment to let go of the file.
-const lock_wait = 2s
 
 // Returns how many lines were refused. The system releases the lock however the process ends.
 pub fn run(room: Room, gauge: Str) -> Int {
@@ -63,11 +59,6 @@ pub fn run(room: Room, gauge: Str) -> Int {
   refused
 }
 
-// A merger may have read any byte that's in the file, so none is ever removed.
-pub fn open_log(path: Path) -> io.Appender {
-  io.open_appender(path, wait: lock_wait, append_only: true)
-}
-
 // The lines that go into the file together, and why any of them were refused.
 type Addition { lines: List<u8> = [], problems: List<(Int, Problem)> = [] }
 
@@ -85,11 +76,6 @@ fn Addition.save(self, edit log: io.Appender) {
   for (line_number, problem) in @problems { report(line_number, problem) }
 }
 
-pub fn give_up(failure: io.Error) -> never {
-  if failure.reason is :busy { fail AlreadyRecording {} }
-  fail failure
-}
-
 // If the position can't be read, a needless outage does less harm than a missing one.
 fn is_known(room: Room, gauge: Str) -> Bool {
   if io.exists(room.gauge_file(gauge)) { return true }
@@ -102,14 +88,6 @@ fn announce_restart(edit log: io.Appender, is_back: Bool) {
 
   spoil_torn_line(edit log)
   log.add(Record.restart(Clock.now()).line())
-}
-
-// An earlier recorder may have died after writing the 61 of 612.5. A plain newline would turn that
-// into a reading, so the line is ended in a way that no record can be.
-pub fn spoil_torn_line(edit log: io.Appender) {
-  if log.size == 0 { return }
-  last = log.file.read_exact(log.size - 1, 1) else fail log.file.error(:changed)
-  if last[0] != '\n' { log.add(" (torn)\n") }
 }
 
 fn report(line_number: Int, problem: Problem) {

@@ -4,9 +4,9 @@ import io
 import streams
 import system
 import ./backward
+import ./gauge_writer { HasAnotherWriter, give_up, open_log, spoil_torn_line }
 import ./life_lock
 import ./position_file
-import ./recorder { AlreadyRecording }
 import ./records { Record }
 import ./room { NoSuchGauge, Room }
 
@@ -44,7 +44,7 @@ pub fn retire(room: Room, gauge: Str) {
 
   // This keeps out recorders and other retirements, and the second lock any other writer.
   var log = wait_for_turn(path)
-  _lock = life_lock.keep_writers_out(path) catch e { recorder.give_up(e) }
+  _lock = life_lock.keep_writers_out(path) catch e { give_up(e) }
 
   is_retired = match last_line(log.file, log.size) {
     some(line) => is_retirement(line)
@@ -52,7 +52,7 @@ pub fn retire(room: Room, gauge: Str) {
   }
 
   if not is_retired {
-    recorder.spoil_torn_line(edit log)
+    spoil_torn_line(edit log)
     log.add(Record.retired(Clock.now()).line())
   }
 
@@ -63,8 +63,8 @@ pub fn retire(room: Room, gauge: Str) {
 // Whoever has the turn may only be another retirement on a slow disk.
 fn wait_for_turn(path: Path) -> io.Appender {
   loop {
-    return recorder.open_log(path) catch io.Error { reason: :busy, .. } {
-      if life_lock.is_held(io.open(path)) { fail AlreadyRecording {} }
+    return open_log(path) catch io.Error { reason: :busy, .. } {
+      if life_lock.is_held(io.open(path)) { fail HasAnotherWriter {} }
       continue
     }
   }
