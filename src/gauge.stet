@@ -254,7 +254,7 @@ pub fn Gauge.close(edit self, minute: Minute, read_by: Moment) -> (Report, Alert
   tally = @open.swap_remove(minute)
     else return (Report { gauge: @name, status, readings: 0, latest: none }, none)
 
-  latest = @measure(tally.latest)
+  latest = @note_published(tally.latest)
   alert = @judge(tally.peak(), may_fall: status is :ok)
   (Report { gauge: @name, status, readings: tally.count, latest }, alert)
 }
@@ -267,7 +267,7 @@ pub fn Gauge.correct(edit self, reading: Reading, first_open: Minute) -> (Correc
   is_superseded = @baseline is some(newest) and newest.at > reading.at
   is_judged = not is_superseded and start_of(first_open) - reading.at <= max_judged_age
   alert = if is_judged { @judge(reading, may_fall: false) } else { none }
-  measurement = @measure(reading)
+  measurement = @note_published(reading)
   (
     Correction { minute: start_of(minute_of(reading.at)), gauge: @name, reading: measurement },
     alert,
@@ -307,9 +307,10 @@ fn Gauge.reported_after(self, minute: Minute, read_by: Moment) -> Bool {
   @last_heard is some(heard) and minute_of(heard) > minute and heard <= read_by
 }
 
-// Adds the rate of rise to a reading that's about to be published. One that's no newer than the
-// baseline gets no rate. If it has the same time, it corrects the baseline.
-pub fn Gauge.measure(edit self, reading: Reading) -> Measurement {
+// Keeps a reading that's about to be published, for the trend and for the next rate, and returns it
+// with its own rate. One that's no newer than the baseline gets no rate. If it has the same time,
+// it corrects the baseline.
+pub fn Gauge.note_published(edit self, reading: Reading) -> Measurement {
   claim has_rate_from(result, old @baseline)
   claim @baseline == baseline_after(old @baseline, result)
 

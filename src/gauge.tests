@@ -46,16 +46,16 @@ test "a rate spans a silence, which has no level" {
 
 test "an old reading gets no rate, and doesn't bend the next one" {
   var gauge = living()
-  _ = gauge.measure(Reading { at: at(60), level: 10 })
-  expect gauge.measure(Reading { at: at(each(0, 59)), level: 500 }).rise is none
-  expect gauge.measure(Reading { at: at(120), level: 11 }).rise?.cm_per_hour == 60
+  _ = gauge.note_published(Reading { at: at(60), level: 10 })
+  expect gauge.note_published(Reading { at: at(each(0, 59)), level: 500 }).rise is none
+  expect gauge.note_published(Reading { at: at(120), level: 11 }).rise?.cm_per_hour == 60
 }
 
 test "a second level for the same time gets no rate, and the next is measured from it" {
   var gauge = living()
-  _ = gauge.measure(Reading { at: at(60), level: 500 })
-  expect gauge.measure(Reading { at: at(60), level: 10 }).rise is none
-  expect gauge.measure(Reading { at: at(120), level: 11 }).rise?.cm_per_hour == 60
+  _ = gauge.note_published(Reading { at: at(60), level: 500 })
+  expect gauge.note_published(Reading { at: at(60), level: 10 }).rise is none
+  expect gauge.note_published(Reading { at: at(120), level: 11 }).rise?.cm_per_hour == 60
 }
 
 test "a rate is rounded to the nearest 0.1 cm an hour, alike for a rise and a fall" {
@@ -109,8 +109,8 @@ test "a reading is a sign of life only if its minute had begun when it was writt
 test "a trend spans 15 to 60 minutes, inclusive" {
   var gauge = living()
   (span, trend) = each<(Duration, Int?)>((15m - 1us, none), (15m, 40), (1h, 10), (1h + 1us, none))
-  _ = gauge.measure(Reading { at: at(0), level: 0 })
-  _ = gauge.measure(Reading { at: at(0) + span, level: 1 })
+  _ = gauge.note_published(Reading { at: at(0), level: 0 })
+  _ = gauge.note_published(Reading { at: at(0) + span, level: 1 })
   expect gauge.trend()?.units == trend
 }
 
@@ -118,7 +118,7 @@ test "a steady rise with ripple never has a falling trend, and few readings are 
   var gauge = living()
   for minute in 0..180 {
     ripple = if minute % 2 == 0 { 10 } else { -10 }
-    _ = gauge.measure(Reading {
+    _ = gauge.note_published(Reading {
       at: at(60 * minute),
       level: Centimeters.units(5 * minute + ripple),
     })

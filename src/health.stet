@@ -14,7 +14,7 @@ pub type Health {
   // The time of the last good reading in the file, which needn't be the newest.
   pub readonly last_reading: Moment? = none,
   // Whether the file has a damaged line or a backdated reading after that.
-  pub readonly is_damaged: Bool = false,
+  pub readonly has_fault: Bool = false,
   // The last promise in the file, even if it has been broken.
   pub readonly last_promise: Moment? = none,
   // The last minute of each outage, by its first minute that's still open. They may overlap.
@@ -22,14 +22,15 @@ pub type Health {
 }
   claim every first, last in @outages { first <= last }
 
-pub Health is Bytes
+// Saved positions have the field's earlier name.
+pub Health is Bytes { has_fault as "is_damaged" }
 
 spec fn is_after_last_reading(health: Health, minute: Int) -> Bool {
   not (health.last_reading is some(at) and at.micros() >= end_of(minute - 1))
 }
 
 pub spec fn was_faulty(health: Health, minute: Int) -> Bool {
-  health.is_damaged and is_after_last_reading(health, minute)
+  health.has_fault and is_after_last_reading(health, minute)
 }
 
 pub spec fn was_out(health: Health, minute: Int) -> Bool {
@@ -61,18 +62,18 @@ pub spec fn follows_from(health: Health, earlier: Health, sign: Sign, first_open
 
   counts_as = if is_backdated(earlier, sign) { Sign.damaged_line } else { sign }
   has_right_outages and has_right_promise and match counts_as {
-    :record(:reading(reading)) => health.last_reading == reading.at and not health.is_damaged
+    :record(:reading(reading)) => health.last_reading == reading.at and not health.has_fault
     :record(_) =>
-      health.last_reading == earlier.last_reading and health.is_damaged == earlier.is_damaged
-    :damaged_line => health.last_reading == earlier.last_reading and health.is_damaged
-    :new_file => health.last_reading is none and not health.is_damaged
+      health.last_reading == earlier.last_reading and health.has_fault == earlier.has_fault
+    :damaged_line => health.last_reading == earlier.last_reading and health.has_fault
+    :new_file => health.last_reading is none and not health.has_fault
   }
 }
 
 // Whether `health` says the same as `earlier` of every minute after `closed`.
 pub spec fn is_same_after(health: Health, earlier: Health, closed: Minute) -> Bool {
   health.last_reading == earlier.last_reading
-    and health.is_damaged == earlier.is_damaged
+    and health.has_fault == earlier.has_fault
     and health.last_promise == earlier.last_promise
     and every minute: Minute {
       minute <= closed or was_out(health, minute) == was_out(earlier, minute)
@@ -80,7 +81,7 @@ pub spec fn is_same_after(health: Health, earlier: Health, closed: Minute) -> Bo
 }
 
 pub fn Health.new() -> Health {
-  claim result.last_reading is none and not result.is_damaged and result.outages.is_empty()
+  claim result.last_reading is none and not result.has_fault and result.outages.is_empty()
   claim result.last_promise is none
 
   Health {}
@@ -94,14 +95,14 @@ pub fn Health.note(edit self, sign: Sign, first_open: Minute) {
     :record(:promise(at)) => @last_promise = at
     :record(:retired(_)) => {}
     :record(:restart(at)) => @restart(at, first_open)
-    :damaged_line => @is_damaged = true
-    :new_file => (@last_reading, @is_damaged, @last_promise) = (none, false, none)
+    :damaged_line => @has_fault = true
+    :new_file => (@last_reading, @has_fault, @last_promise) = (none, false, none)
   }
 }
 
 fn Health.note_reading(edit self, at: Moment) {
-  @is_damaged = @last_promise is some(promised) and promised - at > max_lag
-  if not @is_damaged { @last_reading = at }
+  @has_fault = @last_promise is some(promised) and promised - at > max_lag
+  if not @has_fault { @last_reading = at }
 }
 
 fn Health.restart(edit self, at: Moment, first_open: Minute) {
@@ -131,5 +132,5 @@ pub fn Health.close(edit self, minute: Minute) {
 pub fn Health.judge_silence(self, minute: Minute) -> Status {
   if @outages.has(minute) { return :dead }
   has_read_since = @last_reading is some(at) and minute_of(at) >= minute
-  if @is_damaged and not has_read_since { :faulty } else { :quiet }
+  if @has_fault and not has_read_since { :faulty } else { :quiet }
 }

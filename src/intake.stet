@@ -111,7 +111,7 @@ fn take_in(edit merge: Merge, index: Size, line: Line, edit batch: Batch) {
   // Any other line that isn't blank is marked once, and counts against its gauge.
   claim if not line.text.trim().is_empty() {
     Merge.accept called
-      or (merge.gauges[index].health.is_damaged
+      or (merge.gauges[index].health.has_fault
         and batch.entries
           == old batch.entries + [
             Entry.damaged_line(DamagedLine { gauge: merge.gauges[index].name, line: line.number }),

@@ -10,7 +10,7 @@ pub type Replay = from_scratch | without_readings
 
 // `saved` has to be from before the first line is replayed.
 pub fn Replay.new(saved: Health) -> Replay {
-  if saved.is_damaged { :without_readings } else { :from_scratch }
+  if saved.has_fault { :without_readings } else { :from_scratch }
 }
 
 pub fn Replay.take_in(
