@@ -64,14 +64,6 @@ pub spec fn is_waited_for(gauge: Gauge, minute: Int) -> Bool {
   }
 }
 
-// Whether it's the same gauge, with the same promise and last sign of life, and retired or not.
-pub spec fn has_said_the_same(gauge: Gauge, earlier: Gauge) -> Bool {
-  gauge.name == earlier.name
-    and gauge.promised == earlier.promised
-    and gauge.last_heard == earlier.last_heard
-    and gauge.is_retired == earlier.is_retired
-}
-
 pub spec fn count_in(gauge: Gauge, minute: Minute) -> Int {
   if gauge.open.get(minute) is some(tally) { tally.count } else { 0 }
 }
@@ -144,13 +136,27 @@ pub spec fn peak_after(peak: Reading?, reading: Reading) -> Reading {
   }
 }
 
+// Claims use these to say which parts of a gauge a call may change.
+pub spec fn Gauge.with_presence(self, presence: Presence) -> Gauge { Gauge { ..self, presence } }
+pub spec fn Gauge.with_health(self, health: Health) -> Gauge { Gauge { ..self, health } }
+pub spec fn Gauge.with_retired(self, is_retired: Bool) -> Gauge { Gauge { ..self, is_retired } }
+
 pub spec fn Gauge.with_thresholds(self, thresholds: Thresholds?) -> Gauge {
   Gauge { ..self, thresholds }
 }
 
-pub spec fn Gauge.with_retired(self, is_retired: Bool) -> Gauge { Gauge { ..self, is_retired } }
+// It has `later`'s values for all that comes from a gauge's records.
+pub spec fn Gauge.with_records_of(self, later: Gauge) -> Gauge {
+  Gauge { ..later, name: @name, presence: @presence, thresholds: @thresholds }
+}
 
-pub spec fn has_same_stage(gauge: Gauge, earlier: Gauge) -> Bool {
+// It has `later`'s values for all that moves on as a minute closes.
+pub spec fn Gauge.with_minutes_of(self, later: Gauge) -> Gauge {
+  Gauge { open, baseline, recent, stage, health, .. } = later
+  Gauge { ..self, open, baseline, recent, stage, health }
+}
+
+spec fn has_same_stage(gauge: Gauge, earlier: Gauge) -> Bool {
   gauge.stage == earlier.stage and gauge.thresholds == earlier.thresholds
 }
 

@@ -1,9 +1,10 @@
 // Decides when a minute closes, and where each reading goes. It knows nothing of files or clocks.
+part merge_rules
+
 import bytes { Bytes }
 import ./gauge {
-  Gauge, Presence, baseline_after, count_in, has_promised_past, has_rate_from, has_said_the_same,
-  is_faithful, is_left_out, is_waited_for, alert_for, has_same_stage, if_judged, peak_after,
-  peak_in, was_judged,
+  Gauge, Presence, alert_for, baseline_after, count_in, has_promised_past, has_rate_from, if_judged,
+  is_faithful, is_left_out, is_waited_for, peak_after, peak_in, was_judged,
 }
 import ./health { Sign, follows_from, is_same_after, was_out }
 import ./minutes { Minute, end_of, minute_of, start_of }
@@ -41,12 +42,6 @@ pub type Merge {
 
 pub Merge is Bytes
 
-// Whether the gauge's stage is at least as bad as any that the reading reaches.
-spec fn is_covered(judged: Reading?, gauge: Gauge) -> Bool {
-  (some(reading), some(thresholds)) = (judged, gauge.thresholds) else return true
-  gauge.stage is some(stage) and stage <= stage_reached(thresholds, reading.level.units)
-}
-
 pub fn Merge.new(first: Minute) -> Merge { Merge { next: first, last_minute: :none_yet } }
 
 // Adds a gauge, unless it's known already. That can change the other gauges' indexes.
@@ -69,91 +64,67 @@ pub fn Merge.enroll(edit self, name: Str) {
 }
 
 pub fn Merge.observe(edit self, index: Size, presence: Presence) {
-  claim @next == old @next and @gauges.size == old @gauges.size
-  claim @gauges[index].presence == presence
-  claim every each in 0..@gauges.size {
-    @gauges[each].open == (old @gauges)[each].open
-      and @gauges[each].baseline == (old @gauges)[each].baseline
-      and identical(@gauges[each].health, (old @gauges)[each].health)
-      and has_said_the_same(@gauges[each], (old @gauges)[each])
-      and has_same_stage(@gauges[each], (old @gauges)[each])
-      and (each == index or @gauges[each].presence == (old @gauges)[each].presence)
-  }
+  claim changes_only(self, old self, index, (old @gauges)[index].with_presence(presence))
 
   @gauges[index].presence = presence
 }
 
 pub fn Merge.set_thresholds(edit self, index: Size, thresholds: Thresholds?) {
-  claim @next == old @next and @gauges.size == old @gauges.size
-
-  // Nothing else changes, not even the stage.
-  claim every each, earlier in old @gauges {
-    identical(
-      @gauges[each],
-      earlier.with_thresholds(if each == index { thresholds } else { earlier.thresholds }),
-    )
-  }
+  // Not even the stage changes.
+  claim changes_only(self, old self, index, (old @gauges)[index].with_thresholds(thresholds))
 
   @gauges[index].thresholds = thresholds
 }
 
 // Ends any retirement, for a line that isn't a record. `accept` does that for the others.
 pub fn Merge.bring_back(edit self, index: Size) {
-  claim @next == old @next and @gauges.size == old @gauges.size
-
-  // Nothing else changes, so a gauge that comes back has its thresholds, stage and readings.
-  claim every each, earlier in old @gauges {
-    identical(
-      @gauges[each],
-      earlier.with_retired(if each == index { false } else { earlier.is_retired }),
-    )
-  }
+  // A gauge that comes back has its thresholds, stage and readings.
+  claim changes_only(self, old self, index, (old @gauges)[index].with_retired(false))
 
   @gauges[index].is_retired = false
 }
 
 // Takes in something that bears only on a gauge's health.
 pub fn Merge.note(edit self, index: Size, sign: Sign) {
-  claim @next == old @next and @gauges.size == old @gauges.size
-  claim every other in 0..@gauges.size {
-    other == index or identical(@gauges[other], (old @gauges)[other])
-  }
-
-  claim follows_from(@gauges[index].health, (old @gauges)[index].health, sign, @next)
+  spec earlier = (old @gauges)[index]
+  claim follows_from(@gauges[index].health, earlier.health, sign, @next)
 
   // It gives no level, and doesn't change when a minute closes.
-  claim @gauges[index].open == (old @gauges)[index].open
-    and @gauges[index].baseline == (old @gauges)[index].baseline
-    and @gauges[index].presence == (old @gauges)[index].presence
-    and has_said_the_same(@gauges[index], (old @gauges)[index])
-    and has_same_stage(@gauges[index], (old @gauges)[index])
+  claim changes_only(self, old self, index, earlier.with_health(@gauges[index].health))
 
   @gauges[index].health.note(sign, @next)
 }
 
 // Takes in one record of a gauge's file, which was last changed at the time `written`.
 pub fn Merge.accept(edit self, index: Size, record: Record, written: Moment) -> News {
-  claim @next == old @next and @gauges.size == old @gauges.size
-  claim every other in 0..@gauges.size {
-    other == index or identical(@gauges[other], (old @gauges)[other])
+  spec earlier = (old @gauges)[index]
+  spec late = late_reading(record, old @next)
+  spec judged = if late is some(reading) { if_judged(reading, earlier, old @next) } else { none }
+
+  // A reading becomes a correction or counts in its own minute, and never both.
+  claim (result is :correction(_, _)) == (late is not none)
+  claim has_gained_only(@gauges[index], earlier, timely_reading(record, @next))
+
+  // A correction has that reading and its rate, and an alert exactly if it changes the stage.
+  claim if result is :correction(correction, alert) {
+    is_correction_for(correction, late, earlier)
+      and alert == alert_for(earlier, @gauges[index].stage, judged)
   }
 
-  claim @gauges[index].name == (old @gauges)[index].name
-  claim @gauges[index].presence == (old @gauges)[index].presence
-  claim follows_from(@gauges[index].health, (old @gauges)[index].health, :record(record), @next)
+  // Only a correction is judged here. It never lowers a stage, or leaves one too low for its level.
+  claim was_judged(@gauges[index], earlier, judged, false)
+  claim not has_fallen(@gauges[index], earlier) and is_covered(judged, @gauges[index])
 
-  // A gauge is retired until its next record, and that's news unless it was retired already.
-  claim @gauges[index].is_retired == (record is :retired(_))
-  claim (result is :retired(_)) == (record is :retired(_) and not (old @gauges)[index].is_retired)
-  claim if result is :retired(retirement) { retirement.gauge == @gauges[index].name }
+  // A rate is measured from what's published, and never from a level that a correction replaced.
+  claim if result is :correction(correction, _) {
+    @gauges[index].baseline == baseline_after(earlier.baseline, correction.reading)
+      and is_baseline_current(@gauges[index], correction)
+  } else {
+    @gauges[index].baseline == earlier.baseline
+  }
 
   // The promise that's in force is the gauge's latest, until a reading breaks it.
-  claim @gauges[index].promised == match (record, (old @gauges)[index].promised) {
-    (:promise(at), _) => some(at)
-    (:reading(reading), some(promised)) if promised <= reading.at => some(promised)
-    (:restart(_) | :retired(_), promised) => promised
-    else => none
-  }
+  claim @gauges[index].promised == promise_after(earlier, record)
 
   // Whatever it had promised, a gauge that's still reporting on a minute hasn't passed it.
   claim if record is :reading(reading) {
@@ -161,74 +132,18 @@ pub fn Merge.accept(edit self, index: Size, record: Record, written: Moment) -> 
   }
 
   // Only a reading is a sign of life, and not if it was written before its minute began.
-  claim @gauges[index].last_heard == match record {
-    :reading(reading) if minute_of(reading.at) <= minute_of(written) => some(reading.at)
-    else => (old @gauges)[index].last_heard
-  }
+  claim @gauges[index].last_heard == last_heard_after(earlier, record, written)
 
-  // A reading becomes a correction or counts in its own minute, and never both.
-  claim (result is :correction(_, _))
-    == (record is :reading(reading) and minute_of(reading.at) < @next)
-  claim if result is :correction(late, _) {
-    record is :reading(reading)
-      and late.gauge == @gauges[index].name
-      and minute_of(late.minute) == minute_of(reading.at)
-      and late.reading.at == reading.at
-      and late.reading.level_cm == reading.level
-      and has_rate_from(late.reading, (old @gauges)[index].baseline)
-  }
+  // Every record counts for `faulty` and outages.
+  claim follows_from(@gauges[index].health, earlier.health, :record(record), @next)
 
-  claim @gauges[index].baseline == match result {
-    :correction(late, _) => baseline_after((old @gauges)[index].baseline, late.reading)
-    else => (old @gauges)[index].baseline
-  }
+  // A gauge is retired until its next record, and that's news unless it was retired already.
+  claim @gauges[index].is_retired == (record is :retired(_))
+  claim (result is :retired(_)) == (record is :retired(_) and not earlier.is_retired)
+  claim if result is :retired(retirement) { retirement.gauge == earlier.name }
 
-  // No rate will be measured from a level that a correction has replaced.
-  claim if result is :correction(late, _) {
-    @gauges[index].baseline is some(baseline)
-      and (baseline.at > late.reading.at or baseline.level == late.reading.level_cm)
-  }
-
-  claim every minute: Minute {
-    if result is :nothing and record is :reading(reading) and minute_of(reading.at) == minute {
-      count_in(@gauges[index], minute) == count_in((old @gauges)[index], minute) + 1
-    } else {
-      @gauges[index].open.get(minute) == (old @gauges)[index].open.get(minute)
-    }
-  }
-
-  // It's the one that its minute will show, unless that already has a newer one.
-  claim if result is :nothing and record is :reading(reading) {
-    @gauges[index].open[minute_of(reading.at)].latest
-      == match (old @gauges)[index].open.get(minute_of(reading.at)) {
-        some(held) if held.latest.at > reading.at => held.latest
-        else => reading
-      }
-  }
-
-  claim if result is :nothing and record is :reading(reading) {
-    peak_in(@gauges[index], minute_of(reading.at))
-      == peak_after(peak_in((old @gauges)[index], minute_of(reading.at)), reading)
-  }
-
-  // Only a correction is judged here, and it has an alert exactly if it changes the stage.
-  spec judged = match record {
-    :reading(reading) if minute_of(reading.at) < old @next =>
-      if_judged(reading, (old @gauges)[index], old @next)
-    else => none
-  }
-
-  claim was_judged(@gauges[index], (old @gauges)[index], judged, false)
-  claim if result is :correction(_, alert) {
-    alert == alert_for((old @gauges)[index], @gauges[index].stage, judged)
-  }
-
-  // A late reading never lowers a stage, or is judged and left worse than the stage.
-  claim if (old @gauges)[index].stage is some(from) {
-    @gauges[index].stage is some(to) and to <= from
-  }
-
-  claim is_covered(judged, @gauges[index])
+  // Nothing else changes.
+  claim changes_only(self, old self, index, earlier.with_records_of(@gauges[index]))
 
   edit gauge = @gauges[index]
   gauge.health.note(:record(record), @next)
@@ -240,8 +155,8 @@ pub fn Merge.accept(edit self, index: Size, record: Record, written: Moment) -> 
     :reading(reading) => {
       gauge.hear(reading.at, written)
       if minute_of(reading.at) < @next {
-        (late, alert) = gauge.correct(reading, @next)
-        return :correction(late, alert)
+        (correction, alert) = gauge.correct(reading, @next)
+        return :correction(correction, alert)
       }
 
       gauge.hold(reading)
@@ -257,26 +172,6 @@ fn Merge.can_close(self, round_began: Moment, lateness: Lateness) -> Bool {
   minute_of(round_began - lateness) > @next or not @gauges.any(gauge => gauge.holds_up(@next))
 }
 
-// The alerts that are owed if a minute has taken the gauges to these stages.
-spec fn alerts_for(earlier: [Gauge], new_stages: [Stage?], minute: Minute) -> [Alert] {
-  index = new_stages.size - 1
-  gauge = earlier.get(index) else return []
-  others = alerts_for(earlier, new_stages[..index], minute)
-  alert = alert_for(gauge, new_stages[index], peak_in(gauge, minute)) else return others
-  others + [alert]
-}
-
-// How many of these gauges a minute lists.
-spec fn count_listed(gauges: [Gauge], minute: Minute) -> Int {
-  gauges.count(gauge => not is_left_out(gauge, minute))
-}
-
-// The report that's in a gauge's place, or none if the gauge has no place.
-spec fn report_on(reports: [Report], gauges: [Gauge], index: Int, minute: Minute) -> Report? {
-  if is_left_out(try gauges.get(index), minute) { return none }
-  reports.get(count_listed(gauges[..index], minute))
-}
-
 // Closes the next minute, or returns none if it has to stay open. `round_began` has to be from
 // before the files were read, or a reading that beat the limit could be missed. `read_by` has to be
 // from after, or a reading that came meanwhile would seem to be dated in the future.
@@ -286,104 +181,48 @@ pub fn Merge.close_next(
   lateness: Lateness,
   read_by: Moment,
 ) -> (ClosedMinute, List<Alert>)? {
-  spec is_over = round_began.micros() >= end_of(old @next)
-  spec is_past_limit = round_began.micros() >= end_of(old @next) + lateness.micros()
-  spec all_have_passed = every gauge in old @gauges { not is_waited_for(gauge, old @next) }
+  spec earlier = old self
+  spec is_over = round_began.micros() >= end_of(earlier.next)
+  spec is_past_limit = round_began.micros() >= end_of(earlier.next) + lateness.micros()
+  spec all_have_passed = every gauge in earlier.gauges { not is_waited_for(gauge, earlier.next) }
 
+  // A minute closes once it's over and no gauge is waited for, or else at the limit.
   claim (result is not none) == (is_past_limit or (is_over and all_have_passed))
+  claim if result is none { identical(self, earlier) }
 
-  // Minutes come in order, with no gap and no repeat.
+  // Minutes come in order, with no gap and no repeat. Each reports every gauge that isn't left out.
   claim if result is some((closed, _)) {
-    minute_of(closed.minute) == old @next and @next == old @next + 1
-  } else {
-    identical(self, old self)
+    minute_of(closed.minute) == earlier.next
+      and @next == earlier.next + 1
+      and reports_each_gauge_truly(closed, earlier, read_by)
   }
 
-  // Every gauge is reported unless it's left out, and keeps its readings for later minutes.
+  // No gauge vanishes unless it's retired, or delays a minute and its alerts unseen. None is called
+  // quiet or faulty while it was out, or overdue while it still has time.
   claim if result is some((closed, _)) {
-    closed.gauges.size == count_listed(old @gauges, old @next)
-      and @gauges.size == old @gauges.size
-      and every index, earlier in old @gauges {
-        (is_left_out(earlier, old @next)
-            or (report_on(closed.gauges, old @gauges, index, old @next) is some(report)
-              and is_faithful(report, earlier, old @next, read_by)))
-          and every later: Minute {
-            later < @next or @gauges[index].open.get(later) == (old @gauges)[index].open.get(later)
-          }
-      }
-  }
-
-  // No gauge vanishes unless it's retired, and no reading vanishes with it.
-  claim if result is some((closed, _)) {
-    every gauge in old @gauges {
-      if not gauge.is_retired or gauge.open.has(old @next) {
-        any report in closed.gauges {
-          report.gauge == gauge.name and report.readings == count_in(gauge, old @next)
-        }
-      }
-    }
-  }
-
-  // No gauge delays a minute and its alerts unseen.
-  claim if result is some((closed, _)) {
-    every gauge in old @gauges {
-      if is_waited_for(gauge, old @next) {
-        any report in closed.gauges {
-          report.gauge == gauge.name and report.status is :overdue | :unreadable
-        }
-      }
-    }
-  }
-
-  claim every index in 0..@gauges.size {
-    has_said_the_same(@gauges[index], (old @gauges)[index])
-      and @gauges[index].presence == (old @gauges)[index].presence
-      and is_same_after(@gauges[index].health, (old @gauges)[index].health, old @next)
-  }
-
-  claim if result is some((closed, _)) {
-    every index, earlier in old @gauges {
-      shown = report_on(closed.gauges, old @gauges, index, old @next)?.latest
-      @gauges[index].baseline == baseline_after(earlier.baseline, shown)
-    }
-  }
-
-  // Nobody is told that a gauge is overdue while it still has time.
-  claim if result is some((closed, _)) and closed.gauges.any(report => report.status is :overdue) {
-    is_past_limit
-  }
-
-  // Nor that it was quiet, or only faulty, while it was out.
-  claim if result is some((closed, _)) {
-    every index, earlier in old @gauges {
-      status = report_on(closed.gauges, old @gauges, index, old @next)?.status
-      if was_out(earlier.health, old @next) { status is not some(:quiet | :faulty) }
-    }
+    loses_no_gauge_or_reading(closed, earlier)
+      and marks_whoever_held_it_up(closed, earlier)
+      and hides_no_outage(closed, earlier)
+      and (is_past_limit or not closed.gauges.any(report => report.status is :overdue))
   }
 
   // Each gauge is judged by its peak. Each change of stage has one alert, in the gauges' order.
   claim if result is some((closed, alerts)) {
-    alerts == alerts_for(old @gauges, @gauges.map(gauge => gauge.stage), old @next)
-      and every index, earlier in old @gauges {
-        was_judged(
-          @gauges[index],
-          earlier,
-          peak_in(earlier, old @next),
-          report_on(closed.gauges, old @gauges, index, old @next)?.status is some(:ok),
-        ) and is_covered(peak_in(earlier, old @next), @gauges[index])
-      }
+    judges_each_peak(self, closed, earlier)
+      and alerts == alerts_for(earlier.gauges, @gauges.map(gauge => gauge.stage), earlier.next)
   }
 
   // Nobody is told that a river has fallen unless its gauge reported, and finished the minute.
-  claim every index, earlier in old @gauges {
-    if earlier.stage is some(from) {
-      @gauges[index].stage is some(to)
-        and (to <= from
-          or (count_in(earlier, old @next) > 0 and has_promised_past(earlier, old @next)))
+  claim every index, gauge in earlier.gauges {
+    if has_fallen(@gauges[index], gauge) {
+      count_in(gauge, earlier.next) > 0 and has_promised_past(gauge, earlier.next)
     }
   }
 
-  claim if result is some((closed, _)) { @last_minute == :closed(closed) }
+  // The board and the next rates go by what was published, and nothing else changes.
+  claim if result is some((closed, _)) {
+    @last_minute == :closed(closed) and keeps_the_rest(self, closed, earlier)
+  }
 
   if not @can_close(round_began, lateness) { return none }
 
