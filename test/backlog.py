@@ -1,24 +1,20 @@
 #!/usr/bin/env python3
 """Catches up on 50 gauges after an outage of a week, or of as many days as the argument says."""
 import json
-import os
 import subprocess
 import sys
 import time
 
-PROGRAM = os.environ["PROGRAM"]
+from support import PROGRAM, backlog_lines, past_minutes, record
+
 GAUGES = 50
 THRESHOLDS = ("200", "300", "400")
 MINUTES = 24 * 60 * (int(sys.argv[1]) if len(sys.argv) > 1 else 7)
-START = (int(time.time()) // 60 - MINUTES) * 60
 
-times = [
-    time.strftime("%Y-%m-%dT%H:%M:00.000Z", time.gmtime(START + minute * 60))
-    for minute in range(MINUTES + 1)
-]
-records = "".join(f"reading {times[n]} {n % 500}\npromise {times[n + 1]}\n" for n in range(MINUTES))
+times = past_minutes(MINUTES)
+lines = backlog_lines(times, lambda number: number % 500)
 for gauge in range(GAUGES):
-    subprocess.run([PROGRAM, "record", "room", f"gauge{gauge}"], input=records.encode(), check=True)
+    record("room", f"gauge{gauge}", lines)
     subprocess.run([PROGRAM, "thresholds", "room", f"gauge{gauge}", *THRESHOLDS], check=True)
 
 

@@ -8,7 +8,8 @@ import signal
 import subprocess
 import time
 
-PROGRAM = os.environ["PROGRAM"]
+from support import PROGRAM, record, wait_until
+
 MINUTES = 600
 START = (int(time.time()) // 60 - MINUTES - 100) * 60
 children = []
@@ -39,13 +40,6 @@ def contents(path):
 
 def entries(room):
     return [json.loads(line) for line in contents(f"{room}/timeline.jsonl").split(b"\n")[:-1]]
-
-
-def wait_until(condition):
-    deadline = time.monotonic() + 30
-    while not condition():
-        assert time.monotonic() < deadline, "timed out"
-        time.sleep(0.02)
 
 
 def start_recorder(room, gauge):
@@ -85,7 +79,7 @@ def locks_tell_the_living_from_the_dead():
 
 def a_readers_lock_is_no_sign_of_life():
     promise = f"promise {at(MINUTES)}\n".encode()
-    subprocess.run([PROGRAM, "record", "readers", "depok"], input=promise, check=True)
+    record("readers", "depok", promise)
     with open("readers/gauges/depok.log") as reader:
         fcntl.lockf(reader, fcntl.LOCK_SH)
         start_merger("readers")
@@ -95,7 +89,7 @@ def a_readers_lock_is_no_sign_of_life():
 
 def another_writer_announces_its_restart_as_the_readme_says():
     lines = f"reading {at(0)} 5\npromise {at(5)}\n".encode()
-    subprocess.run([PROGRAM, "record", "restarts", "depok"], input=lines, check=True)
+    record("restarts", "depok", lines)
     with open("restarts/gauges/depok.log", "a+") as depok:
         fcntl.lockf(depok, fcntl.LOCK_SH)
         print(f"restart {at(3, 30)}", file=depok, flush=True)
@@ -178,7 +172,7 @@ def a_follower_outlasts_killed_renewals():
     merge = ["merge", "renewals", "--once"]
     for level in range(30):
         late = f"reading {at(0)} {level}\n".encode() * 300
-        subprocess.run([PROGRAM, "record", "renewals", "depok"], input=late, check=True)
+        record("renewals", "depok", late)
 
         # This is the mark that a kill during a sync leaves.
         open("renewals/.syncing", "w").close()
