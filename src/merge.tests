@@ -1,5 +1,5 @@
 import ./records { Centimeters, Level, Reading }
-import ./timeline { Entry, Measurement }
+import ./timeline { Measurement }
 
 fn at(seconds: Int) -> Moment { Moment.from_seconds(seconds) }
 

@@ -5,7 +5,7 @@ import ./batches { Batch, minutes_in }
 import ./beginning { Beginning }
 import ./intake { read_gauge }
 import ./merge { Lateness, Merge }
-import ./minutes { Minute, minute_of, start_of }
+import ./minutes { start_of }
 import ./position { Position, Publisher }
 import ./room { Room }
 import ./storage { LockedRoom }

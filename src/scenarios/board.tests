@@ -1,5 +1,5 @@
 // `gauges board`, which prints how the rivers stand now.
-import server/scenarios { CommandResult, main_host, run_command, wait, write_file }
+import server/scenarios { main_host, run_command, wait, write_file }
 import ../main { with_tool }
 import ./helpers {
   board_lines, correct_three_times, flood_and_fall_silent, merge_once, next_minute, no_minute,
