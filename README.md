@@ -1,38 +1,62 @@
 # Gauge readings in order
 
-`gauges` merges the files of independent river gauges into one timeline of levels and rates of
-rise. Each gauge's recorder holds a lock while it lives, and promises that nothing from before a
-stated time is still to come. That's how a merger tells a quiet gauge from a dead one. It also
-raises Siaga alerts, and shows how the rivers stand now. It runs on Linux, with all its processes
-sharing one folder, the *room*, on a local disk.
+`gauges` is for a flood control room that has a separate process recording each river gauge. It
+merges their files into one timeline of levels and rates of rise, minute by minute. It also raises
+an alert when a river changes its Siaga (flood warning) stage, and shows how the rivers stand now.
 
-Build it with `stet build`, which writes tmp/main, and put that on your PATH as `gauges`.
+Each gauge's *recorder* holds a lock while it lives, and writes *promises* that nothing from before
+a stated time is still to come. That's how a *merger*, which publishes the timeline, tells a quiet
+gauge from a dead one. They run on Linux, and share one folder, the *room*, on a local disk.
 
 ## Try it
 
-    ago() { date -u -d "$1 minutes ago" +%FT%TZ; }
-    printf 'reading %s 200\nreading %s 201.5\npromise now\n' $(ago 3) $(ago 1) |
+Build the program into an empty folder, and go there:
+
+    demo=$(mktemp -d)
+    stet build -o "$demo/gauges"
+    cd "$demo" && PATH="$demo:$PATH"
+
+Then paste these lines all at once. They record the last three minutes for two gauges, give `depok`
+its thresholds for Siaga 3, 2 and 1, and publish. A reading from `karet` then comes late.
+
+    start=$(($(date +%s) / 60 * 60 - 180))
+    minute() { date -u -d "@$((start + $1 * 60))" +%FT%TZ; }
+    printf 'reading %s 749\nreading %s 750.5\npromise now\n' $(minute 0) $(minute 2) |
       gauges record room depok
-    echo "reading $(ago 3) 400" | gauges record room karet
-    gauges merge room --once --from $(ago 3)
-    echo "reading $(ago 2) 402" | gauges record room karet
+    echo "reading $(minute 0) 400" | gauges record room karet
+    gauges thresholds room depok 750 850 950
+    gauges merge room --once --from $(minute 0)
+    echo "reading $(minute 1) 402" | gauges record room karet
     gauges merge room --once
     TZ=WIB-7 gauges show room
+    TZ=WIB-7 gauges board room
 
-prints, with your own times:
+`show` prints the timeline, here with other times than yours. `depok` was quiet in the second
+minute, and then rose to Siaga 3. `karet` promised nothing and its recorder ended, so it's dead.
 
-    2027-01-07 10:00 WIB  depok              200.0 cm                ok
+    2027-01-07 10:00 WIB  depok              749.0 cm                ok
     2027-01-07 10:00 WIB  karet              400.0 cm                DEAD
+    2027-01-07 10:00 WIB  depok              749.0 cm                ALERT: no stage to normal
     2027-01-07 10:01 WIB  depok            no reading                quiet
     2027-01-07 10:01 WIB  karet            no reading                DEAD
-    2027-01-07 10:02 WIB  depok              201.5 cm    +45.0 cm/h  ok
+    2027-01-07 10:02 WIB  depok              750.5 cm    +45.0 cm/h  ok
     2027-01-07 10:02 WIB  karet            no reading                DEAD
+    2027-01-07 10:02 WIB  depok              750.5 cm                ALERT: normal to SIAGA 3
     2027-01-07 10:01 WIB  karet              402.0 cm   +120.0 cm/h  LATE CORRECTION
 
-In a control room, pipe each sensor's driver into its own `gauges record`, and leave two or more
-copies of `gauges merge room` running. One publishes, and another takes over when it dies.
+`board` prints the last published minute, and each gauge's stage and newest reading:
 
-## Commands
+    2027-01-07 10:02 WIB
+    depok             SIAGA 3    750.5 cm at 2027-01-07 10:02 WIB      no trend  ok          thresholds 750.0 850.0 950.0
+    karet             no stage   402.0 cm at 2027-01-07 10:01 WIB      no trend  DEAD
+
+If a minute ends while the lines run, that one is published too, with both gauges dead.
+
+## Daily use
+
+In a control room, pipe each sensor's driver into its own `gauges record`, and set each gauge's
+thresholds once. Leave two or more copies of `gauges merge ROOM` running. One publishes, and another
+takes over when it dies. People then read `show` and `board`, and other programs read `follow`.
 
 - `record ROOM GAUGE` appends standard input to ROOM/gauges/GAUGE.log, and holds that file's lock
   until the input ends. A line is `reading TIME CENTIMETERS` or `promise TIME`, where TIME is
