@@ -67,9 +67,8 @@ These are the ones that neither SPEC.md nor README.md gives.
   stop a retirement, but it waits for anyone's flock, unless the gauge has a living writer.
 - A recorder exits if it can't write, or if its file was moved or changed, so its gauge shows as
   dead.
-- A recorder that makes its gauge's file has restarted if the position has the gauge, even if no
-  minute has listed it yet, or if the position can't be read. It knows nothing of an earlier
-  timeline.
+- A recorder that makes its gauge's file has also restarted if the position can't be read. It knows
+  nothing of an earlier timeline.
 - A minute in an outage is `overdue` if the gauge is back, but hasn't promised past it by the limit.
 - A gauge's last good reading is the last in its file, even if an earlier line has a later time. A
   restart doesn't clear `faulty`.
@@ -121,8 +120,6 @@ These are the ones that neither SPEC.md nor README.md gives.
   disk has hard links. ROOM/.syncing and ROOM/.renewing belong to the mergers.
 - Without `--from`, a timeline begins at the minute in which its first merger starts. `--from` is
   ignored once any timeline exists, and a standby checks it when it gets the lock.
-- The timeline can't be rotated. To begin another, stop the mergers, and move it and the position
-  away.
 - A new timeline keeps the room's thresholds, and begins with no stages. It publishes each
   retirement that's in the gauges' files. All their readings from before its beginning become
   corrections, in one batch that has to fit in memory.
